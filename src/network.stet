@@ -1,0 +1,29 @@
+// The links in a band, and which of them interfere.
+import json { Json }
+
+pub const max_channel = 256
+pub const max_links = 2_000
+pub const max_conflicts = 50_000
+
+// Two channels are neighbors if their numbers differ by one.
+pub type Channel = Int where 1 <= it <= max_channel
+pub type Channels = List<Channel> where 1 <= it.size <= max_channel
+
+// A link's name is a segment of a URL's path.
+pub type LinkName = Text
+  where 1 <= it.size <= 64
+      and it.bytes.all(byte => byte.is_letter() or byte.is_digit() or byte is '-' | '_'),
+    "must be 1 to 64 letters, digits, hyphens or underscores"
+
+// `operator` is an account's id. `channel` is none once the link has been shut down.
+pub data Link { name: LinkName, operator: Text, channel: Channel?, usable_channels: Channels }
+
+// Links that interfere on neighboring channels interfere on the same one too.
+pub type Reach = same | neighboring
+pub Reach is Json
+
+// Two links that interfere, by their positions in the network.
+pub data Conflict { first: Size, second: Size, reach: Reach } where first != second
+
+pub data Network { links: List<Link>, conflicts: List<Conflict> }
+  where every conflict in conflicts { conflict.first < links.size and conflict.second < links.size }
