@@ -50,6 +50,13 @@ pub fn BandForm.network(self) -> Network {
   Network { links, conflicts }
 }
 
+pub fn interference_in(network: Network) -> List<ConflictForm> {
+  network.conflicts.map(conflict => ConflictForm {
+    between: [network.links[conflict.first].name, network.links[conflict.second].name],
+    on: conflict.reach,
+  })
+}
+
 pub fn bad_field(field: Str, reason: error.Sentence) -> error.Error {
   error.with_field(error.bad_request(reason), field)
 }

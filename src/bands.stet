@@ -4,15 +4,22 @@ import json { Json }
 import server/http { Created, Reply, Request, Response, SignedIn }
 import server/saved_state { Tx }
 import server/verbs { Verbs }
-import ./band_forms { BandForm, bad_field }
-import ./network { Network }
+import ./access { Seat }
+import ./band_forms { BandForm, ConflictForm, bad_field }
+import ./network { Channel, Network }
+import ./paging { WantedPage }
 import ./state { Band, database, max_bands_per_coordinator }
 
 // The largest band is about 12 MB of JSON.
 const whole_band = http.Options { max_body: 16 << 20, cpu: 5s }
 
 pub fn add_routes(edit router: http.Router<Text>) {
-  router.with(whole_band, group => group.write("POST /bands", register))
+  router.read("GET /bands", list)
+  router.with(whole_band, group => {
+    group.write("POST /bands", register)
+    group.read("GET /bands/:band", show)
+    group.write("PUT /bands/:band", revise)
+  })
 }
 
 data BandSummary is Json { id: Text, name: Text, coordinator: Text }
@@ -39,8 +46,63 @@ fn register(caller: SignedIn<Text>, request: Request, form: BandForm) -> Respons
   })
 }
 
+fn revise(caller: SignedIn<Text>, request: Request, band: Str, form: BandForm) -> Response {
+  network = Frozen.of(form.network())
+  database.write(request, caller, (state, tx) => {
+    seat = access.coordinator_seat(state, tx.user_id, band)
+    check_operators(tx, network.value)
+    revised = Band { ..seat.band, name: form.name, network }
+    state.bands.put(band, revised)
+    http.json_of(200, summary(band, revised))
+  })
+}
+
 fn check_operators(tx: Tx, network: Network) {
   if network.links.find_where(link => tx.members.get(link.operator) is none) is some(at) {
     fail bad_field("links[{at}].operator", "isn't an account's id")
   }
+}
+
+data BandList { bands: List<BandSummary>, next: Text? }
+BandList is Json { writes_null = true }
+
+fn list(caller: SignedIn<Text>, request: Request, wanted: WantedPage) -> BandList {
+  database.read(request, state => {
+    rows = state.bands.all_with_key(it => it.party, caller.id)
+    page = rows.page(wanted.from, wanted.limit, (id, band) => summary(id, band))
+    BandList { bands: page.items, next: page.next }
+  })
+}
+
+data LinkView { name: Text, operator: Text, channel: Channel?, usable_channels: List<Channel> }
+LinkView is Json { writes_null = true }
+
+data BandView is Json {
+  id: Text,
+  name: Text,
+  coordinator: Text,
+  links: List<LinkView>,
+  interference: List<ConflictForm>?,  // for the coordinator
+}
+
+fn show(caller: SignedIn<Text>, request: Request, band: Str) -> BandView {
+  database.read(request, state => view(band, access.seat(state, caller.id, band)))
+}
+
+fn view(id: Str, seat: Seat) -> BandView {
+  Band { name, coordinator, network } = seat.band
+  links = network.links.filter(link => seat.sees_links_of(link.operator)).map(link => LinkView {
+    name: link.name,
+    operator: link.operator,
+    channel: link.channel,
+    usable_channels: link.usable_channels,
+  })
+
+  interference = if seat.is_coordinator() {
+    some(band_forms.interference_in(network.value))
+  } else {
+    none
+  }
+
+  BandView { id, name, coordinator, links, interference }
 }

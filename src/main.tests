@@ -1,5 +1,7 @@
 // These tests run the real server on a simulated network, disk and clock.
 import json
+import server/access_test { Customer }
+import server/request_search
 import server/scenarios { Reply, TestClient, anonymous, as_user, kill, start }
 
 with scenarios
@@ -75,4 +77,68 @@ test "a coordinator has at most 100 bands, even after a restart" {
     start([])
     expect_refusal(cora.client.post("/bands", band), 409, "too_many_bands")
   })
+}
+
+// The valley band, and its parties. `band` is its path.
+data Cast { cora: Person, ann: Person, bo: Person, band: Text }
+
+fn register_valley(prefix: Str = "") -> Cast {
+  (cora, ann, bo) = (sign_up("{prefix}cora"), sign_up("{prefix}ann"), sign_up("{prefix}bo"))
+  made = cora.client.post("/bands", band_json(ann, bo).replace("Valley", "{prefix}Valley"))
+  Cast { cora, ann, bo, band: "/bands/{made.text_at("id")}" }
+}
+
+test "the coordinator sees a whole band, an operator its own links, and a stranger nothing" {
+  with_server(() => {
+    Cast { cora, ann, bo, band } = register_valley()
+    whole = cora.client.get(band)
+    expect whole.int_at("links.size") == 3 and whole.int_at("links.2.channel") == 3
+    expect whole.json_at("interference.1") == `{"between":["ridge","mill"],"on":"same"}`
+
+    anns = ann.client.get(band)
+    expect anns.int_at("links.size") == 1 and anns.text_at("links.0.name") == "ridge"
+    expect not anns.contains("harbor") and not anns.contains(bo.id)
+    for party in [cora, ann, bo] { expect party.client.get("/bands").int_at("bands.size") == 1 }
+
+    stranger = sign_up("dee").client
+    expect stranger.get(band).status() == 404 and stranger.get("/bands").int_at("bands.size") == 0
+  })
+}
+
+test "only the coordinator revises a band, and an operator who's left out loses sight of it" {
+  with_server(() => {
+    Cast { cora, ann, bo, band } = register_valley()
+    expect_refusal(bo.client.put(band, band_json(bo, bo)), 403, "not_coordinator")
+    expect cora.client.put(band, band_json(bo, bo).replace(bo.id, "nobody")).status() == 400
+    expect cora.client.put(band, band_json(bo, bo)).status() == 200
+    expect bo.client.get(band).int_at("links.size") == 3
+    expect ann.client.get(band).status() == 404
+      and ann.client.get("/bands").int_at("bands.size") == 0
+  })
+}
+
+// ## Every route
+
+// A customer is a band's coordinator along with its operators.
+fn set_up_customer(name: Str) -> Customer {
+  Cast { cora, ann, bo, band } = register_valley(name)
+  revised =
+    band_json(ann, bo).replace("Valley", "{name} valley").replace(`"same"}]`, `"neighboring"}]`)
+  _ = cora.client.post("/bands", revised)
+  _ = cora.client.put(band, revised)
+  Customer { people: [cora.client, ann.client] }
+}
+
+test "each route keeps one band's parties away from another's" {
+  set_time_limit(5m)
+
+  // An operator may have links in several coordinators' bands, and gives each of them its id.
+  access_test.run(with_server, set_up_customer, [
+    :shared_input("POST /bands", "operator"),
+    :shared_input("PUT /bands/:band", "operator"),
+  ])
+}
+
+test "no sequence of requests breaks a rule, panics or gets a 500" (seed: request_search.Seed) {
+  request_search.run(with_server, seed, set_up_customer)
 }

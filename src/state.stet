@@ -10,10 +10,16 @@ pub type BandName = Text where 1 <= it.char_count() <= 200
 // The network is Frozen so that looking up a band doesn't copy it.
 pub data Band { name: BandName, coordinator: Text, network: Frozen<Network> }
 
-pub data BandIndexes { coordinator: store.Index<Text> }
+// A band's parties are its coordinator and its links' operators.
+pub data BandIndexes { coordinator: store.Index<Text>, party: store.Index<Text> }
 
 pub BandIndexes is store.Indexes<Text, Band> {
-  fn add_keys(edit self, _id: Text, band: Band) { @coordinator.add(band.coordinator) }
+  fn add_keys(edit self, _id: Text, band: Band) {
+    @coordinator.add(band.coordinator)
+    var parties = Set.of(band.network.links.map(link => copy link.operator))
+    parties.add(band.coordinator)
+    for party in parties { @party.add(party) }
+  }
 }
 
 pub type State { pub bands: store.Table<Text, Band, store.InMemory, BandIndexes> = store.Table() }

@@ -1,0 +1,30 @@
+// Who may see and do what. Handlers find rows only through these functions.
+//
+// A band's coordinator sees all of it, and an operator sees only its own links. Anyone else gets
+// 404, as if the band didn't exist.
+import error
+import ./state { Band, State }
+
+// A band as one of its parties may use it.
+pub check Seat { pub readonly band: Band, user_id: Text }
+
+pub fn seat(state: State, user_id: Str, band_id: Str) -> Seat {
+  band = error.found(state.bands.get(band_id))
+  is_party = band.coordinator == user_id or band.network.links.any(link => link.operator == user_id)
+  if not is_party { fail error.not_found() }
+
+  Seat { band, user_id }
+}
+
+pub fn coordinator_seat(state: State, user_id: Str, band_id: Str) -> Seat {
+  found = seat(state, user_id, band_id)
+  if not found.is_coordinator() {
+    fail error.forbidden("only the band's coordinator can do that", code: "not_coordinator")
+  }
+
+  found
+}
+
+pub fn Seat.is_coordinator(self) -> Bool { @band.coordinator == @user_id }
+
+pub fn Seat.sees_links_of(self, operator: Str) -> Bool { @is_coordinator() or operator == @user_id }
