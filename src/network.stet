@@ -27,3 +27,25 @@ pub data Conflict { first: Size, second: Size, reach: Reach } where first != sec
 
 pub data Network { links: List<Link>, conflicts: List<Conflict> }
   where every conflict in conflicts { conflict.first < links.size and conflict.second < links.size }
+
+// What a channel plan has to satisfy. `channels` has an entry for each link, which is none for one
+// that's off the air, and `kept` is the channels that stay in use.
+pub spec fn Network.allows(self, kept: [Channel], channels: [Channel?]) -> Bool {
+  channels.size == @links.size
+    and every at in 0..channels.size {
+      if channels[at] is some(channel) {
+        @links[at].usable_channels.has(channel) and kept.has(channel)
+      }
+    }
+    and every conflict in @conflicts {
+      are_far_enough(conflict.reach, channels[conflict.first], channels[conflict.second])
+    }
+}
+
+pub spec fn are_far_enough(reach: Reach, first: Channel?, second: Channel?) -> Bool {
+  (some(a), some(b)) = (first, second) else return true
+  match reach {
+    :same => a != b
+    :neighboring => a != b and a != b + 1 and a != b - 1
+  }
+}

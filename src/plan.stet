@@ -1,0 +1,100 @@
+// A channel plan that's legal at all times. A search can change it only by putting a link on the
+// air, which takes off any link that's in the way, or by taking one off. So however a search is
+// written, it can't make an illegal plan.
+import ./network { Channel, Conflict, Network, Reach, are_far_enough }
+
+// Another link that interferes, unless its channel is more than `spread` away.
+pub data Rival { link: Size, spread: Spread }
+pub type Spread = Int where 0 <= it <= 1
+
+// Whether the rival, on the channel `held`, keeps the other link off `wanted`.
+pub fn Rival.blocks(self, held: Channel, wanted: Channel) -> Bool {
+  (held - wanted).abs() <= @spread
+}
+
+table spread_of(reach: Reach) -> Spread {
+  :same        => 0
+  :neighboring => 1
+}
+
+// A network and the channels that it has to fit in, arranged for looking up by link.
+pub type Puzzle {
+  pub readonly network: Network,
+  pub readonly kept: List<Channel>,
+  pub readonly choices: List<List<Channel>>,
+  pub readonly rivals: List<List<Rival>>,
+}
+  claim @choices.size == @network.links.size and @rivals.size == @network.links.size
+  claim every link in 0..@choices.size {
+    every channel: Channel {
+      @choices[link].has(channel)
+        == (@network.links[link].usable_channels.has(channel) and @kept.has(channel))
+    }
+  }
+  claim every conflict in @network.conflicts { is_listed(@rivals, conflict) }
+
+spec fn is_listed(rivals: [List<Rival>], conflict: Conflict) -> Bool {
+  spread = spread_of(conflict.reach)
+  conflict.first < rivals.size
+    and conflict.second < rivals.size
+    and rivals[conflict.first].has(Rival { link: conflict.second, spread })
+    and rivals[conflict.second].has(Rival { link: conflict.first, spread })
+}
+
+pub fn Puzzle.new(network: Network, kept: [Channel]) -> Puzzle {
+  claim result.network == network and result.kept == kept
+
+  choices = network.links.map(link => link.usable_channels.filter(channel => kept.has(channel)))
+  var rivals = List.filled(network.links.size, List<Rival>())
+  for at, conflict in network.conflicts {
+    invariant rivals.size == network.links.size
+    invariant every done in network.conflicts[..at] { is_listed(rivals, done) }
+
+    spread = spread_of(conflict.reach)
+    rivals[conflict.first].push(Rival { link: conflict.second, spread })
+    rivals[conflict.second].push(Rival { link: conflict.first, spread })
+  }
+
+  Puzzle { network, kept, choices, rivals }
+}
+
+pub type Plan { pub readonly puzzle: Frozen<Puzzle>, pub readonly channels: List<Channel?> }
+  claim @puzzle.network.allows(@puzzle.kept, @channels)
+
+// Returns a plan with no link on the air.
+pub fn Plan.new(take puzzle: Puzzle) -> Plan {
+  claim result.puzzle.value == old puzzle
+
+  channels = List<Channel?>.filled(puzzle.choices.size, none)
+  Plan { puzzle: Frozen.of(puzzle), channels }
+}
+
+pub data Placement { link: Size, channel: Channel }
+
+// Puts a link on a channel. Returns the links that were taken off the air to make way for it, and
+// where they were.
+pub fn Plan.place(edit self, link: Size, channel: Channel) -> List<Placement> {
+  proved require link < @channels.size and @puzzle.choices[link].has(channel)
+  claim @channels[link] == some(channel)
+  claim every moved in result {
+    moved.link < @channels.size and @puzzle.choices[moved.link].has(moved.channel)
+  }
+
+  var displaced = List<Placement>()
+  for at, rival in @puzzle.rivals[link] {
+    invariant @puzzle.network.allows(@puzzle.kept, @channels)
+    invariant every done in @puzzle.rivals[link][..at] {
+      not (@channels[done.link] is some(held) and done.blocks(held, channel))
+    }
+
+    if @channels[rival.link] is some(held) and rival.blocks(held, channel) {
+      displaced.push(Placement { link: rival.link, channel: held })
+      @channels[rival.link] = none
+    }
+  }
+
+  @channels[link] = channel
+  displaced
+}
+
+pub fn Plan.lift(edit self, link: Size) { @channels[link] = none }
