@@ -1,4 +1,5 @@
 // Networks for tests.
+import random
 import ./network { Channel, Conflict, Link, Network, Reach }
 
 // Link `at` can use `usable[at]`, and starts on the first of those.
@@ -13,3 +14,39 @@ pub fn network_of(usable: [List<Channel>], conflicts: [(Size, Size, Reach)]) -> 
     conflicts: conflicts.map(((first, second, reach)) => Conflict { first, second, reach }),
   }
 }
+
+// Returns a network of up to `max_links` links on channels 1 to 5, from sparse to crowded.
+pub fn small_network(edit rng: random.Rng, max_links: Int) -> Network {
+  size = 1 + rng.below(max_links)
+  var usable = List<List<Channel>>(), conflicts = List<(Size, Size, Reach)>()
+  for _ in 0..size { usable.push(some_channels(edit rng)) }
+
+  density = rng.float()
+  for first in 0..size {
+    for second in 0..first {
+      reach: Reach = if rng.chance(0.25) { :neighboring } else { :same }
+      if rng.chance(density) { conflicts.push((first, second, reach)) }
+      if rng.chance(0.02) { conflicts.push((second, first, :same)) }  // A pair may be listed twice.
+    }
+  }
+
+  network_of(usable, conflicts)
+}
+
+// Returns two to five of the channels 1 to 5, in any order.
+pub fn some_channels(edit rng: random.Rng) -> List<Channel> {
+  count = 2 + rng.below(4)
+  rng.sample<Channel>([1, 2, 3, 4, 5], count)
+}
+
+// Returns `size` links that can use channels 1 to `channels`, and that all interfere.
+pub fn clique(size: Size, channels: Channel) -> Network {
+  var conflicts = List<(Size, Size, Reach)>()
+  for first in 0..size {
+    for second in 0..first { conflicts.push((first, second, :same)) }
+  }
+
+  network_of(List.filled(size, channels_up_to(channels)), conflicts)
+}
+
+pub fn channels_up_to(last: Channel) -> List<Channel> { List<Channel>.filled_by(last, at => at + 1) }
