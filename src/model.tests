@@ -1,5 +1,6 @@
 // A slow, plain reading of the spec, which shares no code with the real one.
 import ./network { Channel, Network }
+import ./terms { Cents, Terms }
 
 // Whether all of `links` can be on the air in the `kept` channels. It tries every plan.
 pub fn can_fit(network: Network, kept: [Channel], links: [Size]) -> Bool {
@@ -22,4 +23,43 @@ fn is_quiet(network: Network, plan: Map<Size, Channel>) -> Bool {
     (some(a), some(b)) = (plan.get(conflict.first), plan.get(conflict.second)) else return true
     (a - b).abs() >= if conflict.reach is :same { 1 } else { 2 }
   })
+}
+
+// Runs the auction one step of the offer at a time. Returns each link's payment, which is none for
+// a link that isn't bought, or returns none if the links that aren't for sale don't fit.
+pub fn payments(network: Network, terms: Terms, prices: [Cents?]) -> List<Int?>? {
+  var retuned = List<Size>(), waiting = List<(Size, Int)>()
+  for link, price in prices {
+    if network.links[link].channel is none { continue }
+    if price is some(sealed) and sealed <= terms.opening_offer {
+      waiting.push((link, sealed))
+    } else {
+      retuned.push(link)
+    }
+  }
+
+  if not can_fit(network, terms.kept, retuned) { return none }
+
+  var paid = List<Int?>.filled(prices.size, none)
+  var offer: Int = terms.opening_offer, offer_before: Int = terms.opening_offer
+  while not waiting.is_empty() {
+    for (link, price) in waiting {
+      if not can_fit(network, terms.kept, retuned + [link]) {
+        paid[link] = if price <= offer { offer } else { offer_before }
+      }
+    }
+
+    waiting.retain(((link, _)) => paid[link] is none)
+
+    // The dearest link goes first. An offer of 0 can't fall, so what still fits then is retuned.
+    dearest = waiting.find_min_by(((link, price)) => (-price, link)) else break
+    if waiting[dearest].1 > offer or offer == 0 {
+      retuned.push(waiting.remove(dearest).0)
+    } else {
+      offer_before = offer
+      offer = max(offer - terms.step, 0)
+    }
+  }
+
+  paid
 }
