@@ -34,9 +34,9 @@ pub fn Fate.payment(self) -> Cents {
 // `per_search`.
 pub data Effort { for_holdouts: Int, per_search: Int }
 
-// Keeps the largest round to about a minute, and lets a smaller one search harder.
+// Keeps the largest round to a minute or two, and lets a smaller one search harder.
 pub fn usual_effort(network: Network) -> Effort {
-  Effort { for_holdouts: 500_000_000, per_search: 500_000_000 / max(network.links.size, 100) }
+  Effort { for_holdouts: 2_000_000_000, per_search: 2_000_000_000 / max(network.links.size, 100) }
 }
 
 // A link whose owner accepts the opening offer, and the lowest offer that it accepts.

@@ -1,6 +1,10 @@
 // Whether one more link fits in a plan, if the others are retuned to make way for it.
 import ./backtracking
 import ./plan { Plan }
+import ./shuffling
+
+// The most effort that one search spends on backtracking.
+const most_backtracking = 1_000_000
 
 pub type Fit = fits(Plan) | no_room | gave_up
 
@@ -10,10 +14,18 @@ pub type Fit = fits(Plan) | no_room | gave_up
 pub fn fit(plan: Plan, link: Size, edit effort: Int) -> Fit {
   claim if result is :fits(found) { identical(found.puzzle, plan.puzzle) }
 
-  var trial = copy plan
-  match backtracking.make_room(edit trial, link, edit effort) {
+  // Backtracking settles the easy cases either way, and it's the only way to a sure "no". Where it
+  // gets lost, shuffling does far better with the rest of the effort.
+  var trial = copy plan, share = min(effort / 4, most_backtracking)
+  effort -= share
+  verdict = backtracking.make_room(edit trial, link, edit share)
+  effort += share  // what it didn't use
+  match verdict {
     :solved => :fits(trial)
     :dead_end(_) => :no_room
-    :out_of_effort => :gave_up
+    :out_of_effort => {
+      trial = plan
+      if shuffling.make_room(edit trial, link, edit effort) { :fits(trial) } else { :gave_up }
+    }
   }
 }

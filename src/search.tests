@@ -54,3 +54,17 @@ test "in a small network, a link fits exactly when some plan has room for it" (s
     }
   }
 }
+
+test "every link of a crowded network finds room, where backtracking alone gets lost" {
+  var rng = random.new(1)
+  var plan = Plan(Puzzle(samples.planted_network(edit rng, 200, 1_600, 8), channels_up_to(8)))
+  var times_lost = 0
+  for link in 0..200 {
+    var alone = copy plan, effort = 1_000_000
+    if backtracking.make_room(edit alone, link, edit effort) is :out_of_effort { times_lost += 1 }
+    :fits(found) = fit_with(plan, link, 1_000_000) else panic("link {link} should fit")
+    plan = found
+  }
+
+  expect times_lost > 0 and plan.channels.all(channel => channel is not none)
+}
