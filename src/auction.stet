@@ -8,6 +8,7 @@ import ./network { Channel, Network }
 import ./plan { Plan, Puzzle }
 import ./search { fit }
 import ./terms { Cents, Terms }
+import ./tidying
 
 // `search_gave_up` means that the link might still have fitted at this offer.
 pub data Purchase { payment: Cents, search_gave_up: Bool }
@@ -30,13 +31,17 @@ pub fn Fate.payment(self) -> Cents {
 }
 
 // How hard to search, in the units of `search.fit`. The links that aren't for sale share
-// `for_holdouts`, since the round fails if one of them is left out. Every other search gets
+// `for_holdouts`, since the round fails if one of them is left out. Each search for a seller gets
 // `per_search`.
-pub data Effort { for_holdouts: Int, per_search: Int }
+pub data Effort { for_holdouts: Int, per_search: Int, for_tidying: Int }
 
 // Keeps the largest round to a minute or two, and lets a smaller one search harder.
 pub fn usual_effort(network: Network) -> Effort {
-  Effort { for_holdouts: 2_000_000_000, per_search: 2_000_000_000 / max(network.links.size, 100) }
+  Effort {
+    for_holdouts: 2_000_000_000,
+    per_search: 2_000_000_000 / max(network.links.size, 100),
+    for_tidying: 50_000_000,
+  }
 }
 
 // A link whose owner accepts the opening offer, and the lowest offer that it accepts.
@@ -90,6 +95,7 @@ pub fn clear(network: Network, terms: Terms, prices: [Cents?], effort: Effort) -
   // The sort is stable, so of two owners with the same price, the one listed first refuses first.
   sellers.sort_by(seller => -seller.price)
   purchases = run_clock(edit plan, terms, sellers, effort.per_search)
+  tidying.tidy(edit plan, effort.for_tidying)
 
   fates = List.filled_by(prices.size, link => fate_of(plan, link, purchases[link]))
   if fates.sum(fate => fate.payment()) > terms.budget { return :failed(:over_budget) }

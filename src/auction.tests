@@ -2,7 +2,7 @@ import random
 import ./model
 import ./samples { channels_up_to, clique, network_of }
 
-const plenty = Effort { for_holdouts: 10_000_000, per_search: 10_000_000 }
+const plenty = Effort { for_holdouts: 10_000_000, per_search: 10_000_000, for_tidying: 10_000_000 }
 
 // The offers are 100, 90 and so on.
 fn in_tens(channels: Channel, budget: Cents = 1_000) -> Terms {
@@ -48,7 +48,7 @@ test "a total may equal the budget, but not exceed it" {
 }
 
 test "the result says when a search gave up" {
-  little = Effort { for_holdouts: 2_000, per_search: 2_000 }
+  little = Effort { for_holdouts: 2_000, per_search: 2_000, for_tidying: 2_000 }
   expect clear(clique(7, 7), in_tens(6), List<Cents?>.filled(7, none), little)
     == :failed(:search_gave_up)
 
@@ -63,6 +63,13 @@ test "the largest offer can fall a cent at a time" {
   most = 1_000_000_000_000
   terms = Terms { kept: [1], opening_offer: most, step: 1, budget: most }
   expect paid(clear(clique(2, 2), terms, [7, 3], plenty)) == [none, some(6)]
+}
+
+test "links keep their channels when a displaced link has somewhere else to go" {
+  // Link 0 loses channel 9. Taking channel 1 would push link 1 along to link 2's, and so on.
+  network = network_of([[9, 1, 4], [1, 2], [2, 3]], [(0, 1, :same), (1, 2, :same)])
+  expect clear(network, in_tens(4), [none, none, none], plenty)
+    == :cleared([:kept(4), :kept(1), :kept(2)])
 }
 
 data Sample { network: Network, terms: Terms, prices: List<Cents?> }
@@ -94,6 +101,21 @@ test "it buys the same links for the same payments as lowering the offer step by
     some(due) if due.sum(each => each else 0) > terms.budget =>
       expect outcome == :failed(:over_budget)
     some(due) => expect paid(outcome) == due
+  }
+}
+
+test "no link is retuned if its old channel is free in the new plan" (seed: u32) {
+  Sample { network, terms, prices } = sample(seed)
+  effort = Effort { ..plenty, for_tidying: each(0, 10_000_000) }
+  :cleared(fates) = clear(network, terms, prices, effort) else return
+  for link, fate in fates {
+    (some(former), some(current)) = (network.links[link].channel, fate.channel()) else continue
+    if former == current or not terms.kept.has(former) { continue }
+
+    var moved_back = Map<Size, Channel>()
+    for other in 0..fates.size { moved_back[other] = fates[other].channel() else continue }
+    moved_back[link] = former
+    expect not model.is_quiet(network, moved_back)
   }
 }
 

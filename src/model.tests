@@ -18,7 +18,8 @@ fn can_extend(network: Network, kept: [Channel], plan: Map<Size, Channel>, rest:
   })
 }
 
-fn is_quiet(network: Network, plan: Map<Size, Channel>) -> Bool {
+// Whether no two of the plan's links interfere.
+pub fn is_quiet(network: Network, plan: Map<Size, Channel>) -> Bool {
   network.conflicts.all(conflict => {
     (some(a), some(b)) = (plan.get(conflict.first), plan.get(conflict.second)) else return true
     (a - b).abs() >= if conflict.reach is :same { 1 } else { 2 }
