@@ -21,7 +21,12 @@ pub fn make_room(edit plan: Plan, link: Size, edit effort: Int) -> Verdict {
 }
 
 // Finds channels for the `waiting` links. At a dead end, it leaves the plan as it was.
-fn settle(edit plan: Plan, waiting: [Size], edit is_pinned: List<Bool>, edit effort: Int) -> Verdict {
+fn settle(
+  edit plan: Plan,
+  waiting: [Size],
+  edit is_pinned: List<Bool>,
+  edit effort: Int,
+) -> Verdict {
   claim identical(plan.puzzle, old plan.puzzle)
 
   // Taking the link with the fewest options first finds dead ends early.
@@ -70,5 +75,7 @@ fn options_for(plan: Plan, link: Size, is_pinned: [Bool], edit effort: Int) -> L
   }
 
   effort -= plan.puzzle.rivals[link].size + plan.puzzle.choices[link].size
-  plan.puzzle.choices[link].filter(channel => not is_barred[channel]).sorted_by(channel => in_the_way[channel])
+  plan.puzzle.choices[link]
+    .filter(channel => not is_barred[channel])
+    .sorted_by(channel => in_the_way[channel])
 }

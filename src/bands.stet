@@ -8,6 +8,7 @@ import ./access { Seat }
 import ./band_forms { BandForm, ConflictForm, bad_field }
 import ./network { Channel, Network }
 import ./paging { WantedPage }
+import ./rounds
 import ./state { Band, database, max_bands_per_coordinator }
 
 // The largest band is about 12 MB of JSON.
@@ -50,6 +51,7 @@ fn revise(caller: SignedIn<Text>, request: Request, band: Str, form: BandForm) -
   network = Frozen.of(form.network())
   database.write(request, caller, (state, tx) => {
     seat = access.coordinator_seat(state, tx.user_id, band)
+    rounds.check_none_running(state, band)
     check_operators(tx, network.value)
     revised = Band { ..seat.band, name: form.name, network }
     state.bands.put(band, revised)

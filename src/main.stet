@@ -11,11 +11,13 @@ import server/members
 import server/saved_state
 import ./accounts
 import ./bands
+import ./rounds
 import ./state { database }
 
 fn add_routes(edit router: http.Router<Text>) {
   accounts.add_routes(edit router)
   bands.add_routes(edit router)
+  rounds.add_routes(edit router)
   router.health("/healthz", () => true)
 }
 

@@ -1,5 +1,6 @@
 // These tests run the real server on a simulated network, disk and clock.
 import json
+import tasks
 import server/access_test { Customer }
 import server/request_search
 import server/scenarios { Reply, TestClient, anonymous, as_user, kill, start }
@@ -117,15 +118,100 @@ test "only the coordinator revises a band, and an operator who's left out loses 
   })
 }
 
+// ## Rounds
+
+// Keeps channels 1 and 2, so one of the valley's links has to go. The offers are 1000, 900 and so
+// on, and the round closes in an hour.
+fn round_json(budget: Int = 987_654) -> Text {
+  json.object()
+    .put("keep_channels", [1, 2])
+    .put("opening_offer_cents", 1_000)
+    .put("step_cents", 100)
+    .put("budget_cents", budget)
+    .put("closes_at", Clock.now() + 1h)
+    .finish()
+}
+
+// Returns the new round's path.
+fn Cast.open_round(self, budget: Int = 987_654) -> Text {
+  opened = @cora.client.post("{@band}/rounds", round_json(budget))
+  expect opened.status() == 201
+  "{@band}/rounds/{opened.text_at("id")}"
+}
+
+test "operators see a round's terms but not its budget, and can't open or cancel one" {
+  with_server(() => {
+    cast = register_valley()
+    Cast { cora, ann, band, .. } = cast
+    expect_refusal(ann.client.post("{band}/rounds", round_json()), 403, "not_coordinator")
+    round = cast.open_round()
+    expect_refusal(ann.client.post("{round}/cancel", ""), 403, "not_coordinator")
+
+    expect cora.client.get(round).int_at("budget_cents") == 987_654
+    seen = ann.client.get(round)
+    expect seen.text_at("status") == "open" and seen.int_at("opening_offer_cents") == 1_000
+    expect not seen.contains("budget") and not ann.client.get("{band}/rounds").contains("budget")
+    expect sign_up("dee").client.get(round).status() == 404
+  })
+}
+
+test "terms that make no sense are refused" {
+  with_server(() => {
+    Cast { cora, band, .. } = register_valley()
+    for (right, wrong, field) in [
+      (`[1,2]`, `[]`, "keep_channels"),
+      (`"step_cents":100`, `"step_cents":0`, "step_cents"),
+      (`987654`, `-1`, "budget_cents"),
+      (`"closes_at":"2027`, `"closes_at":"2026`, "closes_at"),
+    ] {
+      reply = cora.client.post("{band}/rounds", round_json().replace(right, wrong))
+      expect reply.status() == 400 and reply.text_at("field") == field
+    }
+  })
+}
+
+test "a running round holds its band until it's canceled" {
+  with_server(() => {
+    cast = register_valley()
+    Cast { cora, ann, bo, band } = cast
+    round = cast.open_round()
+    expect_refusal(cora.client.put(band, band_json(bo, ann)), 409, "round_running")
+    expect_refusal(cora.client.post("{band}/rounds", round_json()), 409, "round_running")
+
+    expect cora.client.post("{round}/cancel", "").text_at("status") == "canceled"
+    expect_refusal(cora.client.post("{round}/cancel", ""), 409, "round_over")
+    expect cora.client.put(band, band_json(bo, ann)).status() == 200
+    _ = cast.open_round()
+    listed = ann.client.get("{band}/rounds")
+    expect listed.text_at("rounds.0.status") == "open"
+      and listed.text_at("rounds.1.status") == "canceled"
+  })
+}
+
+test "of two rounds that are opened at once, only one runs" {
+  with_server(() => {
+    Cast { cora, band, .. } = register_valley()
+    body = round_json()
+    statuses = simulate(
+      only: [],
+      () => tasks.map_index(2, _ => cora.client.post("{band}/rounds", body).status()),
+    )
+    expect statuses.sorted() == [201, 409]
+  })
+}
+
 // ## Every route
 
 // A customer is a band's coordinator along with its operators.
 fn set_up_customer(name: Str) -> Customer {
-  Cast { cora, ann, bo, band } = register_valley(name)
+  cast = register_valley(name)
+  Cast { cora, ann, bo, band } = cast
   revised =
     band_json(ann, bo).replace("Valley", "{name} valley").replace(`"same"}]`, `"neighboring"}]`)
   _ = cora.client.post("/bands", revised)
   _ = cora.client.put(band, revised)
+  _ = cora.client.post("{cast.open_round()}/cancel", "")
+  _ = cast.open_round()
   Customer { people: [cora.client, ann.client] }
 }
 

@@ -49,11 +49,18 @@ pub fn clique(size: Size, channels: Channel) -> Network {
   network_of(List.filled(size, channels_up_to(channels)), conflicts)
 }
 
-pub fn channels_up_to(last: Channel) -> List<Channel> { List<Channel>.filled_by(last, at => at + 1) }
+pub fn channels_up_to(last: Channel) -> List<Channel> {
+  List<Channel>.filled_by(last, at => at + 1)
+}
 
 // Returns a network that's known to fit in channels 1 to `channels`, since its conflicts are drawn
 // to agree with a hidden plan.
-pub fn planted_network(edit rng: random.Rng, size: Size, pairs: Size, channels: Channel) -> Network {
+pub fn planted_network(
+  edit rng: random.Rng,
+  size: Size,
+  pairs: Size,
+  channels: Channel,
+) -> Network {
   hidden = List.filled_by(size, _ => rng.below(channels))
   var conflicts = List<(Size, Size, Reach)>()
   while conflicts.size < pairs {

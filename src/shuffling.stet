@@ -34,7 +34,9 @@ fn lightest_channel(plan: Plan, link: Size, weights: [Int], edit rng: random.Rng
   var in_the_way = [0; max_channel + 2]
   for rival in plan.puzzle.rivals[link] {
     held = plan.channels[rival.link] else continue
-    for channel in (held - rival.spread)..=(held + rival.spread) { in_the_way[channel] += weights[rival.link] }
+    for channel in (held - rival.spread)..=(held + rival.spread) {
+      in_the_way[channel] += weights[rival.link]
+    }
   }
 
   plan.puzzle.choices[link].min_by(channel => (in_the_way[channel], rng.next()))

@@ -2,8 +2,10 @@
 import server/saved_state { Tx }
 import server/store
 import ./network { Network }
+import ./terms { Terms }
 
 pub const max_bands_per_coordinator = 100
+pub const max_rounds_per_band = 1_000
 
 pub type BandName = Text where 1 <= it.char_count() <= 200
 
@@ -22,10 +24,36 @@ pub BandIndexes is store.Indexes<Text, Band> {
   }
 }
 
-pub type State { pub bands: store.Table<Text, Band, store.InMemory, BandIndexes> = store.Table() }
+pub type Stage = open | canceled
+
+pub data Round { terms: Terms, closes_at: Moment, stage: Stage }
+
+// A band's id, and the round's.
+pub type RoundKey = (Text, Text)
+
+pub fn Round.is_running(self) -> Bool { @stage is :open }
+
+pub data RoundIndexes { running_in_band: store.Index<Text> }
+
+pub RoundIndexes is store.Indexes<RoundKey, Round> {
+  fn add_keys(edit self, key: RoundKey, round: Round) {
+    if round.is_running() { @running_in_band.add_unique(key.0) }
+  }
+}
+
+pub type State {
+  pub bands: store.Table<Text, Band, store.InMemory, BandIndexes> = store.Table(),
+  pub rounds: store.Table<RoundKey, Round, store.InMemory, RoundIndexes> = store.Table(),
+}
+
 pub State is store.Tables
 
 pub const database = saved_state.Database<State>.new()
+
+pub fn State.running_round(self, band_id: Str) -> RoundKey? {
+  (key, _) = try @rounds.find(it => it.running_in_band, band_id)
+  key
+}
 
 pub State is saved_state.Stored {
   keeps_members = true
@@ -33,10 +61,36 @@ pub State is saved_state.Stored {
   // This runs after every change, whichever route or job made it. If a rule is broken, nothing is
   // saved.
   fn rules(before: State, after: State, edit tx: Tx) {
-    State { bands } = after  // A new table won't compile until it's listed here.
+    State { bands, rounds } = after  // A new table won't compile until it's listed here.
 
-    by_coordinator = bands.all_old_rows(before.bands, band => band.coordinator == tx.user_id)
-      and bands.all_new_values(before.bands, band => band.coordinator, id => id == tx.user_id)
-    tx.guard_rule("only its coordinator can change a band", by_coordinator)
+    bands_ok = bands.all_changes(before.bands, (id, old_band, new_band) => {
+      before.running_round(id) is none and is_coordinators_edit(old_band, new_band, tx.user_id)
+    })
+
+    tx.guard_rule("only its coordinator can change a band, and not while a round runs", bands_ok)
+
+    rounds_ok = rounds.all_changes(before.rounds, ((band_id, _), old_round, new_round) => {
+      is_coordinator = before.bands.get(band_id) is some(band) and band.coordinator == tx.user_id
+      is_next_stage(old_round, new_round, is_coordinator)
+    })
+
+    tx.guard_rule("a round goes through its stages in order, on the same terms", rounds_ok)
+  }
+}
+
+fn is_coordinators_edit(old_band: Band?, new_band: Band?, user_id: Str) -> Bool {
+  band = new_band else return false
+  band.coordinator == user_id
+    and (old_band is none or old_band?.coordinator == some(band.coordinator))
+}
+
+fn is_next_stage(old_round: Round?, new_round: Round?, is_coordinator: Bool) -> Bool {
+  round = new_round else return false
+  earlier = old_round else return is_coordinator and round.stage is :open
+  if round.terms != earlier.terms or round.closes_at != earlier.closes_at { return false }
+
+  match round.stage {
+    :open => false
+    :canceled => is_coordinator and earlier.is_running()
   }
 }

@@ -21,7 +21,9 @@ fn rebuild_from_old_channels(plan: Plan, effort: Int) -> Plan? {
   for link in 0..plan.channels.size { rebuilt.lift(link) }
 
   for link, channel in plan.channels {
-    if channel is not none and old_channel(rebuilt, link) is some(former) { _ = rebuilt.place(link, former) }
+    if channel is not none and old_channel(rebuilt, link) is some(former) {
+      _ = rebuilt.place(link, former)
+    }
   }
 
   for link, channel in plan.channels {

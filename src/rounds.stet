@@ -1,0 +1,91 @@
+// The routes for a band's rounds.
+import error
+import json { Json }
+import server/http { Created, Reply, Request, Response, SignedIn }
+import server/verbs { Verbs }
+import ./access
+import ./band_forms { bad_field }
+import ./network { Channels }
+import ./paging { WantedPage }
+import ./round_views { RoundView }
+import ./state { Round, State, database, max_rounds_per_band }
+import ./terms { Cents, Step, Terms }
+
+pub fn add_routes(edit router: http.Router<Text>) {
+  router.write("POST /bands/:band/rounds", open)
+  router.read("GET /bands/:band/rounds", list)
+  router.read("GET /bands/:band/rounds/:round", show)
+  router.write("POST /bands/:band/rounds/:round/cancel", cancel)
+}
+
+pub fn check_none_running(state: State, band_id: Str) {
+  if state.running_round(band_id) is not none {
+    fail error.conflict("a round is running in this band", code: "round_running")
+  }
+}
+
+data RoundForm is Json {
+  keep_channels: Channels,
+  opening_offer_cents: Cents,
+  step_cents: Step,
+  budget_cents: Cents,
+  closes_at: Moment,
+}
+
+fn open(caller: SignedIn<Text>, request: Request, band: Str, form: RoundForm) -> Response {
+  terms = Terms {
+    kept: form.keep_channels,
+    opening_offer: form.opening_offer_cents,
+    step: form.step_cents,
+    budget: form.budget_cents,
+  }
+
+  database.write(request, caller, (state, tx) => {
+    seat = access.coordinator_seat(state, tx.user_id, band)
+    if form.closes_at <= tx.now { fail bad_field("closes_at", "has already passed") }
+    check_none_running(state, band)
+    if state.rounds.count_under(band) >= max_rounds_per_band {
+      fail error.conflict("this band has had {max_rounds_per_band} rounds", code: "too_many_rounds")
+    }
+
+    id = tx.new_id()
+    round = Round { terms, closes_at: form.closes_at, stage: :open }
+    state.rounds.insert((band, id), round)
+    Created(round_views.summary(seat, id, round)).respond()
+  })
+}
+
+fn cancel(caller: SignedIn<Text>, request: Request, band: Str, round: Str) -> Response {
+  database.write(request, caller, (state, tx) => {
+    seat = access.coordinator_seat(state, tx.user_id, band)
+    var found = error.found(state.rounds.get((band, round)))
+    if not found.is_running() {
+      fail error.conflict("this round is already over", code: "round_over")
+    }
+
+    found.stage = :canceled
+    state.rounds.put((band, round), found)
+    http.json_of(200, round_views.summary(seat, round, found))
+  })
+}
+
+data RoundList { rounds: List<RoundView>, next: Text? }
+RoundList is Json { writes_null = true }
+
+// Lists the newest round first.
+fn list(caller: SignedIn<Text>, request: Request, band: Str, wanted: WantedPage) -> RoundList {
+  database.read(request, state => {
+    seat = access.seat(state, caller.id, band)
+    rows = state.rounds.all().under(band).reversed()
+    page =
+      rows.page(wanted.from, wanted.limit, ((_, id), round) => round_views.summary(seat, id, round))
+    RoundList { rounds: page.items, next: page.next }
+  })
+}
+
+fn show(caller: SignedIn<Text>, request: Request, band: Str, round: Str) -> RoundView {
+  database.read(request, state => {
+    seat = access.seat(state, caller.id, band)
+    round_views.summary(seat, round, error.found(state.rounds.get((band, round))))
+  })
+}
