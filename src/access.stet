@@ -1,9 +1,12 @@
 // Who may see and do what. Handlers find rows only through these functions.
 //
-// A band's coordinator sees all of it, and an operator sees only its own links. Anyone else gets
-// 404, as if the band didn't exist.
+// A band's coordinator sees all of it but the offers, and an operator sees only its own links.
+// Anyone else gets 404, as if the band didn't exist.
 import error
-import ./state { Band, State }
+import server/http
+import server/private_rows { Private }
+import ./network { Link }
+import ./state { Band, Offer, State }
 
 // A band as one of its parties may use it.
 pub check Seat { pub readonly band: Band, user_id: Text }
@@ -28,3 +31,17 @@ pub fn coordinator_seat(state: State, user_id: Str, band_id: Str) -> Seat {
 pub fn Seat.is_coordinator(self) -> Bool { @band.coordinator == @user_id }
 
 pub fn Seat.sees_links_of(self, operator: Str) -> Bool { @is_coordinator() or operator == @user_id }
+
+// Fails with 404 unless the user operates a link of that name, even if it's the coordinator.
+pub fn Seat.own_link(self, name: Str) -> Link {
+  error.found(
+    @band.network.links.first_where(link => link.name == name and link.operator == @user_id)
+  )
+}
+
+// This is the only way for a route to look inside an offer.
+pub fn read_offer(caller: http.SignedIn<Text>, stored: Private<Offer>) -> Offer? {
+  claim (result is not none) == (stored.owner == caller.id)
+
+  stored.read(private_rows.read_as(caller.id))
+}

@@ -8,16 +8,23 @@ import server/auth
 import server/config
 import server/http
 import server/members
+import server/private_rows
 import server/saved_state
+import ./access
 import ./accounts
 import ./bands
+import ./offers
 import ./rounds
 import ./state { database }
+
+// A sealed price is only read for the operator who sealed it.
+claim never uses private_rows.read_as except [access.read_offer]
 
 fn add_routes(edit router: http.Router<Text>) {
   accounts.add_routes(edit router)
   bands.add_routes(edit router)
   rounds.add_routes(edit router)
+  offers.add_routes(edit router)
   router.health("/healthz", () => true)
 }
 

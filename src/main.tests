@@ -3,7 +3,8 @@ import json
 import tasks
 import server/access_test { Customer }
 import server/request_search
-import server/scenarios { Reply, TestClient, anonymous, as_user, kill, start }
+import server/scenarios { Reply, TestClient, anonymous, as_user, kill, start, wait }
+import server/two_worlds
 
 with scenarios
 
@@ -200,18 +201,95 @@ test "of two rounds that are opened at once, only one runs" {
   })
 }
 
+// ## Offers
+
+fn Person.offer(self, round: Str, link: Str, price: Int) -> Reply {
+  @client.put("{round}/offers/{link}", json.object().put("price_cents", price).finish())
+}
+
+test "an operator seals, changes and withdraws offers for its own links" {
+  with_server(() => {
+    cast = register_valley()
+    Cast { cora, ann, bo, .. } = cast
+    round = cast.open_round()
+    for (link, price) in [("harbor", 300), ("mill", 400), ("mill", 450)] {
+      expect bo.offer(round, link, price).status() == 200
+    }
+
+    expect bo.offer(round, "mill", -1).status() == 400
+    expect bo.client.delete("{round}/offers/harbor").status() == 204
+    expect bo.client.delete("{round}/offers/harbor").status() == 404
+    for other in [ann, cora] {
+      expect other.offer(round, "mill", 1).status() == 404
+      expect other.client.delete("{round}/offers/mill").status() == 404
+      expect other.client.get("{round}/offers").body == `{"offers":[]}`
+    }
+
+    expect bo.client.get("{round}/offers").body == `{"offers":[{"link":"mill","price_cents":450}]}`
+  })
+}
+
+test "offers are fixed from the closing time on" {
+  with_server(() => {
+    cast = register_valley()
+    round = cast.open_round()
+    wait(59m)
+    expect cast.bo.offer(round, "mill", 400).status() == 200
+    wait(1m)
+    expect_refusal(cast.bo.offer(round, "mill", 1), 409, "round_closed")
+    expect_refusal(cast.bo.client.delete("{round}/offers/mill"), 409, "round_closed")
+  })
+}
+
+test "a link's new operator can't read the offers of its last one" {
+  with_server(() => {
+    cast = register_valley()
+    Cast { cora, ann, bo, band } = cast
+    round = cast.open_round()
+    _ = ann.offer(round, "ridge", 400)
+    _ = cora.client.post("{round}/cancel", "")
+    expect cora.client.put(band, band_json(bo, ann)).status() == 200
+    expect bo.client.get("{round}/offers").int_at("offers.size") == 0
+  })
+}
+
+test "while a round is open, nobody else can tell that Ann has made an offer" {
+  set_time_limit(5m)
+  two_worlds.run(with_server, worlds => {
+    cast = register_valley()
+    round = cast.open_round()
+    _ = worlds.secretly(
+      owner: cast.ann.client,
+      outsiders: [cast.cora.client, cast.bo.client, anonymous()],
+      () => cast.ann.offer(round, "ridge", 400),
+    )
+
+    for outsider in [cast.cora.client, cast.bo.client, anonymous()] {
+      _ = outsider.put(cast.band, band_json(cast.bo, cast.ann))
+    }
+  })
+}
+
 // ## Every route
 
 // A customer is a band's coordinator along with its operators.
 fn set_up_customer(name: Str) -> Customer {
   cast = register_valley(name)
-  Cast { cora, ann, bo, band } = cast
-  revised =
-    band_json(ann, bo).replace("Valley", "{name} valley").replace(`"same"}]`, `"neighboring"}]`)
-  _ = cora.client.post("/bands", revised)
-  _ = cora.client.put(band, revised)
-  _ = cora.client.post("{cast.open_round()}/cancel", "")
-  _ = cast.open_round()
+  Cast { cora, ann, band, .. } = cast
+
+  // The coordinator gets a link too, so that each person has an offer to be shown.
+  revised = band_json(cora, ann)
+    .replace("Valley", "{name} valley")
+    .replace("ridge", "{name}-ridge")
+    .replace("harbor", "{name}-harbor")
+    .replace(`"same"}]`, `"neighboring"}]`)
+  expect cora.client.post("/bands", revised).status() == 201
+  expect cora.client.put(band, revised).status() == 200
+  expect cora.client.post("{cast.open_round()}/cancel", "").status() == 200
+
+  round = cast.open_round()
+  expect cora.offer(round, "{name}-ridge", 400).status() == 200
+  expect ann.offer(round, "{name}-harbor", 300).status() == 200
   Customer { people: [cora.client, ann.client] }
 }
 

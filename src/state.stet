@@ -1,8 +1,9 @@
 // The stored data, and the rules that every change to it follows.
+import server/private_rows { Private }
 import server/saved_state { Tx }
 import server/store
 import ./network { Network }
-import ./terms { Terms }
+import ./terms { Cents, Terms }
 
 pub const max_bands_per_coordinator = 100
 pub const max_rounds_per_band = 1_000
@@ -33,6 +34,9 @@ pub type RoundKey = (Text, Text)
 
 pub fn Round.is_running(self) -> Bool { @stage is :open }
 
+// The time counts too, since the stage may change late.
+pub fn Round.takes_offers(self, now: Moment) -> Bool { @stage is :open and now < @closes_at }
+
 pub data RoundIndexes { running_in_band: store.Index<Text> }
 
 pub RoundIndexes is store.Indexes<RoundKey, Round> {
@@ -41,9 +45,16 @@ pub RoundIndexes is store.Indexes<RoundKey, Round> {
   }
 }
 
+// The lowest price at which an operator would shut a link down.
+pub data Offer { price: Cents }
+
+// A band's id, the round's, and the link's name.
+pub type OfferKey = (Text, Text, Text)
+
 pub type State {
   pub bands: store.Table<Text, Band, store.InMemory, BandIndexes> = store.Table(),
   pub rounds: store.Table<RoundKey, Round, store.InMemory, RoundIndexes> = store.Table(),
+  pub offers: store.Table<OfferKey, Private<Offer>> = store.Table(),
 }
 
 pub State is store.Tables
@@ -61,7 +72,7 @@ pub State is saved_state.Stored {
   // This runs after every change, whichever route or job made it. If a rule is broken, nothing is
   // saved.
   fn rules(before: State, after: State, edit tx: Tx) {
-    State { bands, rounds } = after  // A new table won't compile until it's listed here.
+    State { bands, rounds, offers } = after  // A new table won't compile until it's listed here.
 
     bands_ok = bands.all_changes(before.bands, (id, old_band, new_band) => {
       before.running_round(id) is none and is_coordinators_edit(old_band, new_band, tx.user_id)
@@ -75,6 +86,24 @@ pub State is saved_state.Stored {
     })
 
     tx.guard_rule("a round goes through its stages in order, on the same terms", rounds_ok)
+
+    by_operator = offers.all_changes(before.offers, ((band_id, _, name), _, offer) => {
+      before.bands.get(band_id) is some(band)
+        and band.network.links.any(link => link.name == name and link.operator == tx.user_id)
+        and (offer is none or offer?.owner == some(tx.user_id))
+    })
+
+    kept_by_operator = tx.keeps_rule("only a link's operator can change its offer", by_operator)
+    proved require kept_by_operator
+
+    in_time = offers.all_changes(before.offers, ((band_id, round_id, _), _, _) => {
+      before.rounds.get((band_id, round_id)) is some(round)
+        and round.stage is :open
+        and tx.now < round.closes_at
+    })
+
+    kept_in_time = tx.keeps_rule("offers can't change once a round has closed", in_time)
+    proved require kept_in_time
   }
 }
 

@@ -1,17 +1,23 @@
 // These tests break each rule in `State.rules` on purpose. The routes never do, so nothing else
 // would notice if a rule were weakened or removed.
-import ./terms { Cents }
+import ./samples
 
 // Returns whether the rules let `user_id` make this edit.
-fn allows(before: State, user_id: Str, make_edit: fn(edit State)) -> Bool {
-  var after = copy before, tx = saved_state.fake_tx(user_id, Moment.epoch())
+fn allows(
+  before: State,
+  user_id: Str,
+  make_edit: fn(edit State),
+  now: Moment = Moment.epoch(),
+) -> Bool {
+  var after = copy before, tx = saved_state.fake_tx(user_id, now)
   make_edit(edit after)
   saved_state.run_rules(before, after, edit tx)
   tx.broken_rule is none
 }
 
+// Ann operates both of its links, which interfere.
 fn coras_band(name: BandName) -> Band {
-  Band { name, coordinator: "cora", network: Frozen.of(Network { links: [], conflicts: [] }) }
+  Band { name, coordinator: "cora", network: Frozen.of(samples.clique(2, 2)) }
 }
 
 test "only its coordinator can change a band" {
@@ -63,4 +69,24 @@ test "a round's terms are fixed, and it can't be reopened or removed" {
   )
   expect not allows(state_at(:canceled), "cora", it => it.rounds.put(key, round_at(:open)))
   expect not allows(state_at(:canceled), "cora", it => it.rounds.remove(key))
+}
+
+fn seal(edit state: State, link: Str, owner: Str, price: Cents) {
+  state.offers.put(("b", "r", link), Private(owner, Offer { price }))
+}
+
+test "only a link's operator can change its offer" {
+  var state = state_at(:open)
+  seal(edit state, "link-0", "ann", 50)
+  expect allows(state, "ann", it => seal(edit it, "link-0", "ann", 60))
+  expect not allows(state, "ann", it => seal(edit it, "link-0", "cora", 60))
+  expect not allows(state, "ann", it => seal(edit it, "link-9", "ann", 60))
+  expect not allows(state, "cora", it => seal(edit it, "link-1", "cora", 60))
+  expect not allows(state, "cora", it => it.offers.remove(("b", "r", "link-0")))
+}
+
+test "offers can't change once a round has closed" {
+  expect allows(state_at(:open), "ann", it => seal(edit it, "link-0", "ann", 5), closing_time - 1ms)
+  expect not allows(state_at(:open), "ann", it => seal(edit it, "link-0", "ann", 5), closing_time)
+  expect not allows(state_at(:canceled), "ann", it => seal(edit it, "link-0", "ann", 5))
 }

@@ -1,0 +1,78 @@
+// The routes for sealed offers.
+import error
+import json { Json }
+import server/http { Request, Response, SignedIn }
+import server/private_rows { Private }
+import server/saved_state { Tx }
+import server/verbs { Verbs }
+import ./access
+import ./state { Offer, State, database }
+import ./terms { Cents }
+
+pub fn add_routes(edit router: http.Router<Text>) {
+  router.read("GET /bands/:band/rounds/:round/offers", list)
+  router.write("PUT /bands/:band/rounds/:round/offers/:link", seal)
+  router.write("DELETE /bands/:band/rounds/:round/offers/:link", withdraw)
+}
+
+data OfferForm is Json { price_cents: Cents }
+data OfferView is Json { link: Text, price_cents: Cents }
+
+fn seal(
+  caller: SignedIn<Text>,
+  request: Request,
+  band: Str,
+  round: Str,
+  link: Str,
+  form: OfferForm,
+) -> Response {
+  database.write(request, caller, (state, tx) => {
+    check_may_offer(state, tx, band, round, link)
+    state.offers.put((band, round, link), Private(tx.user_id, Offer { price: form.price_cents }))
+    http.json_of(200, OfferView { link, price_cents: form.price_cents })
+  })
+}
+
+fn withdraw(
+  caller: SignedIn<Text>,
+  request: Request,
+  band: Str,
+  round: Str,
+  link: Str,
+) -> Response {
+  database.write(request, caller, (state, tx) => {
+    check_may_offer(state, tx, band, round, link)
+    if not state.offers.has((band, round, link)) { fail error.not_found() }
+    state.offers.remove((band, round, link))
+    http.empty(204)
+  })
+}
+
+fn check_may_offer(state: State, tx: Tx, band_id: Str, round_id: Str, link_name: Str) {
+  link = access.seat(state, tx.user_id, band_id).own_link(link_name)
+  if not error.found(state.rounds.get((band_id, round_id))).takes_offers(tx.now) {
+    fail error.conflict("this round no longer takes offers", code: "round_closed")
+  }
+
+  if link.channel is none {
+    fail error.conflict("this link has been shut down", code: "link_shut_down")
+  }
+}
+
+data OfferList is Json { offers: List<OfferView> }
+
+// Lists the caller's own offers.
+fn list(caller: SignedIn<Text>, request: Request, band: Str, round: Str) -> OfferList {
+  database.read(request, state => {
+    _ = access.seat(state, caller.id, band)
+    if not state.rounds.has((band, round)) { fail error.not_found() }
+
+    var offers = List<OfferView>()
+    for row in state.offers.all().under((band, round)) {
+      offer = access.read_offer(caller, row.value()) else continue
+      offers.push(OfferView { link: row.key().2, price_cents: offer.price })
+    }
+
+    OfferList { offers }
+  })
+}
