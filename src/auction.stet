@@ -4,6 +4,7 @@
 // a search for each pair of links. But retuning a link never makes room for another. So this tries
 // each link once, when its owner refuses, and only if it doesn't fit then looks back for the offer
 // at which it stopped fitting. model.tests has the step-by-step version, which this has to match.
+import json { Json }
 import ./network { Channel, Network }
 import ./plan { Plan, Puzzle }
 import ./search { fit }
@@ -18,6 +19,7 @@ pub type Fate = kept(Channel) | bought(Purchase) | off_air
 
 // The first two are about the links that aren't for sale at the opening offer.
 pub type Failure = no_room | search_gave_up | over_budget
+pub Failure is Json
 
 // A round that clears has a fate for each of the network's links.
 pub type Outcome = cleared(List<Fate>) | failed(Failure)

@@ -13,18 +13,25 @@ import server/saved_state
 import ./access
 import ./accounts
 import ./bands
+import ./closing
 import ./offers
 import ./rounds
 import ./state { database }
 
-// A sealed price is only read for the operator who sealed it.
-claim never uses private_rows.read_as except [access.read_offer]
+// A sealed price is only read for the operator who sealed it, for the auction, and for the rule
+// that checks the auction's payments.
+claim never uses private_rows.read_as except [
+  access.read_offer,
+  closing.run_auction,
+  state.State.rules,
+]
 
 fn add_routes(edit router: http.Router<Text>) {
   accounts.add_routes(edit router)
   bands.add_routes(edit router)
   rounds.add_routes(edit router)
   offers.add_routes(edit router)
+  closing.add_work(edit router)
   router.health("/healthz", () => true)
 }
 

@@ -1,6 +1,8 @@
 // These tests run the real server on a simulated network, disk and clock.
 import json
+import sim
 import tasks
+import time
 import server/access_test { Customer }
 import server/request_search
 import server/scenarios { Reply, TestClient, anonymous, as_user, kill, start, wait }
@@ -267,6 +269,101 @@ test "while a round is open, nobody else can tell that Ann has made an offer" {
     for outsider in [cast.cora.client, cast.bo.client, anonymous()] {
       _ = outsider.put(cast.band, band_json(cast.bo, cast.ann))
     }
+  })
+}
+
+// ## Closing
+
+// Ridge isn't for sale. Mill's owner refuses 600, and then there's no room for harbor.
+fn Cast.round_with_offers(self, budget: Int = 987_654) -> Text {
+  round = @open_round(budget)
+  expect @bo.offer(round, "mill", 650).status() == 200
+  expect @bo.offer(round, "harbor", 217).status() == 200
+  round
+}
+
+fn Cast.channels(self) -> List<Text> {
+  band = @cora.client.get(@band)
+  List.filled_by(3, at => band.json_at("links.{at}.channel"))
+}
+
+const until_closed = 1h + 10s
+
+test "at closing, the band gets its new plan, and a link that was bought stays off the air" {
+  with_server(() => {
+    cast = register_valley()
+    round = cast.round_with_offers(budget: 600)
+    wait(until_closed)
+    expect cast.ann.client.get(round).text_at("status") == "cleared"
+    expect cast.channels() == ["1", "null", "2"]
+    expect_refusal(cast.cora.client.post("{round}/cancel", ""), 409, "round_over")
+
+    second = cast.open_round(budget: 0)
+    expect_refusal(cast.bo.offer(second, "harbor", 1), 409, "link_shut_down")
+    wait(until_closed)
+    expect cast.ann.client.get(second).text_at("status") == "cleared"
+    expect cast.channels() == ["1", "null", "2"]
+  })
+}
+
+test "a round that fails changes nothing, and its offers don't carry over" {
+  with_server(() => {
+    cast = register_valley()
+    band_before = cast.cora.client.get(cast.band).body
+    over_budget = cast.round_with_offers(budget: 599)
+    wait(until_closed)
+    no_offers = cast.open_round()
+    wait(until_closed)
+
+    for (round, failure) in [(over_budget, "over_budget"), (no_offers, "no_room")] {
+      seen = cast.cora.client.get(round)
+      expect seen.text_at("status") == "failed" and seen.text_at("failure") == failure
+    }
+
+    expect cast.cora.client.get(cast.band).body == band_before
+  })
+}
+
+test "a round that was due while the server was down closes when it's back" {
+  with_server(() => {
+    cast = register_valley()
+    _ = cast.round_with_offers()
+    kill()
+    wait(3h)
+    start([])
+    wait(10s)
+    expect cast.channels() == ["1", "null", "2"]
+  })
+}
+
+test "whatever fails as a round closes, it ends up cleared" {
+  with_server(() => {
+    cast = register_valley()
+    round = cast.round_with_offers()
+    wait(59m)
+    simulate(() => wait(2m))
+    wait(30m)
+    expect cast.cora.client.get(round).text_at("status") == "cleared"
+    expect cast.channels() == ["1", "null", "2"]
+  })
+}
+
+test "a cancel that races with closing either stops the whole round or is refused" {
+  with_server(() => {
+    cast = register_valley()
+    round = cast.round_with_offers()
+    closes_at =
+      time.parse(cast.cora.client.get(round).text_at("closes_at")) else panic("that's a time")
+    wait(closes_at - Clock.now() - 1s)
+    canceled = simulate(only: [], () => {
+      wait(995ms + 1ms * Sim.below(20))
+      cast.cora.client.post("{round}/cancel", "")
+    })
+
+    wait(1m)
+    ending = (canceled.status(), cast.cora.client.get(round).text_at("status"), cast.channels())
+    expect ending == (200, "canceled", ["1", "2", "3"])
+      or ending == (409, "cleared", ["1", "null", "2"])
   })
 }
 

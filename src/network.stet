@@ -28,6 +28,18 @@ pub data Conflict { first: Size, second: Size, reach: Reach } where first != sec
 pub data Network { links: List<Link>, conflicts: List<Conflict> }
   where every conflict in conflicts { conflict.first < links.size and conflict.second < links.size }
 
+// Returns this network with each link on the channel at its position in `channels`.
+pub fn Network.with_channels(self, channels: [Channel?]) -> Network {
+  require channels.size == @links.size
+  claim result.conflicts == @conflicts and result.links.size == @links.size
+  claim every at in 0..@links.size {
+    result.links[at] == Link { ..@links[at], channel: channels[at] }
+  }
+
+  links = List.filled_by(@links.size, at => Link { ..@links[at], channel: channels[at] })
+  Network { links, conflicts: @conflicts }
+}
+
 // What a channel plan has to satisfy. `channels` has an entry for each link, which is none for one
 // that's off the air, and `kept` is the channels that stay in use.
 pub spec fn Network.allows(self, kept: [Channel], channels: [Channel?]) -> Bool {

@@ -1,15 +1,17 @@
 // What a band's parties are shown of its rounds.
 import json { Json }
 import ./access { Seat }
+import ./auction { Failure }
 import ./network { Channel }
 import ./state { Round }
 import ./terms { Cents }
 
-pub type Status = open | canceled
+pub type Status = open | closing | canceled | failed | cleared
 
 pub data RoundView is Json {
   id: Text,
   status: Status,
+  failure: Failure?,
   closes_at: Moment,
   keep_channels: List<Channel>,
   opening_offer_cents: Cents,
@@ -20,12 +22,16 @@ pub data RoundView is Json {
 pub fn summary(seat: Seat, id: Str, round: Round) -> RoundView {
   status: Status = match round.stage {
     :open => :open
+    :closing => :closing
     :canceled => :canceled
+    :failed(_) => :failed
+    :cleared(_) => :cleared
   }
 
   RoundView {
     id,
     status,
+    failure: if round.stage is :failed(failure) { failure } else { none },
     closes_at: round.closes_at,
     keep_channels: round.terms.kept,
     opening_offer_cents: round.terms.opening_offer,

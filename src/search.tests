@@ -1,6 +1,5 @@
 import random
 import ./model
-import ./network { Network }
 import ./plan { Puzzle }
 import ./samples { channels_up_to, clique, network_of }
 

@@ -2,7 +2,8 @@
 import server/private_rows { Private }
 import server/saved_state { Tx }
 import server/store
-import ./network { Network }
+import ./auction { Failure, Fate }
+import ./network { Channel, LinkName, Network }
 import ./terms { Cents, Terms }
 
 pub const max_bands_per_coordinator = 100
@@ -25,23 +26,29 @@ pub BandIndexes is store.Indexes<Text, Band> {
   }
 }
 
-pub type Stage = open | canceled
+// What a round did to one link. It outlasts any later revision of the band.
+pub data Settlement { link: LinkName, operator: Text, old_channel: Channel?, fate: Fate }
+
+// A round is `closing` from its closing time until its auction has been run. One that has cleared
+// has a settlement for each of the band's links, in their order.
+pub type Stage = open | closing | canceled | failed(Failure) | cleared(Frozen<List<Settlement>>)
 
 pub data Round { terms: Terms, closes_at: Moment, stage: Stage }
 
 // A band's id, and the round's.
 pub type RoundKey = (Text, Text)
 
-pub fn Round.is_running(self) -> Bool { @stage is :open }
+pub fn Round.is_running(self) -> Bool { @stage is :open | :closing }
 
 // The time counts too, since the stage may change late.
 pub fn Round.takes_offers(self, now: Moment) -> Bool { @stage is :open and now < @closes_at }
 
-pub data RoundIndexes { running_in_band: store.Index<Text> }
+pub data RoundIndexes { running_in_band: store.Index<Text>, closes: store.Due }
 
 pub RoundIndexes is store.Indexes<RoundKey, Round> {
   fn add_keys(edit self, key: RoundKey, round: Round) {
     if round.is_running() { @running_in_band.add_unique(key.0) }
+    if round.stage is :open { @closes.add(round.closes_at) }
   }
 }
 
@@ -66,8 +73,16 @@ pub fn State.running_round(self, band_id: Str) -> RoundKey? {
   key
 }
 
+// For a key that the server itself stored.
+pub fn State.round_in_band(self, key: RoundKey) -> (Band, Round) {
+  band = @bands.get(key.0) else panic("a band is never removed")
+  round = @rounds.get(key) else panic("a round is never removed")
+  (band, round)
+}
+
 pub State is saved_state.Stored {
   keeps_members = true
+  keeps_jobs = true
 
   // This runs after every change, whichever route or job made it. If a rule is broken, nothing is
   // saved.
@@ -75,17 +90,45 @@ pub State is saved_state.Stored {
     State { bands, rounds, offers } = after  // A new table won't compile until it's listed here.
 
     bands_ok = bands.all_changes(before.bands, (id, old_band, new_band) => {
-      before.running_round(id) is none and is_coordinators_edit(old_band, new_band, tx.user_id)
+      match before.running_round(id) {
+        none => is_coordinators_edit(old_band, new_band, tx.user_id)
+        some(key) => rounds.get(key)?.stage is some(:cleared(_))
+      }
     })
 
-    tx.guard_rule("only its coordinator can change a band, and not while a round runs", bands_ok)
+    tx.guard_rule(
+      "a band is changed only by a round that clears, or between rounds by its coordinator",
+      bands_ok,
+    )
 
     rounds_ok = rounds.all_changes(before.rounds, ((band_id, _), old_round, new_round) => {
       is_coordinator = before.bands.get(band_id) is some(band) and band.coordinator == tx.user_id
-      is_next_stage(old_round, new_round, is_coordinator)
+      is_next_stage(old_round, new_round, is_coordinator, tx.now)
     })
 
     tx.guard_rule("a round goes through its stages in order, on the same terms", rounds_ok)
+
+    // `auction.clear` is proved to keep these for the prices that it's given. This tests what's
+    // saved against the stored offers.
+    results_ok = rounds.all_changes(before.rounds, (key, _, new_round) => {
+      round = new_round else return true
+      :cleared(settlements) = round.stage else return true
+      pays_sealed_prices = settlements.value.all(settled => {
+        :bought(purchase) = settled.fate else return true
+        stored = offers.get((key.0, key.1, settled.link)) else return false
+        stored.read(private_rows.read_as(settled.operator)) is some(offer)
+          and purchase.payment >= offer.price
+      })
+
+      pays_sealed_prices
+        and settlements.value.sum(settled => settled.fate.payment()) <= round.terms.budget
+        and is_new_plan(before.bands.get(key.0), bands.get(key.0), settlements.value)
+    })
+
+    tx.guard_rule(
+      "a round that clears pays each price within budget, and installs its plan",
+      results_ok,
+    )
 
     by_operator = offers.all_changes(before.offers, ((band_id, _, name), _, offer) => {
       before.bands.get(band_id) is some(band)
@@ -113,13 +156,22 @@ fn is_coordinators_edit(old_band: Band?, new_band: Band?, user_id: Str) -> Bool 
     and (old_band is none or old_band?.coordinator == some(band.coordinator))
 }
 
-fn is_next_stage(old_round: Round?, new_round: Round?, is_coordinator: Bool) -> Bool {
+fn is_next_stage(old_round: Round?, new_round: Round?, is_coordinator: Bool, now: Moment) -> Bool {
   round = new_round else return false
   earlier = old_round else return is_coordinator and round.stage is :open
   if round.terms != earlier.terms or round.closes_at != earlier.closes_at { return false }
 
   match round.stage {
     :open => false
+    :closing => earlier.stage is :open and now >= round.closes_at
+    :failed(_) | :cleared(_) => earlier.stage is :closing
     :canceled => is_coordinator and earlier.is_running()
   }
+}
+
+fn is_new_plan(old_band: Band?, new_band: Band?, settlements: [Settlement]) -> Bool {
+  band = old_band else return false
+  if settlements.size != band.network.links.size { return false }
+  network = band.network.value.with_channels(settlements.map(settled => settled.fate.channel()))
+  new_band == some(Band { ..band, network: Frozen.of(network) })
 }

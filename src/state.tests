@@ -1,5 +1,6 @@
 // These tests break each rule in `State.rules` on purpose. The routes never do, so nothing else
 // would notice if a rule were weakened or removed.
+import ./auction { Purchase }
 import ./samples
 
 // Returns whether the rules let `user_id` make this edit.
@@ -89,4 +90,72 @@ test "offers can't change once a round has closed" {
   expect allows(state_at(:open), "ann", it => seal(edit it, "link-0", "ann", 5), closing_time - 1ms)
   expect not allows(state_at(:open), "ann", it => seal(edit it, "link-0", "ann", 5), closing_time)
   expect not allows(state_at(:canceled), "ann", it => seal(edit it, "link-0", "ann", 5))
+}
+
+test "a round closes on time, and only then gets a result, which is final" {
+  expect allows(state_at(:open), "", it => it.rounds.put(key, round_at(:closing)), closing_time)
+  expect not allows(
+    state_at(:open),
+    "",
+    it => it.rounds.put(key, round_at(:closing)),
+    closing_time - 1ms,
+  )
+
+  failed = round_at(:failed(:over_budget))
+  expect allows(state_at(:closing), "", it => it.rounds.put(key, failed))
+  for stage in [Stage.open, :canceled, :failed(:no_room)] {
+    expect not allows(state_at(stage), "", it => it.rounds.put(key, failed))
+  }
+
+  expect not allows(
+    state_at(:failed(:no_room)),
+    "cora",
+    it => it.rounds.put(key, round_at(:canceled)),
+  )
+}
+
+fn install(edit state: State, channels: [Channel?]) {
+  band = coras_band("Valley")
+  state.bands.put("b", Band {
+    ..band,
+    network: Frozen.of(band.network.value.with_channels(channels)),
+  })
+}
+
+// Keeps link-0 on channel 1, and buys link-1.
+fn buy_second_link(edit state: State, payment: Cents) {
+  settlements: List<Settlement> = [
+    Settlement { link: "link-0", operator: "ann", old_channel: 1, fate: :kept(1) },
+    Settlement {
+      link: "link-1",
+      operator: "ann",
+      old_channel: 1,
+      fate: :bought(Purchase { payment, search_gave_up: false }),
+    },
+  ]
+
+  state.rounds.put(key, round_at(:cleared(Frozen.of(settlements))))
+  install(edit state, [1, none])
+}
+
+test "a result has to pay each sealed price, keep to the budget and install its own plan" {
+  var state = state_at(:closing)
+  expect not allows(state, "", it => buy_second_link(edit it, 50))
+
+  seal(edit state, "link-1", "ann", 50)
+  for (payment, is_allowed) in [(49, false), (50, true), (100, true), (101, false)] {
+    expect allows(state, "", it => buy_second_link(edit it, payment)) == is_allowed
+  }
+
+  expect not allows(state, "", it => {
+    buy_second_link(edit it, 50)
+    install(edit it, [2, none])
+  })
+}
+
+test "a round that fails can't change its band" {
+  expect not allows(state_at(:closing), "", it => {
+    it.rounds.put(key, round_at(:failed(:over_budget)))
+    install(edit it, [1, none])
+  })
 }
