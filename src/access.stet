@@ -6,7 +6,7 @@ import error
 import server/http
 import server/private_rows { Private }
 import ./network { Link }
-import ./state { Band, Offer, State }
+import ./state { Band, Offer, Round, State }
 
 // A band as one of its parties may use it.
 pub check Seat { pub readonly band: Band, user_id: Text }
@@ -26,6 +26,18 @@ pub fn coordinator_seat(state: State, user_id: Str, band_id: Str) -> Seat {
   }
 
   found
+}
+
+// A round is for the band's parties. One that cleared is also for the operators who were in it, so
+// that revising the band can't hide what they're owed.
+pub fn round(state: State, user_id: Str, band_id: Str, round_id: Str) -> (Seat, Round) {
+  found = error.found(state.rounds.get((band_id, round_id)))
+  if found.stage is :cleared(settlements)
+      and settlements.value.any(settled => settled.operator == user_id) {
+    return (Seat { band: error.found(state.bands.get(band_id)), user_id }, found)
+  }
+
+  (seat(state, user_id, band_id), found)
 }
 
 pub fn Seat.is_coordinator(self) -> Bool { @band.coordinator == @user_id }

@@ -367,6 +367,75 @@ test "a cancel that races with closing either stops the whole round or is refuse
   })
 }
 
+// ## Results
+
+test "the coordinator sees the whole result, and an operator only its own links" {
+  with_server(() => {
+    cast = register_valley()
+    Cast { cora, ann, bo, .. } = cast
+    round = cast.round_with_offers()
+    wait(until_closed)
+
+    whole = cora.client.get(round)
+    expect whole.int_at("total_cents") == 600
+    expected = `
+      [{"name":"ridge","operator":"ANN","outcome":"unchanged","old_channel":1,"channel":1},
+      {"name":"harbor","operator":"BO","outcome":"bought","old_channel":2,"payment_cents":600,"search_gave_up":false},
+      {"name":"mill","operator":"BO","outcome":"retuned","old_channel":3,"channel":2}]
+      `
+    expect whole.json_at("links")
+      == expected.replace("\n", "").replace("ANN", ann.id).replace("BO", bo.id)
+
+    (anns, bos) = (ann.client.get(round), bo.client.get(round))
+    expect anns.int_at("links.size") == 1 and anns.json_at("links.0") == whole.json_at("links.0")
+    expect bos.int_at("links.size") == 2 and bos.json_at("links.0") == whole.json_at("links.1")
+    expect not anns.contains("total") and not bos.contains("total")
+
+    // Harbor has no part in a later round.
+    second = cast.open_round()
+    wait(until_closed)
+    later = cora.client.get(second)
+    expect later.int_at("links.size") == 2 and later.int_at("total_cents") == 0
+  })
+}
+
+test "an operator who's dropped from the band still sees what it was paid, but no later round" {
+  with_server(() => {
+    cast = register_valley()
+    Cast { cora, ann, bo, band } = cast
+    round = cast.round_with_offers()
+    wait(until_closed)
+    expect cora.client.put(band, band_json(ann, ann)).status() == 200
+
+    expect bo.client.get(round).int_at("links.0.payment_cents") == 600
+    expect bo.client.get("{round}/offers").int_at("offers.size") == 2
+    expect ann.client.get(round).int_at("links.size") == 1
+    expect bo.client.get(cast.open_round()).status() == 404
+  })
+}
+
+test "a bought link's sealed price stays hidden after closing" {
+  set_time_limit(5m)
+  two_worlds.run(with_server, worlds => {
+    cast = register_valley()
+    round = cast.open_round()
+    _ = cast.bo.offer(round, "mill", 650)
+    _ = worlds.secretly_either(
+      owner: cast.bo.client,
+      outsiders: [cast.cora.client, cast.ann.client],
+      () => cast.bo.offer(round, "harbor", 217),
+      () => cast.bo.offer(round, "harbor", 583),
+    )
+
+    wait(until_closed)
+    for outsider in [cast.cora.client, cast.ann.client] {
+      _ = outsider.delete("{round}/offers/harbor")
+      _ = outsider.post("{round}/cancel", "")
+      _ = outsider.put(cast.band, band_json(cast.ann, cast.bo))
+    }
+  })
+}
+
 // ## Every route
 
 // A customer is a band's coordinator along with its operators.
@@ -384,9 +453,20 @@ fn set_up_customer(name: Str) -> Customer {
   expect cora.client.put(band, revised).status() == 200
   expect cora.client.post("{cast.open_round()}/cancel", "").status() == 200
 
-  round = cast.open_round()
-  expect cora.offer(round, "{name}-ridge", 400).status() == 200
-  expect ann.offer(round, "{name}-harbor", 300).status() == 200
+  // The first of these rounds clears, and the second stays open.
+  for is_last in [false, true] {
+    round = cast.open_round()
+    expect cora.offer(round, "{name}-ridge", 500).status() == 200
+    expect cora.client.delete("{round}/offers/{name}-ridge").status() == 204
+    expect cora.offer(round, "{name}-ridge", 400).status() == 200
+    expect ann.offer(round, "{name}-harbor", 300).status() == 200
+    if is_last { break }
+
+    wait(until_closed)
+    expect cora.client.get(round).text_at("status") == "cleared"
+    expect cora.client.put(band, revised).status() == 200
+  }
+
   Customer { people: [cora.client, ann.client] }
 }
 
@@ -401,5 +481,6 @@ test "each route keeps one band's parties away from another's" {
 }
 
 test "no sequence of requests breaks a rule, panics or gets a 500" (seed: request_search.Seed) {
+  set_time_limit(5m)
   request_search.run(with_server, seed, set_up_customer)
 }

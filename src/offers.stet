@@ -64,9 +64,7 @@ data OfferList is Json { offers: List<OfferView> }
 // Lists the caller's own offers.
 fn list(caller: SignedIn<Text>, request: Request, band: Str, round: Str) -> OfferList {
   database.read(request, state => {
-    _ = access.seat(state, caller.id, band)
-    if not state.rounds.has((band, round)) { fail error.not_found() }
-
+    _ = access.round(state, caller.id, band, round)
     var offers = List<OfferView>()
     for row in state.offers.all().under((band, round)) {
       offer = access.read_offer(caller, row.value()) else continue

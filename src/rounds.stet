@@ -85,7 +85,7 @@ fn list(caller: SignedIn<Text>, request: Request, band: Str, wanted: WantedPage)
 
 fn show(caller: SignedIn<Text>, request: Request, band: Str, round: Str) -> RoundView {
   database.read(request, state => {
-    seat = access.seat(state, caller.id, band)
-    round_views.summary(seat, round, error.found(state.rounds.get((band, round))))
+    (seat, found) = access.round(state, caller.id, band, round)
+    round_views.in_full(seat, round, found)
   })
 }
