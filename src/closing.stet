@@ -14,7 +14,7 @@ import server/saved_state { Tx }
 import ./auction { Outcome }
 import ./network { Network }
 import ./state { Band, Round, RoundKey, Settlement, State, database }
-import ./terms { Cents }
+import ./terms { Cents, Terms }
 
 pub data Auction { band: Text, round: Text }
 Auction is Json { is_saved = true }
@@ -48,16 +48,25 @@ fn close(edit state: State, edit tx: Tx, key: RoundKey) {
 
 // Returns none if the round has been canceled.
 pub fn run_auction(job: jobs.Job<Auction>) -> Outcome? {
-  key = (job.value.band, job.value.round)
+  Inputs { network, terms, prices } = try read_inputs((job.value.band, job.value.round))
+  effort = auction.usual_effort(network.value)
+  cores.compute(() => auction.clear(network.value, terms, prices, effort))
+    else fail error.unavailable("the auction was interrupted")
+}
+
+data Inputs { network: Frozen<Network>, terms: Terms, prices: List<Cents?> }
+
+// This is apart from `run_auction` so that the state isn't held while the auction runs.
+fn read_inputs(key: RoundKey) -> Inputs? {
   state = database.state()
   (band, round) = state.round_in_band(key)
   if round.stage is not :closing { return none }
 
-  (network, terms) = (band.network, round.terms)
-  prices = sealed_prices(state, key, network.value)
-  effort = auction.usual_effort(network.value)
-  cores.compute(() => auction.clear(network.value, terms, prices, effort))
-    else fail error.unavailable("the auction was interrupted")
+  Inputs {
+    network: band.network,
+    terms: round.terms,
+    prices: sealed_prices(state, key, band.network.value),
+  }
 }
 
 // Returns each link's sealed price, or none if it has no offer.
