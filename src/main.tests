@@ -203,6 +203,19 @@ test "of two rounds that are opened at once, only one runs" {
   })
 }
 
+test "a band has at most 1,000 rounds" {
+  set_time_limit(2m)
+  with_server(() => {
+    cast = register_valley()
+    for _ in 0..1_000 { _ = cast.cora.client.post("{cast.open_round()}/cancel", "") }
+    expect_refusal(
+      cast.cora.client.post("{cast.band}/rounds", round_json()),
+      409,
+      "too_many_rounds",
+    )
+  })
+}
+
 // ## Offers
 
 fn Person.offer(self, round: Str, link: Str, price: Int) -> Reply {
@@ -228,6 +241,20 @@ test "an operator seals, changes and withdraws offers for its own links" {
     }
 
     expect bo.client.get("{round}/offers").body == `{"offers":[{"link":"mill","price_cents":450}]}`
+  })
+}
+
+test "whatever fails as operators make offers at once, each acknowledged one is kept" {
+  with_server(() => {
+    cast = register_valley()
+    round = cast.open_round()
+    wanted = [(cast.ann, "ridge"), (cast.bo, "harbor"), (cast.bo, "mill")]
+    replies = simulate(() => tasks.map(wanted, ((person, link)) => person.offer(round, link, 400)))
+    for at, (person, link) in wanted {
+      if replies[at].end is :status(200) {
+        expect person.client.get("{round}/offers").contains(link)
+      }
+    }
   })
 }
 
@@ -289,6 +316,11 @@ fn Cast.channels(self) -> List<Text> {
 
 const until_closed = 1h + 10s
 
+fn Cast.wait_for_last_second(self, round: Str) {
+  closes_at = time.parse(@cora.client.get(round).text_at("closes_at")) else panic("that's a time")
+  wait(closes_at - Clock.now() - 1s)
+}
+
 test "at closing, the band gets its new plan, and a link that was bought stays off the air" {
   with_server(() => {
     cast = register_valley()
@@ -348,13 +380,27 @@ test "whatever fails as a round closes, it ends up cleared" {
   })
 }
 
+test "an offer that races with closing counts if it was accepted, and only then" {
+  with_server(() => {
+    cast = register_valley()
+    round = cast.open_round()
+    cast.wait_for_last_second(round)
+    offered = simulate(only: [], () => {
+      wait(990ms + 1ms * Sim.below(20))
+      cast.bo.offer(round, "harbor", 217)
+    })
+
+    wait(1m)
+    ending = (offered.status(), cast.cora.client.get(round).text_at("status"))
+    expect ending == (200, "cleared") or ending == (409, "failed")
+  })
+}
+
 test "a cancel that races with closing either stops the whole round or is refused" {
   with_server(() => {
     cast = register_valley()
     round = cast.round_with_offers()
-    closes_at =
-      time.parse(cast.cora.client.get(round).text_at("closes_at")) else panic("that's a time")
-    wait(closes_at - Clock.now() - 1s)
+    cast.wait_for_last_second(round)
     canceled = simulate(only: [], () => {
       wait(995ms + 1ms * Sim.below(20))
       cast.cora.client.post("{round}/cancel", "")
