@@ -24,11 +24,16 @@ pub Failure is Json
 // A round that clears has a fate for each of the network's links.
 pub type Outcome = cleared(List<Fate>) | failed(Failure)
 
+// The code and the claims below both call these two, so only their own claims would notice a slip.
 pub fn Fate.channel(self) -> Channel? {
+  claim every channel: Channel { (result == some(channel)) == (self == :kept(channel)) }
+
   if self is :kept(channel) { channel } else { none }
 }
 
 pub fn Fate.payment(self) -> Cents {
+  claim if self is :bought(purchase) { result == purchase.payment }
+
   if self is :bought(purchase) { purchase.payment } else { 0 }
 }
 

@@ -39,6 +39,8 @@ fn settle(
     displaced = plan.place(link, channel)
     is_pinned[link] = true
     still_waiting = waiting.filter(other => other != link) + displaced.map(moved => moved.link)
+
+    // allow(may-not-terminate): Each level pins another link, and a pinned link is never displaced.
     verdict = settle(edit plan, still_waiting, edit is_pinned, edit effort)
     :dead_end(blamed) = verdict else return verdict
 
