@@ -20,3 +20,23 @@
 4. A round never spends more than its budget. If it fails, nothing changes.
 5. Nobody but its operator can read, place or withdraw a sealed offer, and it can't change after closing.
 6. A round's terms and its band stay as they are while it runs, and its result is final.
+
+## Other rules
+- Anyone may sign up. A coordinator names each operator by the account id that the operator gave it,
+  and the operator needn't agree. So an operator should check a band's `coordinator` before it bids.
+- An owner accepts an offer that equals its sealed price. A link with no offer, or with a price over
+  the opening offer, isn't for sale. Offers don't carry over to the next round.
+- Within one step, the dearest link is retuned first. At equal prices, the one listed first is.
+- The offer stops at 0. A link that still fits then is kept, even if its price is 0.
+- A link that can't be fitted from the start, as when its equipment can't use any kept channel, is
+  bought at the opening offer.
+- A link isn't retuned if its old channel is kept and free in the new plan. The number of retunes
+  isn't always the least possible.
+- The same band, terms and offers always give the same result.
+- A failed round shows only why it failed. Its total, or the link that didn't fit, would give away
+  sealed prices. A round that clears shows payments, from which a coordinator can estimate some prices.
+- A band's current channels may already interfere. Each has to be one of its link's usable channels.
+- A link that was bought stays in the band with a null channel, and has no part in later rounds. A
+  revision lists only links that are on the air, so it drops such a link, or revives it with a channel.
+- An operator who's dropped from a band can still read the cleared rounds that it was in.
+- Accounts, bands and rounds can't be deleted.

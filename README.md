@@ -1,3 +1,96 @@
 # Buying Back Radio Channels
 
-An HTTP service that clears part of a crowded microwave band. SPEC.md describes it.
+An HTTP service that squeezes microwave links into fewer channels, by buying some out and retuning
+the rest. A coordinator registers a band and opens a round, and operators seal the lowest price at
+which they'd shut each link down. At closing, the service lowers an imaginary offer step by step. A
+link whose owner refuses is retuned, and one that no longer fits is bought at the current offer. If
+the total is within the budget, the band gets its new plan. The service records what's owed, and
+moves no money. NOTES.md has the finer rules.
+
+## Running it
+
+    stet build
+    tmp/main
+
+It listens on `HOST` and `PORT` (127.0.0.1 and 8080), and keeps its data in the folder `DATA` (data).
+
+Here two links have to share one channel. Ann's ridge is retuned when she refuses 600, so her mill
+is bought for 600, though she'd have taken 250.
+
+```sh
+url=http://127.0.0.1:8080
+field() { python3 -c "import json, sys; print(json.load(sys.stdin)['$1'])"; }
+send() { curl -s -X "$2" "$url$3" -H "Authorization: Bearer $(echo "$1" | field token)" ${4:+--json} ${4:+"$4"}; }
+
+cora=$(curl -s $url/join --json '{"name": "cora", "password": "a long password"}')
+ann=$(curl -s $url/join --json '{"name": "ann", "password": "another long one"}')
+ann_id=$(echo "$ann" | field id)
+
+band=/bands/$(send "$cora" POST /bands '{"name": "Valley",
+  "links": [
+    {"name": "ridge", "operator": "'$ann_id'", "channel": 2, "usable_channels": [1, 2]},
+    {"name": "mill", "operator": "'$ann_id'", "channel": 1, "usable_channels": [1, 2]}],
+  "interference": [{"between": ["ridge", "mill"], "on": "same"}]}' | field id)
+
+round=$band/rounds/$(send "$cora" POST $band/rounds '{"keep_channels": [1],
+  "opening_offer_cents": 1000, "step_cents": 100, "budget_cents": 5000,
+  "closes_at": "'$(date -u -d '+10 seconds' +%FT%TZ)'"}' | field id)
+
+send "$ann" PUT $round/offers/ridge '{"price_cents": 650}'
+send "$ann" PUT $round/offers/mill '{"price_cents": 250}'
+sleep 12
+send "$cora" GET $round
+```
+
+## Routes
+
+| Route | Who | What it does |
+|-|-|-|
+| `POST /join`, `/login`, `/logout` | anyone | Accounts. The first two take `name` and `password`, and return `id` and `token` |
+| `POST /bands` | any account | Registers a band, and makes the caller its coordinator |
+| `GET /bands` | any account | Lists the bands that the caller coordinates or has links in |
+| `GET /bands/:band` | either | Shows the links and their current channels |
+| `PUT /bands/:band` | coordinator | Replaces the name, links and interference, between rounds |
+| `POST /bands/:band/rounds` | coordinator | Opens a round, which closes by itself at `closes_at` |
+| `GET /bands/:band/rounds` | either | Lists the rounds, newest first |
+| `GET …/rounds/:round` | either | Shows a round's terms, status and result |
+| `POST …/rounds/:round/cancel` | coordinator | Cancels a round that has no result yet |
+| `PUT`, `DELETE …/rounds/:round/offers/:link` | the link's operator | Seals, changes or withdraws an offer |
+| `GET …/rounds/:round/offers` | either | Lists the caller's own offers |
+| `GET /healthz` | anyone | Says that the server is up |
+
+- A pair of links interferes `on` the `same` channel, or on `neighboring` ones as well.
+- A round is `open`, then `closing`, and then `cleared` or `failed`, unless it's `canceled`. A `failure`
+  is `over_budget`, or else `no_room` or `search_gave_up` for the links that weren't for sale.
+- In a result, each link's `outcome` is `unchanged`, `retuned` or `bought`. A purchase has its
+  `payment_cents`, and `search_gave_up` if the link might still have fitted at that offer. That's
+  usual in a large, crowded band.
+- An operator sees only its own links, and not the interference list, the budget or the total.
+- Lists of bands and rounds take `limit`, and `from`, which is the last page's `next`. A write may
+  have an `Idempotency-Key`. An error has `error`, `message` and, for bad input, `field`.
+- A band may have 2,000 links and 50,000 interfering pairs, on channels 1 to 256. Auctions of that
+  size took up to 35 seconds. An amount is whole cents, up to 10^12. An account may coordinate 100
+  bands, and a band may have 1,000 rounds.
+
+## What's proved
+
+For any band, terms and prices that the auction is given, if it clears:
+- No two interfering links are on channels forbidden to them.
+- Each link that was on the air is either bought, or has a kept channel that its equipment can use.
+- A link is only bought if it has a sealed price, and is paid at least that and at most the opening offer.
+- The payments add up to no more than the budget.
+
+In the server:
+- Saving the result of a failed round leaves every band as it was.
+- Only a link's operator can change its offer, and only while the round is open and before its closing time.
+- Only three things can read a stored offer: its own operator's request, the auction, and the check
+  of its payments.
+
+**Checked at run time,** before any change is saved: a result pays each stored offer within the
+budget, and its plan is the one that the band gets. Terms and results never change, and nothing else
+changes a band while a round runs. The auction also checks that its searches lost no link.
+
+**Only tested:** that a round clears when it should, and buys the right links at the right offers.
+On small bands, that's compared with lowering the offer step by step and trying every plan. Also only
+tested are reading a band from its JSON, what each reply shows and to whom, and closing on time
+through crashes and disk faults.
