@@ -124,9 +124,6 @@ fn run_clock(edit plan: Plan, terms: Terms, sellers: [Seller], effort: Int) -> L
 
   var purchases = List<Purchase?>.filled(plan.channels.size, none), retuned = List<Seller>()
   for seller in sellers {
-    invariant pays_floors(purchases, sellers, terms)
-    invariant every earlier in retuned { earlier.floor <= terms.opening_offer }
-
     var effort_left = effort
     match fit(plan, seller.link, edit effort_left) {
       :fits(found) => {

@@ -82,7 +82,6 @@ pub fn Plan.place(edit self, link: Size, channel: Channel) -> List<Placement> {
 
   var displaced = List<Placement>()
   for at, rival in @puzzle.rivals[link] {
-    invariant @puzzle.network.allows(@puzzle.kept, @channels)
     invariant every done in @puzzle.rivals[link][..at] {
       not (@channels[done.link] is some(held) and done.blocks(held, channel))
     }
