@@ -124,20 +124,20 @@ test "only the coordinator revises a band, and an operator who's left out loses 
 // ## Rounds
 
 // Keeps channels 1 and 2, so one of the valley's links has to go. The offers are 1000, 900 and so
-// on, and the round closes in an hour.
-fn round_json(budget: Int = 987_654) -> Text {
+// on.
+fn round_json(budget: Int = 987_654, lasts: Duration = 1h) -> Text {
   json.object()
     .put("keep_channels", [1, 2])
     .put("opening_offer_cents", 1_000)
     .put("step_cents", 100)
     .put("budget_cents", budget)
-    .put("closes_at", Clock.now() + 1h)
+    .put("closes_at", Clock.now() + lasts)
     .finish()
 }
 
 // Returns the new round's path.
-fn Cast.open_round(self, budget: Int = 987_654) -> Text {
-  opened = @cora.client.post("{@band}/rounds", round_json(budget))
+fn Cast.open_round(self, budget: Int = 987_654, lasts: Duration = 1h) -> Text {
+  opened = @cora.client.post("{@band}/rounds", round_json(budget, lasts))
   expect opened.status() == 201
   "{@band}/rounds/{opened.text_at("id")}"
 }
@@ -302,8 +302,8 @@ test "while a round is open, nobody else can tell that Ann has made an offer" {
 // ## Closing
 
 // Ridge isn't for sale. Mill's owner refuses 600, and then there's no room for harbor.
-fn Cast.round_with_offers(self, budget: Int = 987_654) -> Text {
-  round = @open_round(budget)
+fn Cast.round_with_offers(self, budget: Int = 987_654, lasts: Duration = 1h) -> Text {
+  round = @open_round(budget, lasts)
   expect @bo.offer(round, "mill", 650).status() == 200
   expect @bo.offer(round, "harbor", 217).status() == 200
   round
@@ -371,9 +371,9 @@ test "a round that was due while the server was down closes when it's back" {
 test "whatever fails as a round closes, it ends up cleared" {
   with_server(() => {
     cast = register_valley()
-    round = cast.round_with_offers()
-    wait(59m)
-    simulate(() => wait(2m))
+    round = cast.round_with_offers(lasts: 3s)
+    cast.wait_for_last_second(round)
+    simulate(() => wait(5s))
     wait(30m)
     expect cast.cora.client.get(round).text_at("status") == "cleared"
     expect cast.channels() == ["1", "null", "2"]
@@ -383,14 +383,14 @@ test "whatever fails as a round closes, it ends up cleared" {
 test "an offer that races with closing counts if it was accepted, and only then" {
   with_server(() => {
     cast = register_valley()
-    round = cast.open_round()
+    round = cast.open_round(lasts: 3s)
     cast.wait_for_last_second(round)
     offered = simulate(only: [], () => {
       wait(990ms + 1ms * Sim.below(20))
       cast.bo.offer(round, "harbor", 217)
     })
 
-    wait(1m)
+    wait(5s)
     ending = (offered.status(), cast.cora.client.get(round).text_at("status"))
     expect ending == (200, "cleared") or ending == (409, "failed")
   })
@@ -399,14 +399,14 @@ test "an offer that races with closing counts if it was accepted, and only then"
 test "a cancel that races with closing either stops the whole round or is refused" {
   with_server(() => {
     cast = register_valley()
-    round = cast.round_with_offers()
+    round = cast.round_with_offers(lasts: 3s)
     cast.wait_for_last_second(round)
     canceled = simulate(only: [], () => {
       wait(995ms + 1ms * Sim.below(20))
       cast.cora.client.post("{round}/cancel", "")
     })
 
-    wait(1m)
+    wait(5s)
     ending = (canceled.status(), cast.cora.client.get(round).text_at("status"), cast.channels())
     expect ending == (200, "canceled", ["1", "2", "3"])
       or ending == (409, "cleared", ["1", "null", "2"])
