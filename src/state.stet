@@ -1,9 +1,11 @@
 // The stored data, and the rules that every change to it follows.
+part result_rules
+
 import server/private_rows { Private }
 import server/saved_state { Tx }
 import server/store
 import ./auction { Failure, Fate }
-import ./network { Channel, LinkName, Network }
+import ./network { Channel, Link, LinkName, Network, Reach }
 import ./terms { Cents, Terms }
 
 pub const max_bands_per_coordinator = 100
@@ -108,27 +110,35 @@ pub State is saved_state.Stored {
 
     tx.guard_rule("a round goes through its stages in order, on the same terms", rounds_ok)
 
-    // `auction.clear` is proved to keep these for the prices that it's given. This tests what's
-    // saved against the stored offers.
-    results_ok = rounds.all_changes(before.rounds, (key, _, new_round) => {
-      round = new_round else return true
-      :cleared(settlements) = round.stage else return true
-      pays_sealed_prices = settlements.value.all(settled => {
-        :bought(purchase) = settled.fate else return true
-        stored = offers.get((key.0, key.1, settled.link)) else return false
-        stored.read(private_rows.read_as(settled.operator)) is some(offer)
-          and purchase.payment >= offer.price
-      })
-
-      pays_sealed_prices
-        and settlements.value.sum(settled => settled.fate.payment()) <= round.terms.budget
-        and is_new_plan(before.bands.get(key.0), bands.get(key.0), settlements.value)
+    settled = all_results(before, after, (_, band, _, settlements) => {
+      settles_each_link(band.network.value, settlements)
     })
 
-    tx.guard_rule(
-      "a round that clears pays each price within budget, and installs its plan",
-      results_ok,
-    )
+    tx.guard_rule("a result settles each of its band's links", settled)
+
+    legal = all_results(before, after, (_, band, terms, settlements) => {
+      has_legal_plan(band.network.value, terms, settlements)
+    })
+
+    tx.guard_rule("a result's plan is legal in its band and the kept channels", legal)
+
+    paid = all_results(before, after, (key, _, _, settlements) => {
+      pays_sealed_prices(before, key, settlements)
+    })
+
+    tx.guard_rule("a result pays each link that it buys at least its sealed price", paid)
+
+    affordable = all_results(before, after, (_, _, terms, settlements) => {
+      is_within_budget(terms, settlements)
+    })
+
+    tx.guard_rule("a result is within its budget", affordable)
+
+    installed = all_results(before, after, (key, band, _, settlements) => {
+      is_new_plan(band, bands.get(key.0), settlements)
+    })
+
+    tx.guard_rule("a band gets the plan in its result", installed)
 
     by_operator = offers.all_changes(before.offers, ((band_id, _, name), _, offer) => {
       before.bands.get(band_id) is some(band)
@@ -167,11 +177,4 @@ fn is_next_stage(old_round: Round?, new_round: Round?, is_coordinator: Bool, now
     :failed(_) | :cleared(_) => earlier.stage is :closing
     :canceled => is_coordinator and earlier.is_running()
   }
-}
-
-fn is_new_plan(old_band: Band?, new_band: Band?, settlements: [Settlement]) -> Bool {
-  band = old_band else return false
-  if settlements.size != band.network.links.size { return false }
-  network = band.network.value.with_channels(settlements.map(settled => settled.fate.channel()))
-  new_band == some(Band { ..band, network: Frozen.of(network) })
 }

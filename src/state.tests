@@ -159,3 +159,109 @@ test "a round that fails can't change its band" {
     install(edit it, [1, none])
   })
 }
+
+// ## Results in a band of three links
+
+// Link 0 interferes with link 1 on the same channel, and with link 2 on neighboring ones too. All
+// three have offers of 10, and the round keeps channels 1 to 4.
+fn closing_trio() -> State {
+  network =
+    samples.network_of([[1, 2, 3, 5], [1, 2, 4], [1, 2, 3]], [(0, 1, :same), (2, 0, :neighboring)])
+
+  var state = State {}, round = round_at(:closing)
+  round.terms.kept = [1, 2, 3, 4]
+  state.bands.put("b", Band { ..coras_band("Valley"), network: Frozen.of(network) })
+  state.rounds.put(key, round)
+  for link in network.links { seal(edit state, link.name, "ann", 10) }
+  state
+}
+
+fn settlements_for(state: State, fates: [Fate]) -> List<Settlement> {
+  (band, _) = state.round_in_band(key)
+  List.filled_by(fates.size, at => {
+    Link { name, operator, channel, .. } = band.network.links[at]
+    Settlement { link: name, operator, old_channel: channel, fate: fates[at] }
+  })
+}
+
+// Returns whether the rules allow this result, if the band gets its plan.
+fn allows_result(before: State, settlements: [Settlement]) -> Bool {
+  (band, round) = before.round_in_band(key)
+  channels = List.filled_by(3, at => settlements.get(at)?.fate.channel())
+  allows(before, "", it => {
+    it.rounds.put(key, Round { ..round, stage: :cleared(Frozen.of(copy settlements)) })
+    it.bands.put("b", Band {
+      ..band,
+      network: Frozen.of(band.network.value.with_channels(channels)),
+    })
+  })
+}
+
+fn allows_fates(before: State, fates: [Fate]) -> Bool {
+  allows_result(before, settlements_for(before, fates))
+}
+
+fn bought_for(payment: Cents) -> Fate { :bought(Purchase { payment, search_gave_up: false }) }
+
+test "a result's plan has no forbidden pair, and only usable channels that are kept" {
+  for (channels, is_allowed) in [
+    ([1, 2, 3], true),
+    ([3, 1, 1], true),   // Links 1 and 2 don't interfere.
+    ([1, 1, 3], false),  // the same channel
+    ([1, 2, 1], false),  // the same channel, for links that can't even be neighbors
+    ([1, 4, 2], false),  // the channel above
+    ([2, 4, 1], false),  // the channel below
+    ([1, 3, 3], false),  // Link 1 can't use channel 3.
+    ([5, 2, 3], false),  // Channel 5 isn't kept.
+  ] {
+    expect allows_fates(closing_trio(), channels.map(channel => Fate.kept(channel))) == is_allowed
+  }
+}
+
+test "a link that was on the air can't be left off it unpaid" {
+  expect allows_fates(closing_trio(), [:kept(1), :kept(2), bought_for(10)])
+  expect not allows_fates(closing_trio(), [:kept(1), :kept(2), :off_air])
+  expect not allows_fates(closing_trio(), [:kept(1), :kept(2)])
+}
+
+test "a link that was shut down isn't bought again, or put back on the air" {
+  var state = closing_trio()
+  _ = state.bands.update("b", band => {
+    band.network = Frozen.of(band.network.value.with_channels([1, 2, none]))
+  })
+
+  expect allows_fates(state, [:kept(1), :kept(2), :off_air])
+  expect not allows_fates(state, [:kept(1), :kept(2), bought_for(10)])
+  expect not allows_fates(state, [:kept(1), :kept(2), :kept(3)])
+}
+
+test "a settlement has the name, operator and old channel of the link at its position" {
+  var state = closing_trio()
+  right = settlements_for(state, [:kept(1), :kept(2), bought_for(10)])
+  expect allows_result(state, right)
+  for (at, wrong) in [
+    (2, Settlement { ..right[2], link: "link-1" }),  // whose offer the payment would cover
+    (1, Settlement { ..right[1], operator: "bo" }),
+    (1, Settlement { ..right[1], old_channel: 2 }),
+  ] {
+    var settlements = copy right
+    settlements[at] = wrong
+    expect not allows_result(state, settlements)
+  }
+}
+
+test "a link is only bought on its own operator's offer in that round" {
+  fates: List<Fate> = [:kept(1), :kept(2), bought_for(10)]
+  var state = closing_trio()
+  seal(edit state, "link-2", "bo", 10)
+  expect not allows_fates(state, fates)
+
+  state.offers.remove(("b", "r", "link-2"))
+  state.offers.put(("b", "earlier", "link-2"), Private("ann", Offer { price: 10 }))
+  expect not allows_fates(state, fates)
+}
+
+test "the budget is for all of the payments together" {
+  expect allows_fates(closing_trio(), [:kept(1), bought_for(50), bought_for(50)])
+  expect not allows_fates(closing_trio(), [:kept(1), bought_for(50), bought_for(51)])
+}
