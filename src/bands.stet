@@ -41,6 +41,7 @@ fn register(caller: SignedIn<Text>, request: Request, form: BandForm) -> Respons
     }
 
     id = tx.new_id()
+    if state.running_round(id) is not none { panic("a new band has no rounds") }
     band = Band { name: form.name, coordinator: tx.user_id, network }
     state.bands.insert(id, band)
     Created(summary(id, band)).respond()

@@ -42,6 +42,8 @@ pub fn add_work(edit router: http.Router<Text>) {
 
 fn close(edit state: State, edit tx: Tx, key: RoundKey) {
   (band, round) = state.round_in_band(key)
+  if round.stage is not :open or tx.now < round.closes_at { panic("a round that's due is open") }
+
   state.rounds.put(key, Round { ..round, stage: :closing })
   Auctions {}.add(edit tx, band.coordinator, Auction { band: key.0, round: key.1 })
 }
@@ -84,6 +86,7 @@ fn save(edit state: State, edit _tx: Tx, job: Auction, outcome: Outcome?) {
   key = (job.band, job.round)
   (band, round) = state.round_in_band(key)
   if round.stage is :canceled { return }
+  if round.stage is not :closing { panic("a round's result is saved once, after it closes") }
 
   match outcome else panic("only a canceled round has no outcome") {
     :failed(failure) => state.rounds.put(key, Round { ..round, stage: :failed(failure) })

@@ -70,7 +70,13 @@ pub State is store.Tables
 
 pub const database = saved_state.Database<State>.new()
 
+// The routes and the rules both call this, so only its own claims would notice a slip in the index.
 pub fn State.running_round(self, band_id: Str) -> RoundKey? {
+  claim every key: RoundKey {
+    (result == some(key))
+      == (key.0 == band_id and @rounds.row(key)?.stage is some(:open | :closing))
+  }
+
   (key, _) = try @rounds.find(it => it.running_in_band, band_id)
   key
 }
@@ -98,17 +104,20 @@ pub State is saved_state.Stored {
       }
     })
 
-    tx.guard_rule(
+    kept_bands_ok = tx.keeps_rule(
       "a band is changed only by a round that clears, or between rounds by its coordinator",
       bands_ok,
     )
+    proved require kept_bands_ok
 
     rounds_ok = rounds.all_changes(before.rounds, ((band_id, _), old_round, new_round) => {
       is_coordinator = before.bands.get(band_id) is some(band) and band.coordinator == tx.user_id
       is_next_stage(old_round, new_round, is_coordinator, tx.now)
     })
 
-    tx.guard_rule("a round goes through its stages in order, on the same terms", rounds_ok)
+    kept_rounds_ok =
+      tx.keeps_rule("a round goes through its stages in order, on the same terms", rounds_ok)
+    proved require kept_rounds_ok
 
     settled = all_results(before, after, (_, band, _, settlements) => {
       settles_each_link(band.network.value, settlements)
