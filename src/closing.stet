@@ -9,11 +9,11 @@ import json { Json }
 import tasks
 import server/http
 import server/jobs
-import server/private_rows
+import server/private_rows { Private }
 import server/saved_state { Tx }
 import ./auction { Outcome }
 import ./network { Network }
-import ./state { Band, Round, RoundKey, Settlement, State, database }
+import ./state { Band, Offer, Round, RoundKey, Settlement, Stage, State, database }
 import ./terms { Cents, Terms }
 
 pub data Auction { band: Text, round: Text }
@@ -48,19 +48,48 @@ fn close(edit state: State, edit tx: Tx, key: RoundKey) {
   Auctions {}.add(edit tx, band.coordinator, Auction { band: key.0, round: key.1 })
 }
 
+data Inputs { network: Frozen<Network>, terms: Terms, prices: List<Cents?> }
+  where prices.size == network.links.size
+
+// These are the round's stored band and terms, and a link has a price just if its operator's offer
+// is stored under that round and the link's name.
+spec fn Inputs.are_stored(self, state: State, key: RoundKey) -> Bool {
+  state.bands.row(key.0) is some(band)
+    and band.network == @network
+    and state.rounds.row(key) is some(round)
+    and round.terms == @terms
+    and every at, link in @network.links {
+      every price: Cents {
+        (@prices[at] == some(price))
+          == (state.offers.row((key.0, key.1, link.name))
+            == some(Private(link.operator, Offer { price })))
+      }
+    }
+}
+
+fn Inputs.outcome(self) -> Outcome {
+  auction.clear(@network.value, @terms, @prices, auction.usual_effort(@network.value))
+}
+
+// An auction's outcome, with what it was worked out from. This carries what's proved of
+// `auction.clear` into the change that saves the result.
+pub type Decision { inputs: Inputs, outcome: Outcome }
+  claim @inputs.outcome() returns _ and @outcome == @inputs.outcome()
+
 // Returns none if the round has been canceled.
-pub fn run_auction(job: jobs.Job<Auction>) -> Outcome? {
-  Inputs { network, terms, prices } = try read_inputs((job.value.band, job.value.round))
-  effort = auction.usual_effort(network.value)
-  cores.compute(() => auction.clear(network.value, terms, prices, effort))
+pub fn run_auction(job: jobs.Job<Auction>) -> Decision? {
+  inputs = try read_inputs((job.value.band, job.value.round))
+  cores.compute(() => Decision { inputs, outcome: inputs.outcome() })
     else fail error.unavailable("the auction was interrupted")
 }
 
-data Inputs { network: Frozen<Network>, terms: Terms, prices: List<Cents?> }
-
 // This is apart from `run_auction` so that the state isn't held while the auction runs.
-fn read_inputs(key: RoundKey) -> Inputs? {
-  state = database.state()
+fn read_inputs(key: RoundKey) -> Inputs? { stored_inputs(database.state(), key) }
+
+// Returns none unless the round is waiting for its auction.
+fn stored_inputs(state: State, key: RoundKey) -> Inputs? {
+  claim if result is some(inputs) { inputs.are_stored(state, key) }
+
   (band, round) = state.round_in_band(key)
   if round.stage is not :closing { return none }
 
@@ -79,16 +108,40 @@ fn sealed_prices(state: State, key: RoundKey, network: Network) -> List<Cents?> 
   })
 }
 
-fn save(edit state: State, edit _tx: Tx, job: Auction, outcome: Outcome?) {
+// Whether the round is waiting for this decision, on the band, terms and offers that are stored
+// now.
+pub fn Decision.is_for(self, state: State, key: RoundKey) -> Bool {
+  stored_inputs(state, key) == some(@inputs)
+}
+
+spec fn records(stage: Stage, outcome: Outcome) -> Bool {
+  match outcome {
+    :failed(failure) => stage == :failed(failure)
+    :cleared(fates) =>
+      stage is :cleared(settlements) and settlements.value.map(settled => settled.fate) == fates
+  }
+}
+
+fn save(edit state: State, edit _tx: Tx, job: Auction, answer: Decision?) {
   // Only a round that clears changes its band.
-  claim outcome is some(:cleared(_)) or identical(state.bands, old state.bands)
+  claim answer?.outcome is some(:cleared(_)) or identical(state.bands, old state.bands)
+
+  // Unless it's canceled, the round gets the auction's outcome for what was stored.
+  spec round_key = (job.band, job.round)
+  claim (old state).rounds.row(round_key)?.stage is some(:canceled)
+    or (answer is some(decision)
+      and decision.inputs.are_stored(old state, round_key)
+      and state.rounds.row(round_key) is some(round)
+      and records(round.stage, decision.outcome))
 
   key = (job.band, job.round)
   (band, round) = state.round_in_band(key)
   if round.stage is :canceled { return }
-  if round.stage is not :closing { panic("a round's result is saved once, after it closes") }
 
-  match outcome else panic("only a canceled round has no outcome") {
+  decision = answer else panic("only a canceled round has no decision")
+  if not decision.is_for(state, key) { panic("nothing changes while a round is closing") }
+
+  match decision.outcome {
     :failed(failure) => state.rounds.put(key, Round { ..round, stage: :failed(failure) })
     :cleared(fates) => {
       settlements = List.filled_by(fates.size, at => {

@@ -18,11 +18,12 @@ import ./offers
 import ./rounds
 import ./state { database }
 
-// A sealed price is only read for the operator who sealed it, for the auction, and for the rule
-// that checks the auction's payments.
+// A sealed price is only read for the operator who sealed it, for the auction, and to check the
+// auction's result as it's saved.
 claim never uses private_rows.read_as except [
   access.read_offer,
   closing.run_auction,
+  closing.Decision.is_for,
   state.State.rules,
 ]
 

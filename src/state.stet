@@ -123,31 +123,37 @@ pub State is saved_state.Stored {
       settles_each_link(band.network.value, settlements)
     })
 
-    tx.guard_rule("a result settles each of its band's links", settled)
+    kept_settled = tx.keeps_rule("a result settles each of its band's links", settled)
+    proved require kept_settled
 
     legal = all_results(before, after, (_, band, terms, settlements) => {
       has_legal_plan(band.network.value, terms, settlements)
     })
 
-    tx.guard_rule("a result's plan is legal in its band and the kept channels", legal)
+    kept_legal = tx.keeps_rule("a result's plan is legal in its band and the kept channels", legal)
+    proved require kept_legal
 
     paid = all_results(before, after, (key, _, _, settlements) => {
       pays_sealed_prices(before, key, settlements)
     })
 
-    tx.guard_rule("a result pays each link that it buys at least its sealed price", paid)
+    kept_paid =
+      tx.keeps_rule("a result pays each link that it buys at least its sealed price", paid)
+    proved require kept_paid
 
     affordable = all_results(before, after, (_, _, terms, settlements) => {
       is_within_budget(terms, settlements)
     })
 
-    tx.guard_rule("a result is within its budget", affordable)
+    kept_affordable = tx.keeps_rule("a result is within its budget", affordable)
+    proved require kept_affordable
 
     installed = all_results(before, after, (key, band, _, settlements) => {
       is_new_plan(band, bands.get(key.0), settlements)
     })
 
-    tx.guard_rule("a band gets the plan in its result", installed)
+    kept_installed = tx.keeps_rule("a band gets the plan in its result", installed)
+    proved require kept_installed
 
     by_operator = offers.all_changes(before.offers, ((band_id, _, name), _, offer) => {
       before.bands.get(band_id) is some(band)
