@@ -20,10 +20,55 @@ pub type ConflictForms = List<ConflictForm> where it.size <= max_conflicts
 
 pub data BandForm is Json { name: BandName, links: LinkForms, interference: ConflictForms }
 
+// The network has just the form's links and pairs, in their order, and each pair has its reach.
+pub spec fn BandForm.describes(self, network: Network) -> Bool {
+  network.links.size == @links.size
+    and network.conflicts.size == @interference.size
+    and every at, link in network.links { is_link_for(@links[at], link) }
+    and every at, conflict in network.conflicts {
+      is_conflict_for(@interference[at], network.links, conflict)
+    }
+}
+
+spec fn is_link_for(form: LinkForm, link: Link) -> Bool {
+  link.name == form.name
+    and link.operator == form.operator
+    and link.channel == some(form.channel)
+    and link.usable_channels == form.usable_channels
+}
+
+spec fn is_conflict_for(form: ConflictForm, links: [Link], conflict: Conflict) -> Bool {
+  links.get(conflict.first)?.name == some(form.between[0])
+    and links.get(conflict.second)?.name == some(form.between[1])
+    and conflict.reach == form.on
+}
+
+// No two links share a name, so a pair or an offer that names a link means just one.
+spec fn BandForm.makes_sense(self) -> Bool {
+  every at, link in @links {
+    link.usable_channels.has(link.channel)
+      and every earlier in 0..at { @links[earlier].name != link.name }
+  }
+    and every pair in @interference {
+      pair.between[0] != pair.between[1]
+        and @links.any(link => link.name == pair.between[0])
+        and @links.any(link => link.name == pair.between[1])
+    }
+}
+
 // Fails with a 400 that names the first field at fault.
 pub fn BandForm.network(self) -> Network {
+  claim succeeds == @makes_sense()
+  claim if succeeds { @describes(result) }
+
   var positions = Map<Text, Size>(), links = List<Link>()
   for at, link in @links {
+    invariant links.size == at
+    invariant every done in 0..at { is_link_for(@links[done], links[done]) }
+    invariant every done in 0..at { @links[done].usable_channels.has(@links[done].channel) }
+    invariant every done in 0..at { positions.get(@links[done].name) == some(done) }
+    invariant every name, position in positions { position < at and @links[position].name == name }
+
     LinkForm { name, operator, channel, usable_channels } = link
     if positions.has(name) { fail bad_field("links[{at}].name", "is another link's name") }
     if not usable_channels.has(channel) {
@@ -36,6 +81,9 @@ pub fn BandForm.network(self) -> Network {
 
   var conflicts = List<Conflict>()
   for at, conflict in @interference {
+    invariant conflicts.size == at
+    invariant every done in 0..at { is_conflict_for(@interference[done], links, conflicts[done]) }
+
     (some(first), some(second)) = (
       positions.get(conflict.between[0]),
       positions.get(conflict.between[1]),
@@ -51,6 +99,11 @@ pub fn BandForm.network(self) -> Network {
 }
 
 pub fn interference_in(network: Network) -> List<ConflictForm> {
+  claim result.size == network.conflicts.size
+  claim every at, conflict in network.conflicts {
+    is_conflict_for(result[at], network.links, conflict)
+  }
+
   network.conflicts.map(conflict => ConflictForm {
     between: [network.links[conflict.first].name, network.links[conflict.second].name],
     on: conflict.reach,
