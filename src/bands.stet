@@ -9,7 +9,7 @@ import ./band_forms { BandForm, ConflictForm, bad_field }
 import ./network { Channel, Network }
 import ./paging { WantedPage }
 import ./rounds
-import ./state { Band, database, max_bands_per_coordinator }
+import ./state { Band, State, database, max_bands_per_coordinator }
 
 // The largest band is about 12 MB of JSON.
 const whole_band = http.Options { max_body: 16 << 20, cpu: 5s }
@@ -32,32 +32,64 @@ fn summary(id: Str, band: Band) -> BandSummary {
 fn register(caller: SignedIn<Text>, request: Request, form: BandForm) -> Response {
   network = Frozen.of(form.network())
   database.write(request, caller, (state, tx) => {
-    check_operators(tx, network.value)
-    if state.bands.count_by(it => it.coordinator, tx.user_id) >= max_bands_per_coordinator {
-      fail error.conflict(
-        "you already coordinate {max_bands_per_coordinator} bands",
-        code: "too_many_bands",
-      )
-    }
-
-    id = tx.new_id()
-    if state.running_round(id) is not none { panic("a new band has no rounds") }
-    band = Band { name: form.name, coordinator: tx.user_id, network }
-    state.bands.insert(id, band)
-    Created(summary(id, band)).respond()
+    Created(add_band(edit state, edit tx, form, network)).respond()
   })
+}
+
+// `network` is worked out before the change, so that other writers don't wait for it.
+fn add_band(
+  edit state: State,
+  edit tx: Tx,
+  form: BandForm,
+  network: Frozen<Network>,
+) -> BandSummary {
+  proved require form.describes(network.value)
+  claim if succeeds { is_stored(state, result.id, form) }
+
+  check_operators(tx, network.value)
+  if state.bands.count_by(it => it.coordinator, tx.user_id) >= max_bands_per_coordinator {
+    fail error.conflict(
+      "you already coordinate {max_bands_per_coordinator} bands",
+      code: "too_many_bands",
+    )
+  }
+
+  id = tx.new_id()
+  if state.running_round(id) is not none { panic("a new band has no rounds") }
+  band = Band { name: form.name, coordinator: tx.user_id, network }
+  state.bands.insert(id, band)
+  summary(id, band)
 }
 
 fn revise(caller: SignedIn<Text>, request: Request, band: Str, form: BandForm) -> Response {
   network = Frozen.of(form.network())
   database.write(request, caller, (state, tx) => {
-    seat = access.coordinator_seat(state, tx.user_id, band)
-    rounds.check_none_running(state, band)
-    check_operators(tx, network.value)
-    revised = Band { ..seat.band, name: form.name, network }
-    state.bands.put(band, revised)
-    http.json_of(200, summary(band, revised))
+    http.json_of(200, replace_band(edit state, tx, band, form, network))
   })
+}
+
+fn replace_band(
+  edit state: State,
+  tx: Tx,
+  id: Str,
+  form: BandForm,
+  network: Frozen<Network>,
+) -> BandSummary {
+  proved require form.describes(network.value)
+  claim if succeeds { is_stored(state, id, form) }
+
+  seat = access.coordinator_seat(state, tx.user_id, id)
+  rounds.check_none_running(state, id)
+  check_operators(tx, network.value)
+  revised = Band { ..seat.band, name: form.name, network }
+  state.bands.put(id, revised)
+  summary(id, revised)
+}
+
+spec fn is_stored(state: State, id: Str, form: BandForm) -> Bool {
+  state.bands.row(id) is some(band)
+    and band.name == form.name
+    and form.describes(band.network.value)
 }
 
 fn check_operators(tx: Tx, network: Network) {

@@ -6,7 +6,7 @@ import server/private_rows { Private }
 import server/saved_state { Tx }
 import server/verbs { Verbs }
 import ./access
-import ./state { Offer, State, database }
+import ./state { Offer, OfferKey, State, database }
 import ./terms { Cents }
 
 pub fn add_routes(edit router: http.Router<Text>) {
@@ -27,10 +27,19 @@ fn seal(
   form: OfferForm,
 ) -> Response {
   database.write(request, caller, (state, tx) => {
-    check_may_offer(state, tx, band, round, link)
-    state.offers.put((band, round, link), Private(tx.user_id, Offer { price: form.price_cents }))
-    http.json_of(200, OfferView { link, price_cents: form.price_cents })
+    http.json_of(200, put_offer(edit state, tx, (band, round, link), form))
   })
+}
+
+fn put_offer(edit state: State, tx: Tx, key: OfferKey, form: OfferForm) -> OfferView {
+  claim state.offers.differs_only_at(old state.offers, key)
+  claim if succeeds {
+    state.offers.row(key) == some(Private(tx.user_id, Offer { price: form.price_cents }))
+  }
+
+  check_may_offer(state, tx, key)
+  state.offers.put(key, Private(tx.user_id, Offer { price: form.price_cents }))
+  OfferView { link: key.2, price_cents: form.price_cents }
 }
 
 fn withdraw(
@@ -41,14 +50,22 @@ fn withdraw(
   link: Str,
 ) -> Response {
   database.write(request, caller, (state, tx) => {
-    check_may_offer(state, tx, band, round, link)
-    if not state.offers.has((band, round, link)) { fail error.not_found() }
-    state.offers.remove((band, round, link))
+    remove_offer(edit state, tx, (band, round, link))
     http.empty(204)
   })
 }
 
-fn check_may_offer(state: State, tx: Tx, band_id: Str, round_id: Str, link_name: Str) {
+fn remove_offer(edit state: State, tx: Tx, key: OfferKey) {
+  claim state.offers.differs_only_at(old state.offers, key)
+  claim if succeeds { state.offers.row(key) is none }
+
+  check_may_offer(state, tx, key)
+  if not state.offers.has(key) { fail error.not_found() }
+  state.offers.remove(key)
+}
+
+fn check_may_offer(state: State, tx: Tx, key: OfferKey) {
+  (band_id, round_id, link_name) = key
   link = access.seat(state, tx.user_id, band_id).own_link(link_name)
   if not error.found(state.rounds.get((band_id, round_id))).takes_offers(tx.now) {
     fail error.conflict("this round no longer takes offers", code: "round_closed")

@@ -2,6 +2,7 @@
 import error
 import json { Json }
 import server/http { Created, Reply, Request, Response, SignedIn }
+import server/saved_state { Tx }
 import server/verbs { Verbs }
 import ./access
 import ./band_forms { bad_field }
@@ -33,6 +34,28 @@ data RoundForm is Json {
 }
 
 fn open(caller: SignedIn<Text>, request: Request, band: Str, form: RoundForm) -> Response {
+  database.write(request, caller, (state, tx) => {
+    Created(add_round(edit state, edit tx, band, form)).respond()
+  })
+}
+
+fn add_round(edit state: State, edit tx: Tx, band: Str, form: RoundForm) -> RoundView {
+  claim if succeeds {
+    state.rounds.row((band, result.id)) is some(round)
+      and round.terms.kept == form.keep_channels
+      and round.terms.opening_offer == form.opening_offer_cents
+      and round.terms.step == form.step_cents
+      and round.terms.budget == form.budget_cents
+      and round.closes_at == form.closes_at
+  }
+
+  seat = access.coordinator_seat(state, tx.user_id, band)
+  if form.closes_at <= tx.now { fail bad_field("closes_at", "has already passed") }
+  check_none_running(state, band)
+  if state.rounds.count_under(band) >= max_rounds_per_band {
+    fail error.conflict("this band has had {max_rounds_per_band} rounds", code: "too_many_rounds")
+  }
+
   terms = Terms {
     kept: form.keep_channels,
     opening_offer: form.opening_offer_cents,
@@ -40,33 +63,30 @@ fn open(caller: SignedIn<Text>, request: Request, band: Str, form: RoundForm) ->
     budget: form.budget_cents,
   }
 
-  database.write(request, caller, (state, tx) => {
-    seat = access.coordinator_seat(state, tx.user_id, band)
-    if form.closes_at <= tx.now { fail bad_field("closes_at", "has already passed") }
-    check_none_running(state, band)
-    if state.rounds.count_under(band) >= max_rounds_per_band {
-      fail error.conflict("this band has had {max_rounds_per_band} rounds", code: "too_many_rounds")
-    }
-
-    id = tx.new_id()
-    round = Round { terms, closes_at: form.closes_at, stage: :open }
-    state.rounds.insert((band, id), round)
-    Created(round_views.summary(seat, id, round)).respond()
-  })
+  id = tx.new_id()
+  round = Round { terms, closes_at: form.closes_at, stage: :open }
+  state.rounds.insert((band, id), round)
+  round_views.summary(seat, id, round)
 }
 
 fn cancel(caller: SignedIn<Text>, request: Request, band: Str, round: Str) -> Response {
   database.write(request, caller, (state, tx) => {
-    seat = access.coordinator_seat(state, tx.user_id, band)
-    var found = error.found(state.rounds.get((band, round)))
-    if not found.is_running() {
-      fail error.conflict("this round is already over", code: "round_over")
-    }
-
-    found.stage = :canceled
-    state.rounds.put((band, round), found)
-    http.json_of(200, round_views.summary(seat, round, found))
+    http.json_of(200, cancel_round(edit state, tx, band, round))
   })
+}
+
+fn cancel_round(edit state: State, tx: Tx, band: Str, round: Str) -> RoundView {
+  claim if succeeds { state.rounds.row((band, round))?.stage is some(:canceled) }
+
+  seat = access.coordinator_seat(state, tx.user_id, band)
+  var found = error.found(state.rounds.get((band, round)))
+  if not found.is_running() {
+    fail error.conflict("this round is already over", code: "round_over")
+  }
+
+  found.stage = :canceled
+  state.rounds.put((band, round), found)
+  round_views.summary(seat, round, found)
 }
 
 data RoundList { rounds: List<RoundView>, next: Text? }
