@@ -9,7 +9,7 @@ import ./network { Link }
 import ./state { Band, Offer, Round, State }
 
 // A band as one of its parties may use it.
-pub check Seat { pub readonly band: Band, user_id: Text }
+pub check Seat { pub readonly band: Band, pub readonly user_id: Text }
 
 pub fn seat(state: State, user_id: Str, band_id: Str) -> Seat {
   band = error.found(state.bands.get(band_id))

@@ -56,6 +56,26 @@ pub fn summary(seat: Seat, id: Str, round: Round) -> RoundView {
 
 // Adds the result of a round that has cleared, as far as the seat may see it.
 pub fn in_full(seat: Seat, id: Str, round: Round) -> RoundView {
+  // It shows each link that the round dealt with and the seat may see, as it was saved, and no
+  // other.
+  claim if round.stage is :cleared(settlements) {
+    result.links is some(links)
+      and every settled in settlements.value {
+        if is_shown_to(seat, settled) { links.any(view => shows(view, settled)) }
+      }
+      and every view in links {
+        settlements.value.any(settled => is_shown_to(seat, settled) and shows(view, settled))
+      }
+  }
+
+  claim if round.stage is :cleared(settlements) and seat.user_id == seat.band.coordinator {
+    result.total_cents is some(total)
+      and total == settlements.value.sum(settled => settled.fate.payment())
+  }
+
+  claim seat.user_id == seat.band.coordinator
+    or (result.budget_cents is none and result.total_cents is none)
+
   var view = summary(seat, id, round)
   :cleared(settlements) = round.stage else return view
 
@@ -68,8 +88,28 @@ pub fn in_full(seat: Seat, id: Str, round: Round) -> RoundView {
   view
 }
 
+spec fn is_shown_to(seat: Seat, settled: Settlement) -> Bool {
+  settled.fate is not :off_air
+    and (seat.user_id == seat.band.coordinator or seat.user_id == settled.operator)
+}
+
+spec fn shows(view: SettlementView, settled: Settlement) -> Bool {
+  view.name == settled.link
+    and view.operator == settled.operator
+    and view.old_channel == settled.old_channel
+    and match settled.fate {
+      :kept(channel) => view.channel == some(channel) and view.payment_cents is none
+      :bought(purchase) => view.channel is none
+        and view.payment_cents == some(purchase.payment)
+        and view.search_gave_up == some(purchase.search_gave_up)
+      :off_air => false
+    }
+}
+
 // Returns none for a link that had been shut down before the round.
 fn settlement_view(settled: Settlement) -> SettlementView? {
+  claim if result is some(view) { shows(view, settled) } else { settled.fate is :off_air }
+
   Settlement { link, operator, old_channel, fate } = settled
   outcome: LinkOutcome = match fate {
     :kept(channel) => if old_channel == some(channel) { :unchanged } else { :retuned }
