@@ -23,7 +23,7 @@ pub fn add_routes(edit router: http.Router<Text>) {
   })
 }
 
-data BandSummary is Json { id: Text, name: Text, coordinator: Text }
+pub data BandSummary is Json { id: Text, name: Text, coordinator: Text }
 
 fn summary(id: Str, band: Band) -> BandSummary {
   BandSummary { id, name: band.name, coordinator: band.coordinator }
@@ -98,21 +98,23 @@ fn check_operators(tx: Tx, network: Network) {
   }
 }
 
-data BandList { bands: List<BandSummary>, next: Text? }
+pub data BandList { bands: List<BandSummary>, next: Text? }
 BandList is Json { writes_null = true }
 
 fn list(caller: SignedIn<Text>, request: Request, wanted: WantedPage) -> BandList {
-  database.read(request, state => {
-    rows = state.bands.all_with_key(it => it.party, caller.id)
-    page = rows.page(wanted.from, wanted.limit, (id, band) => summary(id, band))
-    BandList { bands: page.items, next: page.next }
-  })
+  database.read(request, state => list_bands(state, caller.id, wanted))
 }
 
-data LinkView { name: Text, operator: Text, channel: Channel?, usable_channels: List<Channel> }
+pub fn list_bands(state: State, user_id: Str, wanted: WantedPage) -> BandList {
+  rows = state.bands.all_with_key(it => it.party, user_id)
+  page = rows.page(wanted.from, wanted.limit, (id, band) => summary(id, band))
+  BandList { bands: page.items, next: page.next }
+}
+
+pub data LinkView { name: Text, operator: Text, channel: Channel?, usable_channels: List<Channel> }
 LinkView is Json { writes_null = true }
 
-data BandView is Json {
+pub data BandView is Json {
   id: Text,
   name: Text,
   coordinator: Text,
@@ -121,7 +123,11 @@ data BandView is Json {
 }
 
 fn show(caller: SignedIn<Text>, request: Request, band: Str) -> BandView {
-  database.read(request, state => view(band, access.seat(state, caller.id, band)))
+  database.read(request, state => show_band(state, caller.id, band))
+}
+
+pub fn show_band(state: State, user_id: Str, id: Str) -> BandView {
+  view(id, access.seat(state, user_id, id))
 }
 
 fn view(id: Str, seat: Seat) -> BandView {

@@ -15,6 +15,7 @@ import ./accounts
 import ./bands
 import ./closing
 import ./offers
+import ./privacy
 import ./rounds
 import ./state { database }
 

@@ -16,7 +16,7 @@ pub fn add_routes(edit router: http.Router<Text>) {
 }
 
 data OfferForm is Json { price_cents: Cents }
-data OfferView is Json { link: Text, price_cents: Cents }
+pub data OfferView is Json { link: Text, price_cents: Cents }
 
 fn seal(
   caller: SignedIn<Text>,
@@ -76,18 +76,34 @@ fn check_may_offer(state: State, tx: Tx, key: OfferKey) {
   }
 }
 
-data OfferList is Json { offers: List<OfferView> }
+pub data OfferList is Json { offers: List<OfferView> }
+
+fn list(caller: SignedIn<Text>, request: Request, band: Str, round: Str) -> OfferList {
+  database.read(request, state => list_offers(state, caller, band, round))
+}
 
 // Lists the caller's own offers.
-fn list(caller: SignedIn<Text>, request: Request, band: Str, round: Str) -> OfferList {
-  database.read(request, state => {
-    _ = access.round(state, caller.id, band, round)
-    var offers = List<OfferView>()
-    for row in state.offers.all().under((band, round)) {
-      offer = access.read_offer(caller, row.value()) else continue
-      offers.push(OfferView { link: row.key().2, price_cents: offer.price })
-    }
+pub fn list_offers(state: State, caller: SignedIn<Text>, band: Str, round: Str) -> OfferList {
+  _ = access.round(state, caller.id, band, round)
+  keys = own_keys(state, caller.id, band, round)
+  offers = keys.map(key => own_offer(state, caller, key))
+  OfferList { offers }
+}
 
-    OfferList { offers }
-  })
+// Returns the keys of the user's offers in a round, in order.
+pub fn own_keys(state: State, user_id: Str, band: Str, round: Str) -> List<OfferKey> {
+  claim result.strictly_sorted((a, b) => a < b)
+  claim every key: OfferKey {
+    result.has(key)
+      == (key.0 == band and key.1 == round and state.offers.row(key)?.owner == some(user_id))
+  }
+
+  state.offers.keys_in(:under((band, round)))
+    .filter(key => state.offers.get(key)?.owner == some(user_id))
+}
+
+fn own_offer(state: State, caller: SignedIn<Text>, key: OfferKey) -> OfferView {
+  stored = state.offers.get(key) else panic("that key was just listed")
+  offer = access.read_offer(caller, stored) else panic("that offer is the caller's")
+  OfferView { link: key.2, price_cents: offer.price }
 }

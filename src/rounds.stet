@@ -89,23 +89,27 @@ fn cancel_round(edit state: State, tx: Tx, band: Str, round: Str) -> RoundView {
   round_views.summary(seat, round, found)
 }
 
-data RoundList { rounds: List<RoundView>, next: Text? }
+pub data RoundList { rounds: List<RoundView>, next: Text? }
 RoundList is Json { writes_null = true }
 
-// Lists the newest round first.
 fn list(caller: SignedIn<Text>, request: Request, band: Str, wanted: WantedPage) -> RoundList {
-  database.read(request, state => {
-    seat = access.seat(state, caller.id, band)
-    rows = state.rounds.all().under(band).reversed()
-    page =
-      rows.page(wanted.from, wanted.limit, ((_, id), round) => round_views.summary(seat, id, round))
-    RoundList { rounds: page.items, next: page.next }
-  })
+  database.read(request, state => list_rounds(state, caller.id, band, wanted))
+}
+
+// Lists the newest round first.
+pub fn list_rounds(state: State, user_id: Str, band: Str, wanted: WantedPage) -> RoundList {
+  seat = access.seat(state, user_id, band)
+  rows = state.rounds.all().under(band).reversed()
+  page =
+    rows.page(wanted.from, wanted.limit, ((_, id), round) => round_views.summary(seat, id, round))
+  RoundList { rounds: page.items, next: page.next }
 }
 
 fn show(caller: SignedIn<Text>, request: Request, band: Str, round: Str) -> RoundView {
-  database.read(request, state => {
-    (seat, found) = access.round(state, caller.id, band, round)
-    round_views.in_full(seat, round, found)
-  })
+  database.read(request, state => show_round(state, caller.id, band, round))
+}
+
+pub fn show_round(state: State, user_id: Str, band: Str, round: Str) -> RoundView {
+  (seat, found) = access.round(state, user_id, band, round)
+  round_views.in_full(seat, round, found)
 }
