@@ -37,7 +37,7 @@ fn register(caller: SignedIn<Text>, request: Request, form: BandForm) -> Respons
 }
 
 // `network` is worked out before the change, so that other writers don't wait for it.
-fn add_band(
+pub fn add_band(
   edit state: State,
   edit tx: Tx,
   form: BandForm,
@@ -68,7 +68,7 @@ fn revise(caller: SignedIn<Text>, request: Request, band: Str, form: BandForm) -
   })
 }
 
-fn replace_band(
+pub fn replace_band(
   edit state: State,
   tx: Tx,
   id: Str,

@@ -15,7 +15,7 @@ pub fn add_routes(edit router: http.Router<Text>) {
   router.write("DELETE /bands/:band/rounds/:round/offers/:link", withdraw)
 }
 
-data OfferForm is Json { price_cents: Cents }
+pub data OfferForm is Json { price_cents: Cents }
 pub data OfferView is Json { link: Text, price_cents: Cents }
 
 fn seal(
@@ -31,7 +31,7 @@ fn seal(
   })
 }
 
-fn put_offer(edit state: State, tx: Tx, key: OfferKey, form: OfferForm) -> OfferView {
+pub fn put_offer(edit state: State, tx: Tx, key: OfferKey, form: OfferForm) -> OfferView {
   claim state.offers.differs_only_at(old state.offers, key)
   claim if succeeds {
     state.offers.row(key) == some(Private(tx.user_id, Offer { price: form.price_cents }))
@@ -55,12 +55,12 @@ fn withdraw(
   })
 }
 
-fn remove_offer(edit state: State, tx: Tx, key: OfferKey) {
+pub fn remove_offer(edit state: State, tx: Tx, key: OfferKey) {
   claim state.offers.differs_only_at(old state.offers, key)
   claim if succeeds { state.offers.row(key) is none }
 
   check_may_offer(state, tx, key)
-  if not state.offers.has(key) { fail error.not_found() }
+  if state.offers.get(key)?.owner != some(tx.user_id) { fail error.not_found() }
   state.offers.remove(key)
 }
 

@@ -6,10 +6,12 @@
 import error
 import server/http { SignedIn }
 import server/private_rows { Private }
+import server/saved_state { Tx }
+import ./band_forms { BandForm }
 import ./bands
-import ./offers
+import ./offers { OfferForm }
 import ./paging { WantedPage }
-import ./rounds
+import ./rounds { RoundForm }
 import ./state { Offer, OfferKey, State }
 
 // An offer that's placed or changed, or with none, withdrawn.
@@ -75,4 +77,90 @@ inline fn reads_alike<T: Owned>(
   first = outcome(() => reply(state))
   second = outcome(() => reply(other))
   proof_only(identical(first, second))
+}
+
+// ## Writes
+
+// A change that's about to begin, which is tried with the secret and without it. Each route has a
+// proof of its own, since one for all of them is too slow.
+pub data Trial { state: State, secret: Secret, tx: Tx }
+
+// In these two, a form that makes no sense is refused before the stored data is read.
+pub fn Trial.register(self, form: BandForm) -> ProofOnly<Bool> fails nothing {
+  claim result
+
+  network = Frozen.of(form.network() catch _ { return proof_only(true) })
+  @writes_alike((state, tx) => bands.add_band(edit state, edit tx, form, network))
+}
+
+pub fn Trial.revise(self, band: Str, form: BandForm) -> ProofOnly<Bool> fails nothing {
+  claim result
+
+  network = Frozen.of(form.network() catch _ { return proof_only(true) })
+  @writes_alike((state, tx) => bands.replace_band(edit state, tx, band, form, network))
+}
+
+pub fn Trial.open(self, band: Str, form: RoundForm) -> ProofOnly<Bool> fails nothing {
+  claim result
+
+  @writes_alike((state, tx) => rounds.add_round(edit state, edit tx, band, form))
+}
+
+pub fn Trial.cancel(self, band: Str, round: Str) -> ProofOnly<Bool> fails nothing {
+  claim result
+
+  @writes_alike((state, tx) => rounds.cancel_round(edit state, tx, band, round))
+}
+
+pub fn Trial.seal(self, key: OfferKey, form: OfferForm) -> ProofOnly<Bool> fails nothing {
+  claim result
+
+  @writes_alike((state, tx) => offers.put_offer(edit state, tx, key, form))
+}
+
+pub fn Trial.withdraw(self, key: OfferKey) -> ProofOnly<Bool> fails nothing {
+  claim result
+
+  @writes_alike((state, tx) => offers.remove_offer(edit state, tx, key))
+}
+
+// The reply is the same, and afterward the two states still differ only in an offer that's someone
+// else's. So the write can't copy the secret to where a later read would find it.
+inline fn Trial.writes_alike<T: Owned>(
+  self,
+  change: fn(edit State, edit Tx) -> T fails error.Error,
+) -> ProofOnly<Bool> {
+  if @secret.is_own(@tx.user_id, @state) { return proof_only(true) }
+
+  (first, one, _) = run(copy @state, copy @tx, change)
+  (second, other, _) = run(@secret.applied_to(copy @state), copy @tx, change)
+  State { bands, rounds, offers } = other  // A new table won't compile until it's listed here.
+
+  // Settling the reply first keeps the proof for `open` short.
+  prove identical(first, second)
+  proof_only(
+    identical(first, second)
+      and identical(one.bands.contents(), bands.contents())
+      and identical(one.rounds.contents(), rounds.contents())
+      and every key: OfferKey {
+        key == @secret.key or identical(one.offers.row(key), offers.row(key))
+      }
+      and identical(
+        own_offer(one, @secret.key, @tx.user_id),
+        own_offer(other, @secret.key, @tx.user_id),
+      )
+  )
+}
+
+spec fn own_offer(state: State, key: OfferKey, user_id: Str) -> Private<Offer>? {
+  if state.offers.row(key) is some(offer) and offer.owner == user_id { offer } else { none }
+}
+
+inline fn run<T: Owned>(
+  take state: State,
+  take tx: Tx,
+  change: fn(edit State, edit Tx) -> T fails error.Error,
+) -> (Outcome<T>, State, Tx) {
+  ending = outcome(() => change(edit state, edit tx))
+  (ending, state, tx)
 }

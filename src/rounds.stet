@@ -25,7 +25,7 @@ pub fn check_none_running(state: State, band_id: Str) {
   }
 }
 
-data RoundForm is Json {
+pub data RoundForm is Json {
   keep_channels: Channels,
   opening_offer_cents: Cents,
   step_cents: Step,
@@ -39,7 +39,7 @@ fn open(caller: SignedIn<Text>, request: Request, band: Str, form: RoundForm) ->
   })
 }
 
-fn add_round(edit state: State, edit tx: Tx, band: Str, form: RoundForm) -> RoundView {
+pub fn add_round(edit state: State, edit tx: Tx, band: Str, form: RoundForm) -> RoundView {
   claim if succeeds {
     state.rounds.row((band, result.id)) is some(round)
       and round.terms.kept == form.keep_channels
@@ -75,7 +75,7 @@ fn cancel(caller: SignedIn<Text>, request: Request, band: Str, round: Str) -> Re
   })
 }
 
-fn cancel_round(edit state: State, tx: Tx, band: Str, round: Str) -> RoundView {
+pub fn cancel_round(edit state: State, tx: Tx, band: Str, round: Str) -> RoundView {
   claim if succeeds { state.rounds.row((band, round))?.stage is some(:canceled) }
 
   seat = access.coordinator_seat(state, tx.user_id, band)
