@@ -4,6 +4,8 @@ import ./samples { channels_up_to, clique, network_of }
 
 const plenty = Effort { for_holdouts: 10_000_000, per_search: 10_000_000, for_tidying: 10_000_000 }
 
+const no_limit = 1_000_000_000_000
+
 // The offers are 100, 90 and so on.
 fn in_tens(channels: Channel, budget: Cents = 1_000) -> Terms {
   Terms { kept: channels_up_to(channels), opening_offer: 100, step: 10, budget }
@@ -93,14 +95,38 @@ fn sample(seed: u32) -> Sample {
   Sample { network, terms, prices }
 }
 
+// Draws terms of any size, from an opening offer of 0 or less than one step up to the limit. Most
+// prices are on an offer or a cent away from one.
+fn any_terms_for(network: Network, take kept: List<Channel>, edit rng: random.Rng) -> Sample {
+  step = 1 + rng.below(rng.choice([3, 1_000, 50_000_000_000]) else 1)
+  steps = rng.below(if rng.chance(0.2) { 2 } else { 12 })
+  opening_offer = steps * step + if rng.chance(0.5) { rng.below(step) } else { 0 }
+  prices = List<Cents?>.filled_by(network.links.size, _ => {
+    if rng.chance(0.1) { return none }
+    if rng.chance(0.3) { return rng.below(opening_offer + 1) }
+    max(opening_offer - rng.below(steps + 2) * step + rng.below(3) - 1, 0)
+  })
+
+  budget = if rng.chance(0.3) { rng.below(opening_offer + 1) } else { no_limit }
+  Sample { network, terms: Terms { kept, opening_offer, step, budget }, prices }
+}
+
+fn sample_with_any_terms(seed: u32) -> Sample {
+  var rng = random.new(seed)
+  network = samples.small_network(edit rng, 7)
+  any_terms_for(network, samples.some_channels(edit rng), edit rng)
+}
+
 test "it buys the same links for the same payments as lowering the offer step by step" (seed: u32) {
-  Sample { network, terms, prices } = sample(seed)
-  outcome = clear(network, terms, prices, plenty)
-  match model.payments(network, terms, prices) {
-    none => expect outcome == :failed(:no_room)
-    some(due) if due.sum(each => each else 0) > terms.budget =>
-      expect outcome == :failed(:over_budget)
-    some(due) => expect paid(outcome) == due
+  for drawn in [sample(seed), sample_with_any_terms(seed)] {
+    Sample { network, terms, prices } = drawn
+    outcome = clear(network, terms, prices, plenty)
+    match model.payments(network, terms, prices) {
+      none => expect outcome == :failed(:no_room)
+      some(due) if due.sum(each => each else 0) > terms.budget =>
+        expect outcome == :failed(:over_budget)
+      some(due) => expect paid(outcome) == due
+    }
   }
 }
 
