@@ -1,10 +1,11 @@
 import random
 import ./model
+import ./network { Reach }
 import ./samples { channels_up_to, clique, network_of }
 
 const plenty = Effort { for_holdouts: 10_000_000, per_search: 10_000_000, for_tidying: 10_000_000 }
 
-const no_limit = 1_000_000_000_000
+const most_cents = 1_000_000_000_000
 
 // The offers are 100, 90 and so on.
 fn in_tens(channels: Channel, budget: Cents = 1_000) -> Terms {
@@ -107,7 +108,7 @@ fn any_terms_for(network: Network, take kept: List<Channel>, edit rng: random.Rn
     max(opening_offer - rng.below(steps + 2) * step + rng.below(3) - 1, 0)
   })
 
-  budget = if rng.chance(0.3) { rng.below(opening_offer + 1) } else { no_limit }
+  budget = if rng.chance(0.3) { rng.below(opening_offer + 1) } else { most_cents }
   Sample { network, terms: Terms { kept, opening_offer, step, budget }, prices }
 }
 
@@ -164,5 +165,118 @@ test "misstating one link's price gains its owner at most a step" (seed: u32) {
   for price in 0..=21 {
     stated[0] = price
     expect gain(clear(network, terms, stated, plenty), 0, cost) <= honest + terms.step
+  }
+}
+
+// ## Searches that give up
+
+fn purchase_of(outcome: Outcome, link: Size) -> Purchase? {
+  :cleared(fates) = outcome else panic("the round failed")
+  if fates[link] is :bought(purchase) { purchase } else { none }
+}
+
+const chain_size = 150
+
+// This is enough to take a free channel, but not to retune a whole chain.
+const hurried = Effort { ..plenty, per_search: 400 }
+
+// The first `size` links interfere in these `pairs`, and can use channels 3 and 1. But a chain of
+// links that aren't for sale starts on channel 1, and all of it has to be retuned to free that.
+fn behind_a_chain(size: Size, pairs: [(Size, Size, Reach)]) -> Network {
+  usable = List<List<Channel>>.filled(size, [3, 1]) + List<List<Channel>>.filled(chain_size, [1, 2])
+  var conflicts = copy pairs
+  for link in 0..size { conflicts.push((link, size, :same)) }
+  for link in size + 1..size + chain_size { conflicts.push((link - 1, link, :same)) }
+  network_of(usable, conflicts)
+}
+
+fn with_chain(prices: [Cents?]) -> List<Cents?> { prices + List<Cents?>.filled(chain_size, none) }
+
+test "a link that would fit is bought at the offer at which the search first gave up" {
+  // Only link 1 interferes with link 3. Its owner refuses 50, between the other two.
+  network = behind_a_chain(4, [(1, 3, :same)])
+  prices = with_chain([85, 55, 35, 5])
+  expect purchase_of(clear(network, in_tens(3), prices, plenty), 3) is none
+  expect purchase_of(clear(network, in_tens(3), prices, hurried), 3)
+    == some(Purchase { payment: 50, search_gave_up: true })
+  expect clear(network, in_tens(3, budget: 49), prices, hurried) == :failed(:over_budget)
+
+  // In a near tie it gets the offer before, and if it never had room, the opening one.
+  expect purchase_of(clear(network, in_tens(3), with_chain([85, 55, 35, 52]), hurried), 3)
+    == some(Purchase { payment: 60, search_gave_up: true })
+  expect purchase_of(clear(network, in_tens(3), with_chain([85, none, 35, 5]), hurried), 3)
+    == some(Purchase { payment: 100, search_gave_up: true })
+}
+
+test "a purchase is marked by the search at its own offer, though a later one finds no room" {
+  // Link 2 can only use channel 2, so once its owner refuses 30, the chain plainly can't move.
+  var network = behind_a_chain(3, [(0, 1, :same)])
+  network.links[2].usable_channels = [2]
+  prices = with_chain([55, 5, 35])
+  expect purchase_of(clear(network, in_tens(3), prices, hurried), 1)
+    == some(Purchase { payment: 50, search_gave_up: true })
+}
+
+test "room that's too hard to find counts as no room, at every offer" (seed: u32) {
+  var rng = random.new(seed)
+  size = 2 + rng.below(6)
+  var pairs = List<(Size, Size, Reach)>()
+  for first in 0..size {
+    for second in 0..first {
+      if rng.chance(0.4) { pairs.push((first, second, :same)) }
+    }
+  }
+
+  // The model is told that these links can only use channel 3. They're all for sale, or the
+  // holdouts' larger effort would find the way to channel 1.
+  easy = network_of(List<List<Channel>>.filled(size, [3]), pairs)
+  drawn = any_terms_for(easy, [1, 2, 3], edit rng)
+  terms = Terms { ..drawn.terms, budget: most_cents }
+  prices = List<Cents?>.filled_by(size, link => min(drawn.prices[link] else 0, terms.opening_offer))
+  due = model.payments(easy, terms, prices) else panic("every link is for sale")
+
+  outcome = clear(behind_a_chain(size, pairs), terms, with_chain(prices), hurried)
+  if due.sum(each => each else 0) > most_cents {
+    expect outcome == :failed(:over_budget)
+    return
+  }
+
+  for link, payment in due {
+    expect purchase_of(outcome, link)
+      == payment.map(paid => Purchase { payment: paid, search_gave_up: true })
+  }
+}
+
+// What the model pays for `link`, if the round retunes the same other links as it did in `fates`.
+fn exact_payment(drawn: Sample, fates: [Fate], link: Size) -> Int? {
+  var network = copy drawn.network
+  for other, fate in fates {
+    if other != link and fate is :bought(_) { network.links[other].channel = none }
+  }
+
+  (model.payments(network, drawn.terms, drawn.prices) else panic("the holdouts fitted"))[link]
+}
+
+test "giving up never lowers a payment, and one that isn't marked is exact" (seed: u32) {
+  var drawn = sample_with_any_terms(seed)
+  drawn.terms.budget = most_cents
+  Sample { network, terms, prices } = drawn
+  for allowed in [0, 10, 20, 40, 80, 160, 320] {
+    effort = Effort { for_holdouts: 4 * allowed, per_search: allowed, for_tidying: allowed }
+    match clear(network, terms, prices, effort) {
+      :failed(:no_room) => expect model.payments(network, terms, prices) is none
+      :failed(:search_gave_up) =>
+        expect prices.any(price => (price else most_cents) > terms.opening_offer)
+      :failed(:over_budget) => expect prices.size * terms.opening_offer > most_cents
+      :cleared(fates) => for link, fate in fates {
+        :bought(purchase) = fate else continue
+        exact = exact_payment(drawn, fates, link)
+        if purchase.search_gave_up {
+          expect purchase.payment >= (exact else 0)
+        } else {
+          expect exact == some(Int(purchase.payment))
+        }
+      }
+    }
   }
 }
