@@ -55,7 +55,7 @@ pub fn usual_effort(network: Network) -> Effort {
 data Seller { link: Size, price: Cents, floor: Cents }
 
 spec fn covers(payment: Cents, price: Cents?, terms: Terms) -> Bool {
-  price is some(sealed) and sealed <= payment <= terms.opening_offer
+  price is some(sealed) and sealed <= payment <= terms.opening_offer and terms.is_offer(payment)
 }
 
 // `prices` has each link's sealed price, or none if it isn't for sale.
@@ -67,7 +67,7 @@ pub fn clear(network: Network, terms: Terms, prices: [Cents?], effort: Effort) -
     network.allows(terms.kept, fates.map(fate => fate.channel()))
   }
 
-  // A link is only shut down by buying it, for at least its sealed price.
+  // A link is only shut down by buying it, at one of the offers and for at least its sealed price.
   claim if result is :cleared(fates) {
     fates.size == prices.size and every link in 0..fates.size {
       match fates[link] {
@@ -118,7 +118,7 @@ fn fate_of(plan: Plan, link: Size, purchase: Purchase?) -> Fate {
 // Adds to the plan each seller that still fits when its owner refuses, and buys the others.
 // `sellers` is in the order that they refuse. The result has an entry for each of the plan's links.
 fn run_clock(edit plan: Plan, terms: Terms, sellers: [Seller], effort: Int) -> List<Purchase?> {
-  proved require every seller in sellers { seller.floor <= terms.opening_offer }
+  proved require every seller in sellers { terms.is_offer(seller.floor) }
   claim identical(plan.puzzle, old plan.puzzle)
   claim pays_floors(result, sellers, terms)
 
@@ -142,7 +142,9 @@ spec fn pays_floors(purchases: [Purchase?], sellers: [Seller], terms: Terms) -> 
   every link in 0..purchases.size {
     if purchases[link] is some(purchase) {
       any seller in sellers {
-        seller.link == link and seller.floor <= purchase.payment <= terms.opening_offer
+        seller.link == link
+          and seller.floor <= purchase.payment
+          and terms.is_offer(purchase.payment)
       }
     }
   }
@@ -158,9 +160,9 @@ fn buy(
   gave_up: Bool,
   effort: Int,
 ) -> Purchase {
-  proved require seller.floor <= terms.opening_offer
-  proved require every earlier in retuned { earlier.floor <= terms.opening_offer }
-  claim seller.floor <= result.payment <= terms.opening_offer
+  proved require terms.is_offer(seller.floor)
+  proved require every earlier in retuned { terms.is_offer(earlier.floor) }
+  claim seller.floor <= result.payment and terms.is_offer(result.payment)
 
   var fewest = 0, most = retuned.size, search_gave_up = gave_up
   while payment(terms, retuned[..fewest], seller) != payment(terms, retuned[..most], seller) {

@@ -9,13 +9,22 @@ pub type Step = Cents where it >= 1
 // may be a short one. `kept` is the channels that stay in use.
 pub data Terms { kept: Channels, opening_offer: Cents, step: Step, budget: Cents }
 
-pub fn Terms.offer_after(self, offer: Cents) -> Cents { max(offer - @step, 0) }
+pub spec fn Terms.is_offer(self, amount: Int) -> Bool {
+  amount == 0 or (0 < amount <= @opening_offer and (@opening_offer - amount) % @step == 0)
+}
+
+pub fn Terms.offer_after(self, offer: Cents) -> Cents {
+  claim if @is_offer(offer) { @is_offer(result) }
+
+  max(offer - @step, 0)
+}
 
 // Returns the lowest offer that an owner with this sealed price accepts, or none if it refuses even
 // the opening one.
 pub fn Terms.last_accepted(self, price: Cents) -> Cents? {
   claim (result is none) == (price > @opening_offer)
   claim if result is some(offer) { price <= offer <= @opening_offer and offer < price + @step }
+  claim if result is some(offer) { @is_offer(offer) }
 
   if price > @opening_offer { return none }
   if price == 0 { return 0 }
