@@ -67,7 +67,11 @@ spec fn Inputs.are_stored(self, state: State, key: RoundKey) -> Bool {
     }
 }
 
+// The claims below go through this, so only its own would notice if the auction got other inputs.
 fn Inputs.outcome(self) -> Outcome {
+  claim result
+    == auction.clear(@network.value, @terms, @prices, auction.usual_effort(@network.value))
+
   auction.clear(@network.value, @terms, @prices, auction.usual_effort(@network.value))
 }
 
