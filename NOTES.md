@@ -9,7 +9,9 @@
   round fails and nothing changes.
 - **When can the service "no longer fit" a link?** No method decides that quickly for every band, so
   each search has a fixed amount of effort. If that runs out, the link counts as not fitting, and the
-  result says that the search gave up. That may cost money or fail a round, but breaks no rule below.
+  result says that the search gave up. The link is paid an offer at which a search gave up, which is
+  never less than the one at which it really stopped fitting. That may cost money or fail a round,
+  but breaks no rule below.
 - **Does "neighboring" include the same channel?** It does here: two links that interfere on
   neighboring channels can't share one either.
 

@@ -74,23 +74,54 @@ send "$cora" GET $round
 
 ## What's proved
 
-For any band, terms and prices that the auction is given, if it clears:
+**The auction** (src/auction.stet). For any band, terms and prices, and whether or not its searches
+give up, if it clears:
 - No two interfering links are on channels forbidden to them.
 - Each link that was on the air is either bought, or has a kept channel that its equipment can use.
-- A link is only bought if it has a sealed price, and is paid at least that and at most the opening offer.
+- A link is only bought if it has a sealed price. It's paid one of the falling offers, and at least
+  that price.
 - The payments add up to no more than the budget.
 
-In the server:
-- Saving the result of a failed round leaves every band as it was.
+**What's saved** (src/state.stet), by any route or job. These are also checked at each change:
+- A result has a settlement for each of the band's links, with that link's name and operator. A link
+  that was on the air is either kept or bought.
+- Its plan is legal for the stored band and the round's kept channels, and is the one that the band gets.
+- Each link that it buys is paid at least its operator's stored offer for that round, and the total
+  is within the round's budget.
+- While a round runs, only its clearing changes the band. So a round that fails leaves it as it was.
+- A round's terms never change, it doesn't close early, and its result is final.
 - Only a link's operator can change its offer, and only while the round is open and before its closing time.
-- Only three things can read a stored offer: its own operator's request, the auction, and the check
-  of its payments.
 
-**Checked at run time,** before any change is saved: a result pays each stored offer within the
-budget, and its plan is the one that the band gets. Terms and results never change, and nothing else
-changes a band while a round runs. The auction also checks that its searches lost no link.
+**From a request to a result:**
+- A band is stored with just the links and pairs that were sent, each pair with its reach. No two of
+  its links share a name. A round is stored with the terms that were sent, and an offer with its price.
+- The result that's saved is the auction's, for the stored band and terms, with each link's own
+  stored offer for that round.
+- A result shows each link's channel or payment as it was saved, and the coordinator its true total.
+  An operator is shown all of its own links that were in the round, and no others.
 
-**Only tested:** that a round clears when it should, and buys the right links at the right offers.
-On small bands, that's compared with lowering the offer step by step and trying every plan. Also only
-tested are reading a band from its JSON, what each reply shows and to whom, and closing on time
-through crashes and disk faults.
+**Sealed offers** (src/privacy.stet):
+- Whether someone else has made an offer, and at what price, makes no difference to any reply or
+  refusal from the routes for bands, rounds and offers, or to what those routes save. The auction's
+  result does depend on the offers, and can be read afterward (NOTES.md).
+- Only a request from its own operator, the auction and the checks on its result can open a stored offer.
+
+**Where the proofs stop.** They cover calls that return, and take the store's library on trust. The
+proofs about requests and replies begin after the JSON is read and the caller is signed in, and end
+before the JSON is written. The privacy proof covers the routes that it lists. It trusts each handler
+to pass the real caller and send just what it's given, and says nothing of timing.
+
+**Checked at run time,** since the proofs above rely on it: a round that's being closed is open and
+due, a new band's id has no round, and the band, terms and offers that an auction read are still the
+stored ones when its result is saved. The auction also checks that its searches lost no link. If one
+of these fails, nothing is saved.
+
+**Only tested:**
+- That a round clears when it should, and buys the right links at the right offers. On small bands,
+  that's compared with lowering the offer step by step and trying every plan, both in the auction
+  alone and through the server over several rounds.
+- What's paid when a search gives up. That's compared with the same model, on bands whose only room is
+  too hard to find, and on small ones with little effort allowed.
+- That valid requests are accepted, reading and writing JSON, who may see a band or a round, and
+  what's shown of a band's links and a round's terms.
+- That the whole server's replies keep an offer secret, and closing on time through crashes and disk faults.
