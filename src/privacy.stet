@@ -135,9 +135,6 @@ inline fn Trial.writes_alike<T: Owned>(
   (first, one, _) = run(copy @state, copy @tx, change)
   (second, other, _) = run(@secret.applied_to(copy @state), copy @tx, change)
   State { bands, rounds, offers } = other  // A new table won't compile until it's listed here.
-
-  // Settling the reply first keeps the proof for `open` short.
-  prove identical(first, second)
   proof_only(
     identical(first, second)
       and identical(one.bands.contents(), bands.contents())

@@ -3,13 +3,14 @@ import error
 import json { Json }
 import server/http { Created, Reply, Request, Response, SignedIn }
 import server/saved_state { Tx }
+import server/store
 import server/verbs { Verbs }
-import ./access
+import ./access { Seat }
 import ./band_forms { bad_field }
 import ./network { Channels }
 import ./paging { WantedPage }
 import ./round_views { RoundView }
-import ./state { Round, State, database, max_rounds_per_band }
+import ./state { Round, RoundIndexes, RoundKey, State, database, max_rounds_per_band }
 import ./terms { Cents, Step, Terms }
 
 pub fn add_routes(edit router: http.Router<Text>) {
@@ -52,7 +53,18 @@ pub fn add_round(edit state: State, edit tx: Tx, band: Str, form: RoundForm) -> 
   seat = access.coordinator_seat(state, tx.user_id, band)
   if form.closes_at <= tx.now { fail bad_field("closes_at", "has already passed") }
   check_none_running(state, band)
-  if state.rounds.count_under(band) >= max_rounds_per_band {
+  insert_round(edit state.rounds, edit tx, seat, band, form)
+}
+
+// This gets just the table of rounds, so that the privacy proof needn't look inside it.
+fn insert_round(
+  edit rounds: store.Table<RoundKey, Round, store.InMemory, RoundIndexes>,
+  edit tx: Tx,
+  seat: Seat,
+  band: Str,
+  form: RoundForm,
+) -> RoundView {
+  if rounds.count_under(band) >= max_rounds_per_band {
     fail error.conflict("this band has had {max_rounds_per_band} rounds", code: "too_many_rounds")
   }
 
@@ -65,7 +77,7 @@ pub fn add_round(edit state: State, edit tx: Tx, band: Str, form: RoundForm) -> 
 
   id = tx.new_id()
   round = Round { terms, closes_at: form.closes_at, stage: :open }
-  state.rounds.insert((band, id), round)
+  rounds.insert((band, id), round)
   round_views.summary(seat, id, round)
 }
 
