@@ -31,6 +31,12 @@ pub fn coordinator_seat(state: State, user_id: Str, band_id: Str) -> Seat {
 // A round is for the band's parties. One that cleared is also for the operators who were in it, so
 // that revising the band can't hide what they're owed.
 pub fn round(state: State, user_id: Str, band_id: Str, round_id: Str) -> (Seat, Round) {
+  claim if succeeds {
+    result.0.user_id == user_id
+      and state.bands.row(band_id) == some(result.0.band)
+      and state.rounds.row((band_id, round_id)) == some(result.1)
+  }
+
   found = error.found(state.rounds.get((band_id, round_id)))
   if found.stage is :cleared(settlements)
       and settlements.value.any(settled => settled.operator == user_id) {

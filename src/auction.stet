@@ -32,7 +32,7 @@ pub fn Fate.channel(self) -> Channel? {
 }
 
 pub fn Fate.payment(self) -> Cents {
-  claim if self is :bought(purchase) { result == purchase.payment }
+  claim if self is :bought(purchase) { result == purchase.payment } else { result == 0 }
 
   if self is :bought(purchase) { purchase.payment } else { 0 }
 }
