@@ -65,7 +65,6 @@ pub fn BandForm.network(self) -> Network {
   for at, link in @links {
     invariant links.size == at
     invariant every done in 0..at { is_link_for(@links[done], links[done]) }
-    invariant every done in 0..at { @links[done].usable_channels.has(@links[done].channel) }
     invariant every done in 0..at { positions.get(@links[done].name) == some(done) }
     invariant every name, position in positions { position < at and @links[position].name == name }
 

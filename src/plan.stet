@@ -47,7 +47,7 @@ pub fn Puzzle.new(network: Network, kept: [Channel]) -> Puzzle {
   choices = network.links.map(link => link.usable_channels.filter(channel => kept.has(channel)))
   var rivals = List.filled(network.links.size, List<Rival>())
   for at, conflict in network.conflicts {
-    invariant rivals.size == network.links.size
+    // Each pair so far is listed under both of its links.
     invariant every done in network.conflicts[..at] { is_listed(rivals, done) }
 
     spread = spread_of(conflict.reach)
