@@ -280,3 +280,16 @@ test "giving up never lowers a payment, and one that isn't marked is exact" (see
     }
   }
 }
+
+// ## The plan that a band already has
+
+const modest = Effort { for_holdouts: 2_000_000, per_search: 100_000, for_tidying: 100_000 }
+
+test "a crowded band that already fits is left as it is, whether or not its links are for sale" {
+  var rng = random.new(1)
+  network = samples.quiet_network(edit rng, 150, 1_200, 6)
+  prices = List<Cents?>.filled(150, each(some(5), none))
+  outcome = clear(network, in_tens(6, budget: most_cents), prices, modest)
+  expect outcome is :cleared(fates)
+    and fates.map(fate => fate.channel()) == network.links.map(link => link.channel)
+}

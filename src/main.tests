@@ -632,6 +632,25 @@ test "through revisions and restarts, each round ends as the model says, and sta
   })
 }
 
+test "a crowded band that already fits in the kept channels loses no link, and costs nothing" {
+  set_time_limit(2m)
+  with_server(() => {
+    Cast { cora, ann, band, .. } = register_valley()
+    var rng = random.new(1)
+    var crowded = samples.quiet_network(edit rng, 150, 1_200, 6)
+    for edit link in crowded.links { link.operator = ann.id }
+    expect cora.client.put(band, json.encode(as_json(crowded))).status() == 200
+
+    body = round_json().replace("[1,2]", "[1,2,3,4,5,6]")
+    round = "{band}/rounds/{cora.client.post("{band}/rounds", body).text_at("id")}"
+    for link in crowded.links { expect ann.offer(round, link.name, 500).status() == 200 }
+    wait(until_closed)
+
+    expect cora.client.get(round).int_at("total_cents") == 0
+    expect json.decode<BandJson>(cora.client.get(band).body) == as_json(crowded)
+  })
+}
+
 // ## Every route
 
 // A customer is a band's coordinator along with its operators.

@@ -53,22 +53,28 @@ pub fn channels_up_to(last: Channel) -> List<Channel> {
   List<Channel>.filled_by(last, at => at + 1)
 }
 
-// Returns a network that's known to fit in channels 1 to `channels`, since its conflicts are drawn
-// to agree with a hidden plan.
+// Returns a network whose links already fit where they are, on channels 1 to `channels`, since its
+// conflicts are drawn to agree with that plan.
+pub fn quiet_network(edit rng: random.Rng, size: Size, pairs: Size, channels: Channel) -> Network {
+  plan = List<Channel>.filled_by(size, _ => 1 + rng.below(channels))
+  var conflicts = List<(Size, Size, Reach)>()
+  while conflicts.size < pairs {
+    (first, second) = (rng.below(size), rng.below(size))
+    gap = (plan[first] - plan[second]).abs()
+    if gap == 0 { continue }
+    conflicts.push((first, second, if gap > 1 and rng.chance(0.3) { :neighboring } else { :same }))
+  }
+
+  network_of(List.filled(size, channels_up_to(channels)), conflicts)
+    .with_channels(plan.map(channel => some(channel)))
+}
+
+// The same, but its plan is hidden, since every link starts on channel 1.
 pub fn planted_network(
   edit rng: random.Rng,
   size: Size,
   pairs: Size,
   channels: Channel,
 ) -> Network {
-  hidden = List.filled_by(size, _ => rng.below(channels))
-  var conflicts = List<(Size, Size, Reach)>()
-  while conflicts.size < pairs {
-    (first, second) = (rng.below(size), rng.below(size))
-    gap = (hidden[first] - hidden[second]).abs()
-    if gap == 0 { continue }
-    conflicts.push((first, second, if gap > 1 and rng.chance(0.3) { :neighboring } else { :same }))
-  }
-
-  network_of(List.filled(size, channels_up_to(channels)), conflicts)
+  quiet_network(edit rng, size, pairs, channels).with_channels(List<Channel?>.filled(size, 1))
 }
