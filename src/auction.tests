@@ -293,3 +293,57 @@ test "a crowded band that already fits is left as it is, whether or not its link
   expect outcome is :cleared(fates)
     and fates.map(fate => fate.channel()) == network.links.map(link => link.channel)
 }
+
+fn can_all_stay(network: Network, terms: Terms, links: [Size]) -> Bool {
+  var plan = Map<Size, Channel>()
+  for link in links {
+    channel = network.links[link].channel else continue
+    if not terms.kept.has(channel) { return false }
+    plan[link] = channel
+  }
+
+  model.is_quiet(network, plan)
+}
+
+test "with any effort, no link is lost if it and the rest could stay where they are" (seed: u32) {
+  var rng = random.new(seed)
+  var network = samples.quiet_network(edit rng, 12, rng.below(40), 4)
+  for edit link in network.links {
+    if rng.chance(0.1) { link.channel = 1 + rng.below(4) }
+  }
+
+  kept = channels_up_to(3 + rng.below(2))
+  Sample { terms: drawn, prices, .. } = any_terms_for(network, kept, edit rng)
+  terms = Terms { ..drawn, budget: most_cents }
+  links = List<Size>.filled_by(prices.size, link => link)
+  holdouts = links.filter(link => (prices[link] else most_cents) > terms.opening_offer)
+
+  for allowed in [0, 20, 80, 320] {
+    effort = Effort { for_holdouts: allowed, per_search: allowed, for_tidying: allowed }
+    match clear(network, terms, prices, effort) {
+      :failed(:over_budget) => expect not can_all_stay(network, terms, links)
+      :failed(_) => expect not can_all_stay(network, terms, holdouts)
+      :cleared(fates) => {
+        staying = links.filter(link => fates[link] is :kept(_))
+        for link in links {
+          if fates[link] is :bought(_) { expect not can_all_stay(network, terms, staying + [link]) }
+        }
+      }
+    }
+  }
+}
+
+// The seeds are fixed, since the search doesn't promise to find room in every network.
+test "when a crowded band loses a channel, its links move into the gaps in the old plan" {
+  var rng = random.new(each(0..5))
+  var network = samples.quiet_network(edit rng, 150, 1_200, 6)
+  share = each(0.05, 0.3)
+  for edit link in network.links {
+    link.usable_channels = channels_up_to(7)
+    if rng.chance(share) { link.channel = 7 }
+  }
+
+  prices = List<Cents?>.filled_by(150, _ => if rng.chance(0.2) { none } else { rng.below(100) })
+  expect clear(network, in_tens(6, budget: most_cents), prices, modest) is :cleared(fates)
+    and fates.count(fate => fate is :bought(_)) == 0
+}
