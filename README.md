@@ -69,7 +69,7 @@ send "$cora" GET $round
 - Lists of bands and rounds take `limit`, and `from`, which is the last page's `next`. A write may
   have an `Idempotency-Key`. An error has `error`, `message` and, for bad input, `field`.
 - A band may have 2,000 links and 50,000 interfering pairs, on channels 1 to 256. Auctions of that
-  size took up to 35 seconds. An amount is whole cents, up to 10^12. An account may coordinate 100
+  size took up to 50 seconds. An amount is whole cents, up to 10^12. An account may coordinate 100
   bands, and a band may have 1,000 rounds.
 
 ## What's proved
@@ -122,6 +122,7 @@ of these fails, nothing is saved.
   alone and through the server over several rounds.
 - What's paid when a search gives up. That's compared with the same model, on bands whose only room is
   too hard to find, and on small ones with little effort allowed.
+- That no link is bought, and no round fails for room, if the links could stay on their channels.
 - That valid requests are accepted, reading and writing JSON, who may see a band or a round, and
   what's shown of a band's links and a round's terms.
 - That the whole server's replies keep an offer secret, and closing on time through crashes and disk faults.

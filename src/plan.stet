@@ -97,3 +97,26 @@ pub fn Plan.place(edit self, link: Size, channel: Channel) -> List<Placement> {
 }
 
 pub fn Plan.lift(edit self, link: Size) { @channels[link] = none }
+
+pub fn Plan.links_on_air(self) -> List<Size> {
+  List<Size>.filled_by(@channels.size, link => link).filter(link => @channels[link] is not none)
+}
+
+// Takes every link off the air, and then puts these on their old channels. Returns the ones that
+// are left off, since their channel isn't kept or another of them displaced them.
+pub fn Plan.start_over(edit self, links: [Size]) -> List<Size> {
+  claim identical(@puzzle, old @puzzle)
+
+  for link in 0..@channels.size { @lift(link) }
+  for link in links {
+    if @old_channel(link) is some(former) { _ = @place(link, former) }
+  }
+
+  links.filter(link => @channels[link] is none)
+}
+
+// Returns the channel that the link had before the round, if the round keeps it.
+pub fn Plan.old_channel(self, link: Size) -> Channel? {
+  channel = try @puzzle.network.links[link].channel
+  if @puzzle.choices[link].has(channel) { channel } else { none }
+}

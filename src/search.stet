@@ -3,8 +3,8 @@ import ./backtracking
 import ./plan { Plan }
 import ./shuffling
 
-// The most effort that one search spends on backtracking.
-const most_backtracking = 1_000_000
+// The most effort that one search spends on each of its first two methods.
+const largest_share = 1_000_000
 
 pub type Fit = fits(Plan) | no_room | gave_up
 
@@ -14,18 +14,26 @@ pub type Fit = fits(Plan) | no_room | gave_up
 pub fn fit(plan: Plan, link: Size, edit effort: Int) -> Fit {
   claim if result is :fits(found) { identical(found.puzzle, plan.puzzle) }
 
-  // Backtracking settles the easy cases either way, and it's the only way to a sure "no". Where it
-  // gets lost, shuffling does far better with the rest of the effort.
-  var trial = copy plan, share = min(effort / 4, most_backtracking)
+  // Backtracking settles the easy cases either way, and it's the only way to a sure "no".
+  var trial = copy plan, share = min(effort / 4, largest_share)
   effort -= share
   verdict = backtracking.make_room(edit trial, link, edit share)
   effort += share  // what it didn't use
   match verdict {
-    :solved => :fits(trial)
-    :dead_end(_) => :no_room
-    :out_of_effort => {
-      trial = plan
-      if shuffling.make_room(edit trial, link, edit effort) { :fits(trial) } else { :gave_up }
-    }
+    :solved => return :fits(trial)
+    :dead_end(_) => return :no_room
+    :out_of_effort => {}
   }
+
+  // The band's old plan may be one that no search would find again, so that's tried next.
+  trial = plan
+  share = min(effort / 8, largest_share)
+  effort -= share
+  has_room = shuffling.make_room_in_old_plan(edit trial, link, edit share)
+  effort += share
+  if has_room { return :fits(trial) }
+
+  // Where backtracking gets lost, shuffling does far better with the rest of the effort.
+  trial = plan
+  if shuffling.make_room(edit trial, link, edit effort) { :fits(trial) } else { :gave_up }
 }

@@ -1,6 +1,5 @@
 // Retuning a link is work for its operator, and the auction's searches move links freely. This
 // puts back the ones that it can. It doesn't look for the fewest retunes possible.
-import ./network { Channel }
 import ./plan { Plan }
 import ./search { fit }
 
@@ -18,16 +17,7 @@ fn rebuild_from_old_channels(plan: Plan, effort: Int) -> Plan? {
   claim if result is some(rebuilt) { identical(rebuilt.puzzle, plan.puzzle) }
 
   var rebuilt = copy plan, effort_left = effort
-  for link in 0..plan.channels.size { rebuilt.lift(link) }
-
-  for link, channel in plan.channels {
-    if channel is not none and old_channel(rebuilt, link) is some(former) {
-      _ = rebuilt.place(link, former)
-    }
-  }
-
-  for link, channel in plan.channels {
-    if channel is none or rebuilt.channels[link] is not none { continue }
+  for link in rebuilt.start_over(plan.links_on_air()) {
     :fits(found) = fit(rebuilt, link, edit effort_left) else return none
     rebuilt = found
   }
@@ -42,7 +32,7 @@ fn return_links(edit plan: Plan) -> Bool {
   var has_moved = false
   for link in 0..plan.channels.size {
     current = plan.channels[link] else continue
-    former = old_channel(plan, link) else continue
+    former = plan.old_channel(link) else continue
     is_taken = plan.puzzle.rivals[link].any(rival => {
       plan.channels[rival.link] is some(held) and rival.blocks(held, former)
     })
@@ -53,10 +43,4 @@ fn return_links(edit plan: Plan) -> Bool {
   }
 
   has_moved
-}
-
-// Returns the channel that the link had before the round, if the round keeps it.
-fn old_channel(plan: Plan, link: Size) -> Channel? {
-  channel = try plan.puzzle.network.links[link].channel
-  if plan.puzzle.choices[link].has(channel) { channel } else { none }
 }
