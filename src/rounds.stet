@@ -3,14 +3,13 @@ import error
 import json { Json }
 import server/http { Created, Reply, Request, Response, SignedIn }
 import server/saved_state { Tx }
-import server/store
 import server/verbs { Verbs }
 import ./access { Seat }
 import ./band_forms { bad_field }
 import ./network { Channels }
 import ./paging { WantedPage }
 import ./round_views { RoundView }
-import ./state { Round, RoundIndexes, RoundKey, State, database, max_rounds_per_band }
+import ./state { Round, Rounds, State, database, max_rounds_per_band }
 import ./terms { Cents, Step, Terms }
 
 pub fn add_routes(edit router: http.Router<Text>) {
@@ -58,7 +57,7 @@ pub fn add_round(edit state: State, edit tx: Tx, band: Str, form: RoundForm) -> 
 
 // This gets just the table of rounds, so that the privacy proof needn't look inside it.
 fn insert_round(
-  edit rounds: store.Table<RoundKey, Round, store.InMemory, RoundIndexes>,
+  edit rounds: Rounds,
   edit tx: Tx,
   seat: Seat,
   band: Str,
@@ -76,7 +75,8 @@ fn insert_round(
   }
 
   id = tx.new_id()
-  round = Round { terms, closes_at: form.closes_at, stage: :open }
+  link_count = seat.band.network.links.size
+  round = Round { terms, closes_at: form.closes_at, stage: :open, link_count }
   rounds.insert((band, id), round)
   round_views.summary(seat, id, round)
 }

@@ -1,5 +1,5 @@
 // The stored data, and the rules that every change to it follows.
-part result_rules
+part result_rules, storage
 
 import server/private_rows { Private }
 import server/saved_state { Tx }
@@ -21,7 +21,7 @@ pub data BandIndexes { coordinator: store.Index<Text>, party: store.Index<Text> 
 
 pub BandIndexes is store.Indexes<Text, Band> {
   fn add_keys(edit self, _id: Text, band: Band) {
-    @coordinator.add(band.coordinator)
+    @coordinator.add_amount(band.coordinator, band.stored_size())
     var parties = Set.of(band.network.links.map(link => copy link.operator))
     parties.add(band.coordinator)
     for party in parties { @party.add(party) }
@@ -35,7 +35,8 @@ pub data Settlement { link: LinkName, operator: Text, old_channel: Channel?, fat
 // has a settlement for each of the band's links, in their order.
 pub type Stage = open | closing | canceled | failed(Failure) | cleared(Frozen<List<Settlement>>)
 
-pub data Round { terms: Terms, closes_at: Moment, stage: Stage }
+// `link_count` is how many links the band had when the round opened. It's 0 in older rounds.
+pub data Round { terms: Terms, closes_at: Moment, stage: Stage, link_count: Size = 0 }
 
 // A band's id, and the round's.
 pub type RoundKey = (Text, Text)
@@ -45,10 +46,15 @@ pub fn Round.is_running(self) -> Bool { @stage is :open | :closing }
 // The time counts too, since the stage may change late.
 pub fn Round.takes_offers(self, now: Moment) -> Bool { @stage is :open and now < @closes_at }
 
-pub data RoundIndexes { running_in_band: store.Index<Text>, closes: store.Due }
+pub data RoundIndexes {
+  band: store.Index<Text>,
+  running_in_band: store.Index<Text>,
+  closes: store.Due,
+}
 
 pub RoundIndexes is store.Indexes<RoundKey, Round> {
   fn add_keys(edit self, key: RoundKey, round: Round) {
+    @band.add_amount(key.0, round.stored_size())
     if round.is_running() { @running_in_band.add_unique(key.0) }
     if round.stage is :open { @closes.add(round.closes_at) }
   }
@@ -60,9 +66,12 @@ pub data Offer { price: Cents }
 // A band's id, the round's, and the link's name.
 pub type OfferKey = (Text, Text, Text)
 
+pub type Bands = store.Table<Text, Band, store.InMemory, BandIndexes>
+pub type Rounds = store.Table<RoundKey, Round, store.InMemory, RoundIndexes>
+
 pub type State {
-  pub bands: store.Table<Text, Band, store.InMemory, BandIndexes> = store.Table(),
-  pub rounds: store.Table<RoundKey, Round, store.InMemory, RoundIndexes> = store.Table(),
+  pub bands: Bands = store.Table(),
+  pub rounds: Rounds = store.Table(),
   pub offers: store.Table<OfferKey, Private<Offer>> = store.Table(),
 }
 
@@ -172,6 +181,19 @@ pub State is saved_state.Stored {
 
     kept_in_time = tx.keeps_rule("offers can't change once a round has closed", in_time)
     proved require kept_in_time
+
+    counted = rounds.all_changes(before.rounds, ((band_id, _), old_round, new_round) => {
+      new_round?.link_count
+        == (old_round?.link_count else before.bands.get(band_id)?.network.links.size)
+    })
+
+    kept_counted = tx.keeps_rule("a round is counted with its band's links", counted)
+    proved require kept_counted
+
+    allowed =
+      not adds_band_or_round(before, after) or is_within_allowance(bands, rounds, tx.user_id)
+    kept_allowed = tx.keeps_rule("a coordinator stays within its allowance of storage", allowed)
+    proved require kept_allowed
   }
 }
 

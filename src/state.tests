@@ -38,6 +38,7 @@ fn round_at(stage: Stage, budget: Cents = 100) -> Round {
     terms: Terms { kept: [1], opening_offer: 100, step: 10, budget },
     closes_at: closing_time,
     stage,
+    link_count: 2,
   }
 }
 
@@ -264,4 +265,49 @@ test "a link is only bought on its own operator's offer in that round" {
 test "the budget is for all of the payments together" {
   expect allows_fates(closing_trio(), [:kept(1), bought_for(50), bought_for(50)])
   expect not allows_fates(closing_trio(), [:kept(1), bought_for(50), bought_for(51)])
+}
+
+// ## Storage
+
+test "a round is counted with its band's links, from start to end" {
+  for (id, stage) in [("s", Stage.open), ("r", :canceled)] {
+    before = state_at(if id == "s" { :canceled } else { :open })
+    for link_count in [0, 2, 3] {
+      round = Round { ..round_at(stage), link_count }
+      expect allows(before, "cora", it => it.rounds.put(("b", id), round)) == (link_count == 2)
+    }
+  }
+}
+
+fn largest_band(coordinator: Str) -> Band {
+  network = samples.network_of(
+    List.filled(2_000, samples.channels_up_to(256)),
+    List<(Size, Size, Reach)>.filled(50_000, (0, 1, :same)),
+  )
+
+  Band { name: "Largest", coordinator, network: Frozen.of(network) }
+}
+
+// Cora has the largest band, and it has had this many rounds, which kept every channel.
+fn after_largest_rounds(count: Int) -> State {
+  var state = State {}, round = Round { ..round_at(:canceled), link_count: 2_000 }
+  round.terms.kept = samples.channels_up_to(256)
+  state.bands.put("b", largest_band("cora"))
+  for id in 0..count { state.rounds.put(("b", "{id}"), round) }
+  state
+}
+
+test "the largest band can have 187 rounds" {
+  next = Round { ..round_at(:open), link_count: 2_000 }
+  expect allows(after_largest_rounds(186), "cora", it => it.rounds.put(key, next))
+  expect not allows(after_largest_rounds(187), "cora", it => it.rounds.put(key, next))
+}
+
+test "an account's bands and rounds share one allowance, which is its own" {
+  var state = after_largest_rounds(180)
+  state.bands.put("small", coras_band("Valley"))
+  expect allows(state, "cora", it => it.bands.put("c", coras_band("Hills")))
+  expect not allows(state, "cora", it => it.bands.put("c", largest_band("cora")))
+  expect not allows(state, "cora", it => it.bands.put("small", largest_band("cora")))
+  expect allows(state, "ann", it => it.bands.put("c", largest_band("ann")))
 }

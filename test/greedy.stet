@@ -112,6 +112,25 @@ fn store_results(greedy: Account) {
   }
 }
 
+// A list of 129 channels may take the room of 256.
+fn Account.heavy_band(self) -> Band {
+  var band = @band(link_count)
+  for edit link in band.links { link.usable_channels = List.filled_by(129, at => at + 1) }
+  band
+}
+
+fn store_bands(greedy: Account) {
+  band = greedy.heavy_band()
+  while greedy.is_saved("POST", "/bands", json.encode(band)) {}
+}
+
+fn store_revisions(greedy: Account) {
+  band = greedy.heavy_band()
+  for id in List.filled_by(100, _ => greedy.register(greedy.band(1))) {
+    if not greedy.is_saved("PUT", "/bands/{id}", json.encode(band)) { return }
+  }
+}
+
 fn hold_round(ann: Account) {
   band = ann.register(ann.band(2))
   terms = Terms { closes_at: Clock.now() + 3s }
@@ -132,4 +151,8 @@ fn withstand(folder: Setting, store: fn(Account) fails error.Error) {
   ensure(exec.stop(server, :term, 10s) is :exited(0), "the server stopped cleanly")
 }
 
-fn main() { withstand("results", store_results) }
+fn main() {
+  withstand("results", store_results)
+  withstand("bands", store_bands)
+  withstand("revisions", store_revisions)
+}
