@@ -44,3 +44,5 @@
   revision lists only links that are on the air, so it drops such a link, or revives it with a channel.
 - An operator who's dropped from a band can still read the cleared rounds that it was in.
 - Accounts, bands and rounds can't be deleted.
+- A round uses up 500 bytes of its coordinator's 200 MB for each of the band's links, however it ends.
+  Rounds from before that limit count only for their terms. An offer is never refused for that limit.

@@ -71,6 +71,8 @@ send "$cora" GET $round
 - A band may have 2,000 links and 50,000 interfering pairs, on channels 1 to 256. Auctions of that
   size took up to 50 seconds. An amount is whole cents, up to 10^12. An account may coordinate 100
   bands, and a band may have 1,000 rounds.
+- An account's bands and rounds may take about 200 MB of the server's memory in all, which is the
+  largest band and 187 of its rounds. Past that, it gets 409 `too_much_stored`.
 
 ## What's proved
 
@@ -91,6 +93,8 @@ give up, if it clears:
 - While a round runs, only its clearing changes the band. So a round that fails leaves it as it was.
 - A round's terms never change, it doesn't close early, and its result is final.
 - Only a link's operator can change its offer, and only while the round is open and before its closing time.
+- No new band, revision or round takes its coordinator past its 200 MB. That's an estimate, and it's
+  only tested that real memory stays near it.
 
 **From a request to a result:**
 - A band is stored with just the links and pairs that were sent, each pair with its reach. No two of

@@ -6,7 +6,7 @@ import error
 import server/http
 import server/private_rows { Private }
 import ./network { Link }
-import ./state { Band, Offer, Round, State }
+import ./state { Band, Bands, Offer, Round, Rounds, State, allowance_mb, is_within_allowance }
 
 // A band as one of its parties may use it.
 pub check Seat { pub readonly band: Band, pub readonly user_id: Text }
@@ -55,6 +55,18 @@ pub fn Seat.own_link(self, name: Str) -> Link {
   error.found(
     @band.network.links.first_where(link => link.name == name and link.operator == @user_id)
   )
+}
+
+// Call this after adding to what a coordinator stores. If it fails, the change isn't saved.
+pub fn check_allowance(bands: Bands, rounds: Rounds, coordinator: Str) {
+  claim succeeds == is_within_allowance(bands, rounds, coordinator)
+
+  if not is_within_allowance(bands, rounds, coordinator) {
+    fail error.conflict(
+      "your bands and rounds would take more than {allowance_mb} MB",
+      code: "too_much_stored",
+    )
+  }
 }
 
 // This is the only way for a route to look inside an offer.

@@ -58,6 +58,7 @@ pub fn add_band(
   if state.running_round(id) is not none { panic("a new band has no rounds") }
   band = Band { name: form.name, coordinator: tx.user_id, network }
   state.bands.insert(id, band)
+  access.check_allowance(state.bands, state.rounds, tx.user_id)
   summary(id, band)
 }
 
@@ -83,6 +84,7 @@ pub fn replace_band(
   check_operators(tx, network.value)
   revised = Band { ..seat.band, name: form.name, network }
   state.bands.put(id, revised)
+  access.check_allowance(state.bands, state.rounds, tx.user_id)
   summary(id, revised)
 }
 

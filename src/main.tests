@@ -221,6 +221,27 @@ test "a band has at most 1,000 rounds" {
   })
 }
 
+test "a round that would take an account past its allowance isn't saved, even after a restart" {
+  set_time_limit(2m)
+  with_server(() => {
+    cast = register_valley()
+    Cast { cora, ann, bo, band } = cast
+    var large = samples.network_of(List<List<Channel>>.filled(2_000, [1]), [])
+    for edit link in large.links { link.operator = ann.id }
+    expect cora.client.put(band, json.encode(as_json(large))).status() == 200
+    for _ in 0..198 { _ = cora.client.post("{cast.open_round()}/cancel", "") }
+    kill()
+    start([])
+
+    expect_refusal(cora.client.post("{band}/rounds", round_json()), 409, "too_much_stored")
+    expect cora.client.get("{band}/rounds?limit=200").int_at("rounds.size") == 198
+
+    // A small band's round still fits.
+    expect cora.client.put(band, band_json(ann, bo)).status() == 200
+    _ = cast.open_round()
+  })
+}
+
 // ## Offers
 
 fn Person.offer(self, round: Str, link: Str, price: Int) -> Reply {

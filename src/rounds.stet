@@ -52,7 +52,9 @@ pub fn add_round(edit state: State, edit tx: Tx, band: Str, form: RoundForm) -> 
   seat = access.coordinator_seat(state, tx.user_id, band)
   if form.closes_at <= tx.now { fail bad_field("closes_at", "has already passed") }
   check_none_running(state, band)
-  insert_round(edit state.rounds, edit tx, seat, band, form)
+  opened = insert_round(edit state.rounds, edit tx, seat, band, form)
+  access.check_allowance(state.bands, state.rounds, tx.user_id)
+  opened
 }
 
 // This gets just the table of rounds, so that the privacy proof needn't look inside it.
