@@ -217,6 +217,17 @@ test "a purchase is marked by the search at its own offer, though a later one fi
     == some(Purchase { payment: 50, search_gave_up: true })
 }
 
+test "a purchase isn't marked if there was no room at its own offer, though a later search gave up" {
+  // Link 0 crowds link 2 out for certain. Link 1 is listed so often against link 3 that any search
+  // which displaces it runs out of effort.
+  pairs: List<(Size, Size, Reach)> = [(0, 2, :neighboring), (1, 2, :neighboring)]
+  network = network_of([[1], [1], [1, 2], [2]], pairs + List.filled(500, (1, 3, Reach.same)))
+  expect purchase_of(clear(network, in_tens(2), [75, 35, 5, none], hurried), 2)
+    == some(Purchase { payment: 70, search_gave_up: false })
+  expect purchase_of(clear(network, in_tens(2), [35, 75, 5, none], hurried), 2)
+    == some(Purchase { payment: 70, search_gave_up: true })
+}
+
 test "room that's too hard to find counts as no room, at every offer" (seed: u32) {
   var rng = random.new(seed)
   size = 2 + rng.below(6)
