@@ -101,8 +101,8 @@ give up, if it clears:
   its links share a name. A round is stored with the terms that were sent, and an offer with its price.
 - The result that's saved is the auction's, for the stored band and terms, with each link's own
   stored offer for that round.
-- A result shows each link's channel or payment as it was saved, and the coordinator its true total.
-  An operator is shown all of its own links that were in the round, and no others.
+- A result shows each link's outcome, and its channel or payment, as saved. The coordinator is shown
+  the true total. An operator is shown all of its own links that were in the round, and no others.
 
 **Sealed offers** (src/privacy.stet):
 - Whether someone else has made an offer, and at what price, makes no difference to any reply or

@@ -98,8 +98,11 @@ spec fn shows(view: SettlementView, settled: Settlement) -> Bool {
     and view.operator == settled.operator
     and view.old_channel == settled.old_channel
     and match settled.fate {
-      :kept(channel) => view.channel == some(channel) and view.payment_cents is none
-      :bought(purchase) => view.channel is none
+      :kept(channel) => view.channel == some(channel)
+        and view.payment_cents is none
+        and view.outcome == if view.channel == view.old_channel { :unchanged } else { :retuned }
+      :bought(purchase) => view.outcome is :bought
+        and view.channel is none
         and view.payment_cents == some(purchase.payment)
         and view.search_gave_up == some(purchase.search_gave_up)
       :off_air => false
