@@ -69,7 +69,7 @@ send "$cora" GET $round
 - Lists of bands and rounds take `limit`, and `from`, which is the last page's `next`. A write may
   have an `Idempotency-Key`. An error has `error`, `message` and, for bad input, `field`.
 - A band may have 2,000 links and 50,000 interfering pairs, on channels 1 to 256. Auctions of that
-  size took up to 50 seconds. An amount is whole cents, up to 10^12. An account may coordinate 100
+  size took up to a minute. An amount is whole cents, up to 10^12. An account may coordinate 100
   bands, and a band may have 1,000 rounds.
 - An account's bands and rounds may take about 200 MB of the server's memory in all, which is the
   largest band and 187 of its rounds. Past that, it gets 409 `too_much_stored`.
@@ -107,7 +107,7 @@ give up, if it clears:
 **Sealed offers** (src/privacy.stet):
 - Whether someone else has made an offer, and at what price, makes no difference to any reply or
   refusal from the routes for bands, rounds and offers, or to what those routes save. The auction's
-  result does depend on the offers, and can be read afterward (NOTES.md).
+  result does depend on the offers, and its payments can give sealed prices away (NOTES.md).
 - Only a request from its own operator, the auction and the checks on its result can open a stored offer.
 
 **Where the proofs stop.** They cover calls that return, and take the store's library on trust. The
