@@ -7,6 +7,10 @@ link whose owner refuses is retuned, and one that no longer fits is bought at th
 the total is within the budget, the band gets its new plan. The service records what's owed, and
 moves no money. NOTES.md has the finer rules.
 
+**Operators: a coordinator can work out your sealed prices.** No route shows them to it, but payments
+give them away. With decoy links of its own and a step of one cent, it can read every price exactly,
+and you couldn't tell. So only make offers to a coordinator that you trust.
+
 ## Running it
 
     stet build
