@@ -337,7 +337,7 @@ fn Cast.round_with_offers(self, budget: Int = 987_654, lasts: Duration = 1h) -> 
 
 fn Cast.channels(self) -> List<Text> {
   band = @cora.client.get(@band)
-  List.filled_by(3, at => band.json_at("links.{at}.channel"))
+  List.filled_by(band.int_at("links.size"), at => band.json_at("links.{at}.channel"))
 }
 
 const until_closed = 1h + 10s
@@ -505,6 +505,45 @@ test "a bought link's sealed price stays hidden after closing" {
       _ = outsider.post("{round}/cancel", "")
       _ = outsider.put(cast.band, band_json(cast.ann, cast.bo))
     }
+  })
+}
+
+// ## Versions
+
+// README.md's example, in which Ann's mill is bought for 600 and her ridge moves to channel 1.
+const example = `
+  {"name": "Valley",
+   "links": [
+     {"name": "ridge", "operator": "ANN", "channel": 2, "usable_channels": [1, 2]},
+     {"name": "mill", "operator": "ANN", "channel": 1, "usable_channels": [1, 2]}],
+   "interference": [{"between": ["ridge", "mill"], "on": "same"}]}
+  `
+
+fn Cast.example_json(self) -> Text { example.replace("ANN", @ann.id) }
+
+fn register_example() -> Cast {
+  var cast = register_valley()
+  cast.band = "/bands/{cast.cora.client.post("/bands", cast.example_json()).text_at("id")}"
+  cast
+}
+
+fn Cast.open_example_round(self, budget: Int = 5_000) -> Text {
+  opened = @cora.client.post("{@band}/rounds", round_json(budget).replace("[1,2]", "[1]"))
+  round = "{@band}/rounds/{opened.text_at("id")}"
+  expect @ann.offer(round, "ridge", 650).status() == 200
+  expect @ann.offer(round, "mill", 250).status() == 200
+  round
+}
+
+test "an old copy of a band can't undo a round" {
+  with_server(() => {
+    cast = register_example()
+    Cast { cora, band, .. } = cast
+    _ = cast.open_example_round()
+    wait(until_closed)
+
+    _ = cora.client.put(band, cast.example_json())
+    expect cast.channels() == ["1", "null"]
   })
 }
 
