@@ -23,10 +23,10 @@ pub fn add_routes(edit router: http.Router<Text>) {
   })
 }
 
-pub data BandSummary is Json { id: Text, name: Text, coordinator: Text }
+pub data BandSummary is Json { id: Text, name: Text, coordinator: Text, version: Int }
 
 fn summary(id: Str, band: Band) -> BandSummary {
-  BandSummary { id, name: band.name, coordinator: band.coordinator }
+  BandSummary { id, name: band.name, coordinator: band.coordinator, version: band.version }
 }
 
 fn register(caller: SignedIn<Text>, request: Request, form: BandForm) -> Response {
@@ -56,7 +56,7 @@ pub fn add_band(
 
   id = tx.new_id()
   if state.running_round(id) is not none { panic("a new band has no rounds") }
-  band = Band { name: form.name, coordinator: tx.user_id, network }
+  band = Band { name: form.name, coordinator: tx.user_id, network, version: 1 }
   state.bands.insert(id, band)
   access.check_allowance(state.bands, state.rounds, tx.user_id)
   summary(id, band)
@@ -82,7 +82,7 @@ pub fn replace_band(
   seat = access.coordinator_seat(state, tx.user_id, id)
   rounds.check_none_running(state, id)
   check_operators(tx, network.value)
-  revised = Band { ..seat.band, name: form.name, network }
+  revised = Band { ..seat.band, name: form.name, network, version: seat.band.version + 1 }
   state.bands.put(id, revised)
   access.check_allowance(state.bands, state.rounds, tx.user_id)
   summary(id, revised)
@@ -120,6 +120,7 @@ pub data BandView is Json {
   id: Text,
   name: Text,
   coordinator: Text,
+  version: Int,
   links: List<LinkView>,
   interference: List<ConflictForm>?,  // for the coordinator
 }
@@ -133,7 +134,7 @@ pub fn show_band(state: State, user_id: Str, id: Str) -> BandView {
 }
 
 fn view(id: Str, seat: Seat) -> BandView {
-  Band { name, coordinator, network } = seat.band
+  Band { name, coordinator, network, version } = seat.band
   links = network.links.filter(link => seat.sees_links_of(link.operator)).map(link => LinkView {
     name: link.name,
     operator: link.operator,
@@ -147,5 +148,5 @@ fn view(id: Str, seat: Seat) -> BandView {
     none
   }
 
-  BandView { id, name, coordinator, links, interference }
+  BandView { id, name, coordinator, version, links, interference }
 }

@@ -535,6 +535,41 @@ fn Cast.open_example_round(self, budget: Int = 5_000) -> Text {
   round
 }
 
+fn Cast.version(self) -> Int { @cora.client.get(@band).int_at("version") }
+
+test "a band's version starts at 1 and rises with each revision, wherever it's shown" {
+  with_server(() => {
+    Cast { cora, ann, bo, band } = register_valley()
+    expect cora.client.post("/bands", band_json(bo, bo)).int_at("version") == 1
+
+    // A revision counts even if it changes nothing else.
+    for version in 2..=3 {
+      expect cora.client.put(band, band_json(ann, bo)).int_at("version") == version
+      expect ann.client.get(band).int_at("version") == version
+      expect ann.client.get("/bands").int_at("bands.0.version") == version
+    }
+  })
+}
+
+test "a round raises its band's version only by clearing, even if it moves no link" {
+  with_server(() => {
+    cast = register_example()
+    over_budget = cast.open_example_round(budget: 599)
+    wait(until_closed)
+    expect cast.cora.client.get(over_budget).text_at("failure") == "over_budget"
+    expect cast.cora.client.post("{cast.open_round()}/cancel", "").status() == 200
+    expect cast.version() == 1
+    start([])
+    expect cast.version() == 1
+
+    _ = cast.open_round()
+    expect cast.version() == 1
+    wait(until_closed)
+    start([])
+    expect cast.version() == 2 and cast.channels() == ["2", "1"]
+  })
+}
+
 test "an old copy of a band can't undo a round" {
   with_server(() => {
     cast = register_example()

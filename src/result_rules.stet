@@ -64,5 +64,5 @@ fn is_within_budget(terms: Terms, settlements: [Settlement]) -> Bool {
 fn is_new_plan(band: Band, new_band: Band?, settlements: [Settlement]) -> Bool {
   if settlements.size != band.network.links.size { return false }
   network = band.network.value.with_channels(settlements.map(settled => settled.fate.channel()))
-  new_band == some(Band { ..band, network: Frozen.of(network) })
+  new_band == some(Band { ..band, network: Frozen.of(network), version: band.version + 1 })
 }

@@ -13,8 +13,9 @@ pub const max_rounds_per_band = 1_000
 
 pub type BandName = Text where 1 <= it.char_count() <= 200
 
-// The network is Frozen so that looking up a band doesn't copy it.
-pub data Band { name: BandName, coordinator: Text, network: Frozen<Network> }
+// The network is Frozen so that looking up a band doesn't copy it. `version` rises by one with each
+// revision and each round that clears.
+pub data Band { name: BandName, coordinator: Text, network: Frozen<Network>, version: Int = 1 }
 
 // A band's parties are its coordinator and its links' operators.
 pub data BandIndexes { coordinator: store.Index<Text>, party: store.Index<Text> }
@@ -118,6 +119,13 @@ pub State is saved_state.Stored {
       bands_ok,
     )
     proved require kept_bands_ok
+
+    versioned = bands.all_changes(before.bands, (_, old_band, new_band) => {
+      new_band?.version == some((old_band?.version else 0) + 1)
+    })
+
+    kept_versioned = tx.keeps_rule("a band's version counts its changes, from 1", versioned)
+    proved require kept_versioned
 
     rounds_ok = rounds.all_changes(before.rounds, ((band_id, _), old_round, new_round) => {
       is_coordinator = before.bands.get(band_id) is some(band) and band.coordinator == tx.user_id

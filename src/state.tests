@@ -17,17 +17,27 @@ fn allows(
 }
 
 // Ann operates both of its links, which interfere.
-fn coras_band(name: BandName) -> Band {
-  Band { name, coordinator: "cora", network: Frozen.of(samples.clique(2, 2)) }
+fn coras_band(name: BandName, version: Int = 1) -> Band {
+  Band { name, coordinator: "cora", network: Frozen.of(samples.clique(2, 2)), version }
 }
 
 test "only its coordinator can change a band" {
   var state = State {}
   state.bands.put("b", coras_band("Valley"))
-  expect allows(state, "cora", it => it.bands.put("b", coras_band("Hills")))
-  expect not allows(state, "ann", it => it.bands.put("b", coras_band("Hills")))
+  expect allows(state, "cora", it => it.bands.put("b", coras_band("Hills", version: 2)))
+  expect not allows(state, "ann", it => it.bands.put("b", coras_band("Hills", version: 2)))
   expect not allows(state, "ann", it => it.bands.put("c", coras_band("Hills")))
   expect not allows(state, "ann", it => it.bands.remove("b"))
+}
+
+test "a band starts at version 1, and each change raises that by one" {
+  var state = State {}
+  state.bands.put("b", coras_band("Valley", version: 2))
+  for version in 0..5 {
+    band = coras_band("Hills", version)
+    expect allows(state, "cora", it => it.bands.put("c", band)) == (version == 1)
+    expect allows(state, "cora", it => it.bands.put("b", band)) == (version == 3)
+  }
 }
 
 const key: RoundKey = ("b", "r")
@@ -50,8 +60,16 @@ fn state_at(stage: Stage) -> State {
 }
 
 test "a band can't be revised while a round runs" {
-  expect not allows(state_at(:open), "cora", it => it.bands.put("b", coras_band("Hills")))
-  expect allows(state_at(:canceled), "cora", it => it.bands.put("b", coras_band("Hills")))
+  expect not allows(
+    state_at(:open),
+    "cora",
+    it => it.bands.put("b", coras_band("Hills", version: 2)),
+  )
+  expect allows(
+    state_at(:canceled),
+    "cora",
+    it => it.bands.put("b", coras_band("Hills", version: 2)),
+  )
 }
 
 test "only the coordinator opens or cancels a round" {
@@ -116,7 +134,7 @@ test "a round closes on time, and only then gets a result, which is final" {
 }
 
 fn install(edit state: State, channels: [Channel?]) {
-  band = coras_band("Valley")
+  band = coras_band("Valley", version: 2)
   state.bands.put("b", Band {
     ..band,
     network: Frozen.of(band.network.value.with_channels(channels)),
@@ -194,6 +212,7 @@ fn allows_result(before: State, settlements: [Settlement]) -> Bool {
     it.bands.put("b", Band {
       ..band,
       network: Frozen.of(band.network.value.with_channels(channels)),
+      version: 2,
     })
   })
 }
@@ -308,6 +327,7 @@ test "an account's bands and rounds share one allowance, which is its own" {
   state.bands.put("small", coras_band("Valley"))
   expect allows(state, "cora", it => it.bands.put("c", coras_band("Hills")))
   expect not allows(state, "cora", it => it.bands.put("c", largest_band("cora")))
-  expect not allows(state, "cora", it => it.bands.put("small", largest_band("cora")))
+  grown = Band { ..largest_band("cora"), version: 2 }
+  expect not allows(state, "cora", it => it.bands.put("small", grown))
   expect allows(state, "ann", it => it.bands.put("c", largest_band("ann")))
 }
