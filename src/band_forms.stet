@@ -1,5 +1,6 @@
 // A band as its coordinator writes it, with links named instead of numbered.
 import error
+import format
 import json { Json }
 import ./network {
   Channel, Channels, Conflict, Link, LinkName, Network, Reach, max_conflicts, max_links,
@@ -19,6 +20,9 @@ pub type LinkForms = List<LinkForm> where 1 <= it.size <= max_links
 pub type ConflictForms = List<ConflictForm> where it.size <= max_conflicts
 
 pub data BandForm is Json { name: BandName, links: LinkForms, interference: ConflictForms }
+
+// `version` is that of the band which the revision was made from.
+pub data RevisionForm is Json { band: format.Flat<BandForm>, version: Int }
 
 // The network has just the form's links and pairs, in their order, and each pair has its reach.
 pub spec fn BandForm.describes(self, network: Network) -> Bool {

@@ -5,7 +5,7 @@ import server/http { Created, Reply, Request, Response, SignedIn }
 import server/saved_state { Tx }
 import server/verbs { Verbs }
 import ./access { Seat }
-import ./band_forms { BandForm, ConflictForm, bad_field }
+import ./band_forms { BandForm, ConflictForm, RevisionForm, bad_field }
 import ./network { Channel, Network }
 import ./paging { WantedPage }
 import ./rounds
@@ -62,8 +62,8 @@ pub fn add_band(
   summary(id, band)
 }
 
-fn revise(caller: SignedIn<Text>, request: Request, band: Str, form: BandForm) -> Response {
-  network = Frozen.of(form.network())
+fn revise(caller: SignedIn<Text>, request: Request, band: Str, form: RevisionForm) -> Response {
+  network = Frozen.of(form.band.value.network())
   database.write(request, caller, (state, tx) => {
     http.json_of(200, replace_band(edit state, tx, band, form, network))
   })
@@ -73,16 +73,31 @@ pub fn replace_band(
   edit state: State,
   tx: Tx,
   id: Str,
-  form: BandForm,
+  form: RevisionForm,
   network: Frozen<Network>,
 ) -> BandSummary {
-  proved require form.describes(network.value)
-  claim if succeeds { is_stored(state, id, form) }
+  proved require form.band.value.describes(network.value)
+  claim if succeeds { is_stored(state, id, form.band.value) }
+
+  // Only a revision of the band as it is now can change anything, and none can be used twice.
+  claim if (old state).bands.row(id)?.version != some(form.version) {
+    fails and identical(state, old state)
+  }
+
+  claim if succeeds {
+    state.bands.row(id) is some(band) and band.version == form.version + 1
+  }
 
   seat = access.coordinator_seat(state, tx.user_id, id)
   rounds.check_none_running(state, id)
   check_operators(tx, network.value)
-  revised = Band { ..seat.band, name: form.name, network, version: seat.band.version + 1 }
+  revised = Band {
+    ..seat.band,
+    name: form.band.value.name,
+    network,
+    version: seat.band.version + 1,
+  }
+
   state.bands.put(id, revised)
   access.check_allowance(state.bands, state.rounds, tx.user_id)
   summary(id, revised)

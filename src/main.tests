@@ -28,6 +28,10 @@ fn expect_refusal(reply: Reply, status: Int, code: Str) {
   expect reply.status() == status and reply.text_at("error") == code
 }
 
+fn expect_bad_field(reply: Reply, field: Str) {
+  expect reply.status() == 400 and reply.text_at("field") == field
+}
+
 // ## Bands
 
 // Three links that each need a channel of their own.
@@ -97,6 +101,15 @@ fn register_valley(prefix: Str = "") -> Cast {
   Cast { cora, ann, bo, band: "/bands/{made.text_at("id")}" }
 }
 
+fn Cast.version(self) -> Int { @cora.client.get(@band).int_at("version") }
+
+fn at_version(version: Int, band: Str) -> Text {
+  `{"version": ` + "{version}, " + band.trim().trim_prefix(`{`)
+}
+
+// The coordinator sends this band as a revision of the present one.
+fn Cast.revise(self, band: Str) -> Reply { @cora.client.put(@band, at_version(@version(), band)) }
+
 test "the coordinator sees a whole band, an operator its own links, and a stranger nothing" {
   with_server(() => {
     Cast { cora, ann, bo, band } = register_valley()
@@ -116,10 +129,11 @@ test "the coordinator sees a whole band, an operator its own links, and a strang
 
 test "only the coordinator revises a band, and an operator who's left out loses sight of it" {
   with_server(() => {
-    Cast { cora, ann, bo, band } = register_valley()
-    expect_refusal(bo.client.put(band, band_json(bo, bo)), 403, "not_coordinator")
-    expect cora.client.put(band, band_json(bo, bo).replace(bo.id, "nobody")).status() == 400
-    expect cora.client.put(band, band_json(bo, bo)).status() == 200
+    cast = register_valley()
+    Cast { ann, bo, band, .. } = cast
+    expect_refusal(bo.client.put(band, at_version(1, band_json(bo, bo))), 403, "not_coordinator")
+    expect cast.revise(band_json(bo, bo).replace(bo.id, "nobody")).status() == 400
+    expect cast.revise(band_json(bo, bo)).status() == 200
     expect bo.client.get(band).int_at("links.size") == 3
     expect ann.client.get(band).status() == 404
       and ann.client.get("/bands").int_at("bands.size") == 0
@@ -183,12 +197,12 @@ test "a running round holds its band until it's canceled" {
     cast = register_valley()
     Cast { cora, ann, bo, band } = cast
     round = cast.open_round()
-    expect_refusal(cora.client.put(band, band_json(bo, ann)), 409, "round_running")
+    expect_refusal(cast.revise(band_json(bo, ann)), 409, "round_running")
     expect_refusal(cora.client.post("{band}/rounds", round_json()), 409, "round_running")
 
     expect cora.client.post("{round}/cancel", "").text_at("status") == "canceled"
     expect_refusal(cora.client.post("{round}/cancel", ""), 409, "round_over")
-    expect cora.client.put(band, band_json(bo, ann)).status() == 200
+    expect cast.revise(band_json(bo, ann)).status() == 200
     _ = cast.open_round()
     listed = ann.client.get("{band}/rounds")
     expect listed.text_at("rounds.0.status") == "open"
@@ -228,7 +242,7 @@ test "a round that would take an account past its allowance isn't saved, even af
     Cast { cora, ann, bo, band } = cast
     var large = samples.network_of(List<List<Channel>>.filled(2_000, [1]), [])
     for edit link in large.links { link.operator = ann.id }
-    expect cora.client.put(band, json.encode(as_json(large))).status() == 200
+    expect cast.revise(json.encode(as_json(large))).status() == 200
     for _ in 0..198 { _ = cora.client.post("{cast.open_round()}/cancel", "") }
     kill()
     start([])
@@ -237,7 +251,7 @@ test "a round that would take an account past its allowance isn't saved, even af
     expect cora.client.get("{band}/rounds?limit=200").int_at("rounds.size") == 198
 
     // A small band's round still fits.
-    expect cora.client.put(band, band_json(ann, bo)).status() == 200
+    expect cast.revise(band_json(ann, bo)).status() == 200
     _ = cast.open_round()
   })
 }
@@ -303,7 +317,7 @@ test "a link's new operator can't read the offers of its last one" {
     round = cast.open_round()
     _ = ann.offer(round, "ridge", 400)
     _ = cora.client.post("{round}/cancel", "")
-    expect cora.client.put(band, band_json(bo, ann)).status() == 200
+    expect cast.revise(band_json(bo, ann)).status() == 200
     expect bo.client.get("{round}/offers").int_at("offers.size") == 0
   })
 }
@@ -320,7 +334,7 @@ test "while a round is open, nobody else can tell that Ann has made an offer" {
     )
 
     for outsider in [cast.cora.client, cast.bo.client, anonymous()] {
-      _ = outsider.put(cast.band, band_json(cast.bo, cast.ann))
+      _ = outsider.put(cast.band, at_version(1, band_json(cast.bo, cast.ann)))
     }
   })
 }
@@ -477,7 +491,7 @@ test "an operator who's dropped from the band still sees what it was paid, but n
     Cast { cora, ann, bo, band } = cast
     round = cast.round_with_offers()
     wait(until_closed)
-    expect cora.client.put(band, band_json(ann, ann)).status() == 200
+    expect cast.revise(band_json(ann, ann)).status() == 200
 
     expect bo.client.get(round).int_at("links.0.payment_cents") == 600
     expect bo.client.get("{round}/offers").int_at("offers.size") == 2
@@ -503,7 +517,7 @@ test "a bought link's sealed price stays hidden after closing" {
     for outsider in [cast.cora.client, cast.ann.client] {
       _ = outsider.delete("{round}/offers/harbor")
       _ = outsider.post("{round}/cancel", "")
-      _ = outsider.put(cast.band, band_json(cast.ann, cast.bo))
+      _ = outsider.put(cast.band, at_version(2, band_json(cast.ann, cast.bo)))
     }
   })
 }
@@ -535,16 +549,15 @@ fn Cast.open_example_round(self, budget: Int = 5_000) -> Text {
   round
 }
 
-fn Cast.version(self) -> Int { @cora.client.get(@band).int_at("version") }
-
 test "a band's version starts at 1 and rises with each revision, wherever it's shown" {
   with_server(() => {
-    Cast { cora, ann, bo, band } = register_valley()
+    cast = register_valley()
+    Cast { cora, ann, bo, band } = cast
     expect cora.client.post("/bands", band_json(bo, bo)).int_at("version") == 1
 
     // A revision counts even if it changes nothing else.
     for version in 2..=3 {
-      expect cora.client.put(band, band_json(ann, bo)).int_at("version") == version
+      expect cast.revise(band_json(ann, bo)).int_at("version") == version
       expect ann.client.get(band).int_at("version") == version
       expect ann.client.get("/bands").int_at("bands.0.version") == version
     }
@@ -577,8 +590,46 @@ test "an old copy of a band can't undo a round" {
     _ = cast.open_example_round()
     wait(until_closed)
 
-    _ = cora.client.put(band, cast.example_json())
-    expect cast.channels() == ["1", "null"]
+    expect_refusal(cora.client.put(band, at_version(1, cast.example_json())), 409, "stale_band")
+    expect_bad_field(cora.client.put(band, cast.example_json()), "version")
+    expect cast.channels() == ["1", "null"] and cast.version() == 2
+  })
+}
+
+test "a revision needs the band's present version, but hears of a running round first" {
+  with_server(() => {
+    cast = register_valley()
+    Cast { cora, ann, bo, band } = cast
+    expect cast.revise(band_json(ann, bo)).status() == 200
+    before = cora.client.get(band).body
+    for version in [-1, 0, 1, 3, Int.max_value()] {
+      revision = at_version(version, band_json(bo, ann))
+      expect_refusal(cora.client.put(band, revision), 409, "stale_band")
+    }
+
+    for wrong in ["null", "2.5", `"2"`] {
+      revision = at_version(2, band_json(bo, ann)).replace(`"version": 2`, `"version": ` + wrong)
+      expect_bad_field(cora.client.put(band, revision), "version")
+    }
+
+    _ = cast.open_round()
+    expect_refusal(cora.client.put(band, at_version(1, band_json(bo, ann))), 409, "round_running")
+    expect cora.client.get(band).body == before
+  })
+}
+
+test "of two revisions that are sent at once, the band gets one and the other is stale" {
+  with_server(() => {
+    cast = register_valley()
+    Cast { cora, ann, bo, band } = cast
+    names = ["Hills", "Plains"]
+    replies = simulate(only: [], () => tasks.map(names, name => {
+      cora.client.put(band, at_version(1, band_json(ann, bo).replace("Valley", name)))
+    }))
+
+    winner = replies.find_where(reply => reply.status() == 200) else panic("both were refused")
+    expect_refusal(replies[1 - winner], 409, "stale_band")
+    expect cora.client.get(band).text_at("name") == names[winner] and cast.version() == 2
   })
 }
 
@@ -619,7 +670,7 @@ fn Cast.revise_at_random(self, edit rng: random.Rng) -> Network {
     link.operator = if rng.chance(0.5) { @ann.id } else { @bo.id }
   }
 
-  expect @cora.client.put(@band, json.encode(as_json(band))).status() == 200
+  expect @revise(json.encode(as_json(band))).status() == 200
   band
 }
 
@@ -730,11 +781,12 @@ test "through revisions and restarts, each round ends as the model says, and sta
 test "a crowded band that already fits in the kept channels loses no link, and costs nothing" {
   set_time_limit(2m)
   with_server(() => {
-    Cast { cora, ann, band, .. } = register_valley()
+    cast = register_valley()
+    Cast { cora, ann, band, .. } = cast
     var rng = random.new(1)
     var crowded = samples.quiet_network(edit rng, 150, 1_200, 6)
     for edit link in crowded.links { link.operator = ann.id }
-    expect cora.client.put(band, json.encode(as_json(crowded))).status() == 200
+    expect cast.revise(json.encode(as_json(crowded))).status() == 200
 
     body = round_json().replace("[1,2]", "[1,2,3,4,5,6]")
     round = "{band}/rounds/{cora.client.post("{band}/rounds", body).text_at("id")}"
@@ -760,7 +812,7 @@ fn set_up_customer(name: Str) -> Customer {
     .replace("harbor", "{name}-harbor")
     .replace(`"same"}]`, `"neighboring"}]`)
   expect cora.client.post("/bands", revised).status() == 201
-  expect cora.client.put(band, revised).status() == 200
+  expect cast.revise(revised).status() == 200
   expect cora.client.post("{cast.open_round()}/cancel", "").status() == 200
 
   // The first of these rounds clears, and the second stays open.
@@ -774,7 +826,7 @@ fn set_up_customer(name: Str) -> Customer {
 
     wait(until_closed)
     expect cora.client.get(round).text_at("status") == "cleared"
-    expect cora.client.put(band, revised).status() == 200
+    expect cast.revise(revised).status() == 200
   }
 
   Customer { people: [cora.client, ann.client] }

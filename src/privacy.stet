@@ -7,7 +7,7 @@ import error
 import server/http { SignedIn }
 import server/private_rows { Private }
 import server/saved_state { Tx }
-import ./band_forms { BandForm }
+import ./band_forms { BandForm, RevisionForm }
 import ./bands
 import ./offers { OfferForm }
 import ./paging { WantedPage }
@@ -93,10 +93,10 @@ pub fn Trial.register(self, form: BandForm) -> ProofOnly<Bool> fails nothing {
   @writes_alike((state, tx) => bands.add_band(edit state, edit tx, form, network))
 }
 
-pub fn Trial.revise(self, band: Str, form: BandForm) -> ProofOnly<Bool> fails nothing {
+pub fn Trial.revise(self, band: Str, form: RevisionForm) -> ProofOnly<Bool> fails nothing {
   claim result
 
-  network = Frozen.of(form.network() catch _ { return proof_only(true) })
+  network = Frozen.of(form.band.value.network() catch _ { return proof_only(true) })
   @writes_alike((state, tx) => bands.replace_band(edit state, tx, band, form, network))
 }
 

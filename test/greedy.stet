@@ -15,7 +15,14 @@ data Joined is Json { id: Text, token: Text }
 data Created is Json { id: Text }
 data Link is Json { name: Text, operator: Text, channel: Int, usable_channels: List<Int> }
 data Conflict is Json { between: List<Text>, on: Text }
-data Band is Json { name: Text, links: List<Link>, interference: List<Conflict> }
+
+data Band is Json {
+  name: Text,
+  version: Int? = none,  // for a revision
+  links: List<Link>,
+  interference: List<Conflict>,
+}
+
 data Round is Json { status: Text }
 
 data Terms is Json {
@@ -125,7 +132,7 @@ fn store_bands(greedy: Account) {
 }
 
 fn store_revisions(greedy: Account) {
-  band = greedy.heavy_band()
+  band = Band { ..greedy.heavy_band(), version: 1 }
   for id in List.filled_by(100, _ => greedy.register(greedy.band(1))) {
     if not greedy.is_saved("PUT", "/bands/{id}", json.encode(band)) { return }
   }
