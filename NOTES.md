@@ -4,10 +4,6 @@
 - **Who may be a coordinator?** Anyone who signs up. Each account may store 200 MB, so someone with
   several accounts can still fill the server's memory for good, or keep others' auctions waiting.
   Approving each coordinator would stop that.
-- **Should a revision be able to undo a purchase?** It can today, with no warning. Sending a band as
-  it was before a round puts the bought links back on the air, and the others on their old channels.
-  The round's result still stands, and a later round can buy the same link again. The alternative is
-  to refuse a revision that wasn't made from the band's latest plan.
 
 ## Rules that must always hold
 1. The final plan never puts two interfering links on channels that are forbidden to them.
@@ -17,6 +13,7 @@
 5. Nobody but its operator can read, place or withdraw a sealed offer, and it can't change after closing.
    A result can still give a price away (the first rule below).
 6. A round's terms and its band stay as they are while it runs, and its result is final.
+7. A revision made from an out-of-date band never changes it.
 
 ## Other rules
 - Coordinators are trusted, and there's no least step. A payment is the offer that some other owner
@@ -48,6 +45,8 @@
 - A band's current channels may already interfere. Each has to be one of its link's usable channels.
 - A link that was bought stays in the band with a null channel, and has no part in later rounds. A
   revision lists only links that are on the air, so it drops such a link, or revives it with a channel.
+- A revision, or a round that clears, raises the band's `version` even if it changes nothing else.
+  A revision with no `version` gets its 400 before any 404, 403 or 409, as any malformed body does.
 - An operator who's dropped from a band can still read the cleared rounds that it was in.
 - Accounts, bands and rounds can't be deleted.
 - An account may store 200 MB. A round uses up 500 bytes of that for each of the band's links, however

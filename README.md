@@ -54,7 +54,7 @@ send "$cora" GET $round
 | `POST /bands` | any account | Registers a band, and makes the caller its coordinator |
 | `GET /bands` | any account | Lists the bands that the caller coordinates or has links in |
 | `GET /bands/:band` | either | Shows the links and their current channels |
-| `PUT /bands/:band` | coordinator | Replaces the name, links and interference, between rounds |
+| `PUT /bands/:band` | coordinator | Replaces the name, links and interference, between rounds. It needs the band's `version` |
 | `POST /bands/:band/rounds` | coordinator | Opens a round, which closes by itself at `closes_at` |
 | `GET /bands/:band/rounds` | either | Lists the rounds, newest first |
 | `GET …/rounds/:round` | either | Shows a round's terms, status and result |
@@ -64,6 +64,8 @@ send "$cora" GET $round
 | `GET /healthz` | anyone | Says that the server is up |
 
 - A pair of links interferes `on` the `same` channel, or on `neighboring` ones as well.
+- A band's `version` starts at 1, and rises by one with each revision and each round that clears. A
+  revision that gives another version gets 409 `stale_band`, or `round_running` during a round.
 - A round is `open`, then `closing`, and then `cleared` or `failed`, unless it's `canceled`. A `failure`
   is `over_budget`, or else `no_room` or `search_gave_up` for the links that weren't for sale.
 - In a result, each link's `outcome` is `unchanged`, `retuned` or `bought`. A purchase has its
@@ -95,6 +97,7 @@ give up, if it clears:
 - Each link that it buys is paid at least its operator's stored offer for that round, and the total
   is within the round's budget.
 - While a round runs, only its clearing changes the band. So a round that fails leaves it as it was.
+- A band starts at version 1, and each change to it raises that by one.
 - A round's terms never change, it doesn't close early, and its result is final.
 - Only a link's operator can change its offer, and only while the round is open and before its closing time.
 - No new band, revision or round takes its coordinator past its 200 MB. That's an estimate, and it's
@@ -103,6 +106,7 @@ give up, if it clears:
 **From a request to a result:**
 - A band is stored with just the links and pairs that were sent, each pair with its reach. No two of
   its links share a name. A round is stored with the terms that were sent, and an offer with its price.
+- A revision that doesn't give the band's present version is refused, and changes nothing.
 - The result that's saved is the auction's, for the stored band and terms, with each link's own
   stored offer for that round.
 - A result shows each link's outcome, and its channel or payment, as saved. The coordinator is shown

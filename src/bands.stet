@@ -90,6 +90,10 @@ pub fn replace_band(
 
   seat = access.coordinator_seat(state, tx.user_id, id)
   rounds.check_none_running(state, id)
+  if form.version != seat.band.version {
+    fail error.conflict("that isn't the band's present version", code: "stale_band")
+  }
+
   check_operators(tx, network.value)
   revised = Band {
     ..seat.band,
