@@ -583,13 +583,18 @@ test "a round raises its band's version only by clearing, even if it moves no li
   })
 }
 
+// README.md's example, once its round has cleared.
+fn cleared_example() -> Cast {
+  cast = register_example()
+  _ = cast.open_example_round()
+  wait(until_closed)
+  cast
+}
+
 test "an old copy of a band can't undo a round" {
   with_server(() => {
-    cast = register_example()
+    cast = cleared_example()
     Cast { cora, band, .. } = cast
-    _ = cast.open_example_round()
-    wait(until_closed)
-
     expect_refusal(cora.client.put(band, at_version(1, cast.example_json())), 409, "stale_band")
     expect_bad_field(cora.client.put(band, cast.example_json()), "version")
     expect cast.channels() == ["1", "null"] and cast.version() == 2
@@ -630,6 +635,18 @@ test "of two revisions that are sent at once, the band gets one and the other is
     winner = replies.find_where(reply => reply.status() == 200) else panic("both were refused")
     expect_refusal(replies[1 - winner], 409, "stale_band")
     expect cora.client.get(band).text_at("name") == names[winner] and cast.version() == 2
+  })
+}
+
+test "a band can be sent back as it was read, and a link that was bought stays off the air" {
+  with_server(() => {
+    cast = cleared_example()
+    Cast { cora, band, .. } = cast
+    as_read = cora.client.get(band).body
+    expect cora.client.put(band, as_read).status() == 200
+    expect cora.client.get(band).body == as_read.replace(`"version":2`, `"version":3`)
+    expect cast.channels() == ["1", "null"]
+    expect_refusal(cora.client.put(band, as_read), 409, "stale_band")
   })
 }
 
