@@ -691,6 +691,14 @@ fn Cast.revise_at_random(self, edit rng: random.Rng) -> Network {
   band
 }
 
+// Sends the band back as it's shown, which changes nothing but its version.
+fn Cast.send_back(self) {
+  (as_read, version) = (@cora.client.get(@band).body, @version())
+  expect @cora.client.put(@band, as_read).status() == 200
+  expect @cora.client.get(@band).body
+    == as_read.replace(`"version":` + "{version}", `"version":` + "{version + 1}")
+}
+
 // Places, changes and withdraws offers, and returns each link's price at the end.
 fn Cast.offer_at_random(self, round: Str, band: Network, edit rng: random.Rng) -> List<Cents?> {
   var prices = List<Cents?>.filled(band.links.size, none)
@@ -788,6 +796,7 @@ test "through revisions and restarts, each round ends as the model says, and sta
       }
 
       expect json.decode<BandJson>(cora.get(cast.band).body) == as_json(band)
+      if rng.chance(0.5) { cast.send_back() }
       if rng.chance(0.4) { band = cast.revise_at_random(edit rng) }
     }
 

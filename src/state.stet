@@ -127,6 +127,13 @@ pub State is saved_state.Stored {
     kept_versioned = tx.keeps_rule("a band's version counts its changes, from 1", versioned)
     proved require kept_versioned
 
+    only_bought = bands.all_changes(before.bands, (id, old_band, new_band) => {
+      before.running_round(id) is not none or shuts_no_link_down(old_band, new_band)
+    })
+
+    kept_only_bought = tx.keeps_rule("only a round takes a link off the air", only_bought)
+    proved require kept_only_bought
+
     rounds_ok = rounds.all_changes(before.rounds, ((band_id, _), old_round, new_round) => {
       is_coordinator = before.bands.get(band_id) is some(band) and band.coordinator == tx.user_id
       is_next_stage(old_round, new_round, is_coordinator, tx.now)
@@ -209,6 +216,15 @@ fn is_coordinators_edit(old_band: Band?, new_band: Band?, user_id: Str) -> Bool 
   band = new_band else return false
   band.coordinator == user_id
     and (old_band is none or old_band?.coordinator == some(band.coordinator))
+}
+
+fn shuts_no_link_down(old_band: Band?, new_band: Band?) -> Bool {
+  band = new_band else return false
+  band.network.links.all(link => {
+    link.channel is not none
+      or (old_band is some(earlier)
+        and earlier.network.links.any(it => it.channel is none and it.name == link.name))
+  })
 }
 
 fn is_next_stage(old_round: Round?, new_round: Round?, is_coordinator: Bool, now: Moment) -> Bool {

@@ -40,6 +40,20 @@ test "a band starts at version 1, and each change raises that by one" {
   }
 }
 
+fn revision(channels: [Channel?], version: Int) -> Band {
+  band = coras_band("Valley", version)
+  Band { ..band, network: Frozen.of(band.network.value.with_channels(channels)) }
+}
+
+test "a coordinator can leave a link off the air or revive it, but can't shut one down" {
+  var state = State {}
+  state.bands.put("b", revision([1, none], 1))
+  expect allows(state, "cora", it => it.bands.put("b", revision([2, none], 2)))
+  expect allows(state, "cora", it => it.bands.put("b", revision([1, 2], 2)))
+  expect not allows(state, "cora", it => it.bands.put("b", revision([none, 2], 2)))
+  expect not allows(state, "cora", it => it.bands.put("c", revision([1, none], 1)))
+}
+
 const key: RoundKey = ("b", "r")
 const closing_time = Moment.epoch() + 1h
 
@@ -133,13 +147,7 @@ test "a round closes on time, and only then gets a result, which is final" {
   )
 }
 
-fn install(edit state: State, channels: [Channel?]) {
-  band = coras_band("Valley", version: 2)
-  state.bands.put("b", Band {
-    ..band,
-    network: Frozen.of(band.network.value.with_channels(channels)),
-  })
-}
+fn install(edit state: State, channels: [Channel?]) { state.bands.put("b", revision(channels, 2)) }
 
 // Keeps link-0 on channel 1, and buys link-1.
 fn buy_second_link(edit state: State, payment: Cents) {
