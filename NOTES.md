@@ -44,7 +44,8 @@
   sealed prices.
 - A band's current channels may already interfere. Each has to be one of its link's usable channels.
 - A link that was bought stays in the band with a null channel, and has no part in later rounds. A
-  revision lists only links that are on the air, so it drops such a link, or revives it with a channel.
+  revision may drop it, revive it with a channel, or leave it null. It's known by its name, so it can't
+  be renamed while it's null. Only a revision may have `id`, `coordinator` and `version`.
 - A revision, or a round that clears, raises the band's `version` even if it changes nothing else.
   A revision with no `version` gets its 400 before any 404, 403 or 409, as any malformed body does.
 - An operator who's dropped from a band can still read the cleared rounds that it was in.

@@ -66,6 +66,8 @@ send "$cora" GET $round
 - A pair of links interferes `on` the `same` channel, or on `neighboring` ones as well.
 - A band's `version` starts at 1, and rises by one with each revision and each round that clears. A
   revision that gives another version gets 409 `stale_band`, or `round_running` during a round.
+- A coordinator can send a band straight back as it read it. `id` and `coordinator` are ignored, and a
+  link that's off the air may keep its null `channel`. Any other null channel gets 400.
 - A round is `open`, then `closing`, and then `cleared` or `failed`, unless it's `canceled`. A `failure`
   is `over_budget`, or else `no_room` or `search_gave_up` for the links that weren't for sale.
 - In a result, each link's `outcome` is `unchanged`, `retuned` or `bought`. A purchase has its
@@ -98,6 +100,7 @@ give up, if it clears:
   is within the round's budget.
 - While a round runs, only its clearing changes the band. So a round that fails leaves it as it was.
 - A band starts at version 1, and each change to it raises that by one.
+- Only a round takes a link off the air. A revision can leave it off, or drop it from the band.
 - A round's terms never change, it doesn't close early, and its result is final.
 - Only a link's operator can change its offer, and only while the round is open and before its closing time.
 - No new band, revision or round takes its coordinator past its 200 MB. That's an estimate, and it's

@@ -10,7 +10,7 @@ import ./state { BandName }
 pub data LinkForm is Json {
   name: LinkName,
   operator: Text,
-  channel: Channel,
+  channel: Channel??,  // It has to be sent, but is null for a link that's off the air.
   usable_channels: Channels,
 }
 
@@ -21,8 +21,14 @@ pub type ConflictForms = List<ConflictForm> where it.size <= max_conflicts
 
 pub data BandForm is Json { name: BandName, links: LinkForms, interference: ConflictForms }
 
-// `version` is that of the band which the revision was made from.
-pub data RevisionForm is Json { band: format.Flat<BandForm>, version: Int }
+// `version` is that of the band which the revision was made from. `id` and `coordinator` are
+// ignored, and are only here so that a band can be sent back as it was shown.
+pub data RevisionForm is Json {
+  band: format.Flat<BandForm>,
+  version: Int,
+  id: json.RawJson?,
+  coordinator: json.RawJson?,
+}
 
 // The network has just the form's links and pairs, in their order, and each pair has its reach.
 pub spec fn BandForm.describes(self, network: Network) -> Bool {
@@ -37,7 +43,7 @@ pub spec fn BandForm.describes(self, network: Network) -> Bool {
 spec fn is_link_for(form: LinkForm, link: Link) -> Bool {
   link.name == form.name
     and link.operator == form.operator
-    and link.channel == some(form.channel)
+    and some(link.channel) == form.channel
     and link.usable_channels == form.usable_channels
 }
 
@@ -50,7 +56,8 @@ spec fn is_conflict_for(form: ConflictForm, links: [Link], conflict: Conflict) -
 // No two links share a name, so a pair or an offer that names a link means just one.
 spec fn BandForm.makes_sense(self) -> Bool {
   every at, link in @links {
-    link.usable_channels.has(link.channel)
+    link.channel is some(sent)
+      and (if sent is some(channel) { link.usable_channels.has(channel) })
       and every earlier in 0..at { @links[earlier].name != link.name }
   }
     and every pair in @interference {
@@ -72,9 +79,10 @@ pub fn BandForm.network(self) -> Network {
     invariant every done in 0..at { positions.get(@links[done].name) == some(done) }
     invariant every name, position in positions { position < at and @links[position].name == name }
 
-    LinkForm { name, operator, channel, usable_channels } = link
+    LinkForm { name, operator, usable_channels, .. } = link
+    channel = link.channel else fail bad_field("links[{at}].channel", "is needed")
     if positions.has(name) { fail bad_field("links[{at}].name", "is another link's name") }
-    if not usable_channels.has(channel) {
+    if channel is some(current) and not usable_channels.has(current) {
       fail bad_field("links[{at}].channel", "isn't one of the link's usable channels")
     }
 

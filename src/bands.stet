@@ -6,7 +6,7 @@ import server/saved_state { Tx }
 import server/verbs { Verbs }
 import ./access { Seat }
 import ./band_forms { BandForm, ConflictForm, RevisionForm, bad_field }
-import ./network { Channel, Network }
+import ./network { Channel, Link, Network }
 import ./paging { WantedPage }
 import ./rounds
 import ./state { Band, State, database, max_bands_per_coordinator }
@@ -46,6 +46,7 @@ pub fn add_band(
   proved require form.describes(network.value)
   claim if succeeds { is_stored(state, result.id, form) }
 
+  check_null_channels(network.value, [])
   check_operators(tx, network.value)
   if state.bands.count_by(it => it.coordinator, tx.user_id) >= max_bands_per_coordinator {
     fail error.conflict(
@@ -94,6 +95,7 @@ pub fn replace_band(
     fail error.conflict("that isn't the band's present version", code: "stale_band")
   }
 
+  check_null_channels(network.value, seat.band.network.links)
   check_operators(tx, network.value)
   revised = Band {
     ..seat.band,
@@ -111,6 +113,17 @@ spec fn is_stored(state: State, id: Str, form: BandForm) -> Bool {
   state.bands.row(id) is some(band)
     and band.name == form.name
     and form.describes(band.network.value)
+}
+
+// A link may only have no channel if it's off the air in the band's `present` links.
+fn check_null_channels(network: Network, present: [Link]) {
+  shut_down = network.links.find_where(link => {
+    link.channel is none and not present.any(it => it.channel is none and it.name == link.name)
+  })
+
+  if shut_down is some(at) {
+    fail bad_field("links[{at}].channel", "can only be null for a link that's off the air")
+  }
 }
 
 fn check_operators(tx: Tx, network: Network) {

@@ -63,20 +63,25 @@ test "whoever registers a band is its coordinator" {
 
 test "a band that makes no sense is refused, and the reply names the field" {
   with_server(() => {
-    (cora, ann) = (sign_up("cora"), sign_up("ann"))
+    cast = register_valley()
+    Cast { cora, ann, .. } = cast
     for (right, wrong, field) in [
       (`"name": "mill"`, `"name": "ridge"`, "links[2].name"),
       (`"name": "mill"`, `"name": "old mill"`, "links[2].name"),
       (`"channel": 3`, `"channel": 1`, "links[2].channel"),
       (`"channel": 3`, `"channel": 257`, "links[2].channel"),
+      (`"channel": 3`, `"channel": null`, "links[2].channel"),
+      (`"channel": 3,`, "", "links[2].channel"),
       (`[2, 3]`, `[]`, "links[2].usable_channels"),
       (`"operator": "`, `"operator": "x`, "links[0].operator"),
       (`["ridge", "mill"]`, `["ridge", "mine"]`, "interference[1].between"),
       (`["ridge", "mill"]`, `["mill", "mill"]`, "interference[1].between"),
       (`"same"`, `"near"`, "interference[0].on"),
+      (`"name": "Valley"`, `"name": "Valley", "title": "Hills"`, "title"),
     ] {
-      reply = cora.client.post("/bands", band_json(ann, ann).replace(right, wrong))
-      expect reply.status() == 400 and reply.text_at("field") == field
+      band = band_json(ann, ann).replace(right, wrong)
+      expect_bad_field(cora.client.post("/bands", band), field)
+      expect_bad_field(cast.revise(band), field)
     }
   })
 }
@@ -650,14 +655,56 @@ test "a band can be sent back as it was read, and a link that was bought stays o
   })
 }
 
+test "only a link that's off the air may have a null channel, and it can be revived" {
+  with_server(() => {
+    cast = cleared_example()
+    Cast { cora, band, .. } = cast
+    as_read = cora.client.get(band).body
+    for (right, wrong, field) in [
+      (`"channel":1`, `"channel":null`, "links[0].channel"),
+      (`"mill"`, `"dam"`, "links[1].channel"),
+      (`"channel":null,`, "", "links[1].channel"),
+    ] {
+      expect_bad_field(cora.client.put(band, as_read.replace(right, wrong)), field)
+    }
+
+    expect cora.client.put(band, as_read.replace("null", "2")).int_at("version") == 3
+    expect cast.channels() == ["1", "2"]
+
+    // The copy's null is now wrong too, but what its sender needs to hear is that it's old.
+    expect_refusal(cora.client.put(band, as_read), 409, "stale_band")
+  })
+}
+
+test "a link that's off the air is known by its name, and can be dropped" {
+  with_server(() => {
+    cast = cleared_example()
+    var band = json.decode<BandJson>(cast.cora.client.get(cast.band).body)
+    band.links.reverse()
+    expect cast.revise(json.encode(band)).status() == 200
+    expect cast.channels() == ["null", "1"]
+
+    dropped = BandJson { ..band, links: band.links[1..], interference: [] }
+    expect cast.revise(json.encode(dropped)).status() == 200
+    expect_bad_field(cast.revise(json.encode(band)), "links[0].channel")
+  })
+}
+
+test "a revision's id and coordinator are ignored" {
+  with_server(() => {
+    Cast { cora, ann, band, .. } = register_valley()
+    before = cora.client.get(band)
+    other_id = before.body.replace(before.json_at("id"), each(`"other"`, "7", "null"))
+    expect cora.client.put(band, other_id.replace(cora.id, ann.id)).status() == 200
+    expect cora.client.get(band).body == before.body.replace(`"version":1`, `"version":2`)
+  })
+}
+
 // ## Several rounds, against the model
 
-data LinkJson is Json {
-  name: Text,
-  operator: Text,
-  channel: Channel?,
-  usable_channels: List<Channel>,
-}
+data LinkJson { name: Text, operator: Text, channel: Channel?, usable_channels: List<Channel> }
+
+LinkJson is Json { writes_null = true }
 
 data PairJson is Json { between: List<Text>, on: Reach }
 data BandJson is Json { name: Text, links: List<LinkJson>, interference: List<PairJson> }
