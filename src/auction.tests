@@ -358,3 +358,57 @@ test "when a crowded band loses a channel, its links move into the gaps in the o
   expect clear(network, in_tens(6, budget: most_cents), prices, modest) is :cleared(fates)
     and fates.count(fate => fate is :bought(_)) == 0
 }
+
+// ## Links that the finished plan has a channel for
+
+// The first 300 of its 2,000 links are crowded, and the others leave each search less effort.
+fn crowded_corner() -> Network {
+  var draw = 1, pairs = List<(Size, Size, Reach)>()
+  for _ in 0..3_000 {
+    draw = draw * 48_271 % 2_147_483_647
+    first = draw % 300
+    draw = draw * 48_271 % 2_147_483_647
+    if first != draw % 300 { pairs.push((first, draw % 300, :same)) }
+  }
+
+  expect pairs.size == 2_984
+  network_of(List.filled(2_000, channels_up_to(16)), pairs)
+    .with_channels(List<Channel?>.filled(2_000, 16))
+}
+
+fn clear_corner(budget: Cents) -> Outcome {
+  network = crowded_corner()
+  terms = Terms { kept: channels_up_to(5), opening_offer: 1_000, step: 1, budget }
+  prices = List<Cents?>.filled_by(2_000, link => if link < 300 { 1_000 - link } else { none })
+  clear(network, terms, prices, usual_effort(network))
+}
+
+// The clock buys these links for these payments, and link 221 for 824.
+const corner_bought: List<Size> = [
+  190, 191, 194, 195, 197, 198, 199, 200, 204, 205, 206, 209, 210, 211, 213, 214, 216, 217, 218,
+  224, 227, 230, 231, 233, 234, 235, 236, 237, 238, 239, 241, 242, 244, 245, 246, 248, 250, 251,
+  252, 253, 255, 256, 257, 259, 260, 261, 262, 265, 266, 267, 268, 269, 270, 271, 272, 273, 274,
+  276, 278, 279, 280, 281, 282, 283, 284, 285, 286, 287, 288, 289, 290, 291, 293, 294, 295,
+]
+
+const corner_payments: List<Int> = [
+  812, 819, 820, 817, 817, 819, 815, 819, 816, 810, 821, 810, 813, 817, 812, 816, 818, 818, 811,
+  819, 798, 797, 821, 815, 817, 817, 817, 807, 819, 813, 815, 818, 814, 818, 821, 818, 817, 774,
+  818, 816, 818, 818, 814, 817, 825, 767, 811, 817, 818, 752, 820, 816, 815, 815, 815, 818, 816,
+  819, 814, 822, 819, 819, 807, 816, 820, 815, 779, 816, 803, 771, 815, 815, 813, 817, 816,
+]
+
+test "a link with a free channel in the finished plan isn't bought, and the others are paid the same" {
+  set_time_limit(5m)
+  outcome = clear_corner(budget: 60_937)
+  expect outcome is :cleared(fates) and fates[221] == :kept(5)
+
+  var due = List<Int?>.filled(2_000, none)
+  for at, link in corner_bought { due[link] = corner_payments[at] }
+  expect paid(outcome) == due
+}
+
+test "the budget has to cover the links that are still bought" {
+  set_time_limit(5m)
+  expect clear_corner(budget: 60_936) == :failed(:over_budget)
+}
