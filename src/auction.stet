@@ -79,6 +79,15 @@ pub fn clear(network: Network, terms: Terms, prices: [Cents?], effort: Effort) -
     }
   }
 
+  // No link is bought that the new plan has a free channel for.
+  claim if result is :cleared(fates) {
+    every link, fate in fates {
+      if fate is :bought(_) {
+        not network.has_free_channel(terms.kept, fates.map(it => it.channel()), link)
+      }
+    }
+  }
+
   claim if result is :cleared(fates) { fates.sum(fate => fate.payment()) <= terms.budget }
 
   var plan = Plan(Puzzle(network, terms.kept)), sellers = List<Seller>()

@@ -139,8 +139,7 @@ test "no link is retuned if its old channel is free in the new plan" (seed: u32)
     (some(former), some(current)) = (network.links[link].channel, fate.channel()) else continue
     if former == current or not terms.kept.has(former) { continue }
 
-    var moved_back = Map<Size, Channel>()
-    for other in 0..fates.size { moved_back[other] = fates[other].channel() else continue }
+    var moved_back = plan_in(fates)
     moved_back[link] = former
     expect not model.is_quiet(network, moved_back)
   }
@@ -411,4 +410,22 @@ test "a link with a free channel in the finished plan isn't bought, and the othe
 test "the budget has to cover the links that are still bought" {
   set_time_limit(5m)
   expect clear_corner(budget: 60_936) == :failed(:over_budget)
+}
+
+fn plan_in(fates: [Fate]) -> Map<Size, Channel> {
+  var plan = Map<Size, Channel>()
+  for link, fate in fates { plan[link] = fate.channel() else continue }
+  plan
+}
+
+test "with any effort, no link is bought that the new plan has a free channel for" (seed: u32) {
+  Sample { network, terms, prices } = sample(seed)
+  for allowed in [0, 10, 20, 40] {
+    effort = Effort { ..plenty, per_search: allowed }
+    :cleared(fates) = clear(network, terms, prices, effort) else continue
+    for link, fate in fates {
+      if fate is not :bought(_) { continue }
+      expect model.free_channels(network, terms.kept, plan_in(fates), link).is_empty()
+    }
+  }
 }

@@ -64,3 +64,17 @@ pub fn payments(network: Network, terms: Terms, prices: [Cents?]) -> List<Int?>?
 
   paid
 }
+
+// The kept channels that `link` could take in this plan with no other link retuned, lowest first.
+pub fn free_channels(
+  network: Network,
+  kept: [Channel],
+  plan: Map<Size, Channel>,
+  link: Size,
+) -> List<Channel> {
+  kept.sorted().filter(channel => {
+    var longer = copy plan
+    longer[link] = channel
+    network.links[link].usable_channels.has(channel) and is_quiet(network, longer)
+  })
+}

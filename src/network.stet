@@ -54,6 +54,17 @@ pub spec fn Network.allows(self, kept: [Channel], channels: [Channel?]) -> Bool 
     }
 }
 
+// Whether some channel would let `link` join this plan, with no other link retuned.
+pub spec fn Network.has_free_channel(
+  self,
+  kept: [Channel],
+  channels: [Channel?],
+  link: Int,
+) -> Bool {
+  0 <= link < channels.size
+    and any channel: Channel { @allows(kept, channels.with_item_at(link, some(channel))) }
+}
+
 pub spec fn are_far_enough(reach: Reach, first: Channel?, second: Channel?) -> Bool {
   (some(a), some(b)) = (first, second) else return true
   match reach {
