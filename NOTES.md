@@ -14,6 +14,7 @@
    A result can still give a price away (the first rule below).
 6. A round's terms and its band stay as they are while it runs, and its result is final.
 7. A revision made from an out-of-date band never changes it.
+8. No round buys a link that its own final plan has a free channel for.
 
 ## Other rules
 - Coordinators are trusted, and there's no least step. A payment is the offer that some other owner
@@ -31,6 +32,10 @@
 - Each search has a fixed amount of effort, so nine interfering links in eight channels may give
   `search_gave_up`. A link whose search runs out counts as not fitting. It's paid an offer at which a
   search gave up, which is never less than the one at which it really stopped fitting.
+- Once the plan is made, the bought links are taken highest payment first, and as listed in a tie.
+  One that has a free channel, kept and usable, is spared: it stays on the air unpaid, on its old
+  channel if that's free, and else on the lowest. It then counts against those after it. The other
+  payments stay as they were, and the budget is judged on what's left.
 - Two links that interfere on neighboring channels can't share one either.
 - The offer stops at 0. A link that still fits then is kept, even if its price is 0.
 - A link that can't be fitted from the start, as when its equipment can't use any kept channel, is

@@ -3,9 +3,9 @@
 An HTTP service that squeezes microwave links into fewer channels, by buying some out and retuning
 the rest. A coordinator registers a band and opens a round, and operators seal the lowest price at
 which they'd shut each link down. At closing, the service lowers an imaginary offer step by step. A
-link whose owner refuses is retuned, and one that no longer fits is bought at the current offer. If
-the total is within the budget, the band gets its new plan. The service records what's owed, and
-moves no money. NOTES.md has the finer rules.
+link whose owner refuses is retuned, and one that no longer fits is bought at the current offer,
+unless the finished plan has a channel free for it. If the total is within the budget, the band gets
+its new plan. The service records what's owed, and moves no money. NOTES.md has the finer rules.
 
 **Operators: a coordinator can work out your sealed prices.** No route shows them to it, but payments
 give them away. With decoy links of its own and a step of one cent, it can read every price exactly,
@@ -90,6 +90,7 @@ give up, if it clears:
 - Each link that was on the air is either bought, or has a kept channel that its equipment can use.
 - A link is only bought if it has a sealed price. It's paid one of the falling offers, and at least
   that price.
+- No link is bought that could join the new plan, on a kept and usable channel, with no other retuned.
 - The payments add up to no more than the budget.
 
 **What's saved** (src/state.stet), by any route or job. These are also checked at each change:
@@ -128,8 +129,8 @@ to pass the real caller and send just what it's given, and says nothing of timin
 
 **Checked at run time,** since the proofs above rely on it: a round that's being closed is open and
 due, a new band's id has no round, and the band, terms and offers that an auction read are still the
-stored ones when its result is saved. The auction also checks that its searches lost no link. If one
-of these fails, nothing is saved.
+stored ones when its result is saved. The auction also checks that its searches lost no link, and
+revived none. If one of these fails, nothing is saved.
 
 **Only tested:**
 - That a round clears when it should, and buys the right links at the right offers. On small bands,
@@ -137,6 +138,7 @@ of these fails, nothing is saved.
   alone and through the server over several rounds.
 - What's paid when a search gives up. That's compared with the same model, on bands whose only room is
   too hard to find, and on small ones with little effort allowed.
+- Which bought links are spared when they compete for a free channel, and which channel each gets.
 - That no link is bought, and no round fails for room, if the links could stay on their channels.
 - That valid requests are accepted, reading and writing JSON, who may see a band or a round, and
   what's shown of a band's links and a round's terms.

@@ -112,16 +112,36 @@ pub fn clear(network: Network, terms: Terms, prices: [Cents?], effort: Effort) -
   sellers.sort_by(seller => -seller.price)
   purchases = run_clock(edit plan, terms, sellers, effort.per_search)
   tidying.tidy(edit plan, effort.for_tidying)
+  spare(edit plan, purchases)
 
   fates = List.filled_by(prices.size, link => fate_of(plan, link, purchases[link]))
   if fates.sum(fate => fate.payment()) > terms.budget { return :failed(:over_budget) }
   :cleared(fates)
 }
 
+// A search that gave up may have missed room that's plain to see in the finished plan. This puts
+// each bought link that has a free channel back on the air, starting with the highest payment.
+fn spare(edit plan: Plan, purchases: [Purchase?]) {
+  claim identical(plan.puzzle, old plan.puzzle)
+
+  var bought = List<(Size, Cents)>()
+  for link, purchase in purchases {
+    if purchase is some(made) { bought.push((link, made.payment)) }
+  }
+
+  // The sort is stable, so equal payments stay in the order that their links are listed.
+  bought.sort_by(((_, paid)) => -paid)
+  for (link, _) in bought { plan.add_if_free(link) }
+}
+
+// A link that's in the plan isn't paid, even if the clock bought it.
 fn fate_of(plan: Plan, link: Size, purchase: Purchase?) -> Fate {
-  if plan.puzzle.network.links[link].channel is none { return :off_air }
-  if purchase is some(made) { return :bought(made) }
-  :kept(plan.channels[link] else panic("a link that wasn't bought is on the air"))
+  match (plan.puzzle.network.links[link].channel, plan.channels[link], purchase) {
+    (none, none, _) => :off_air
+    (some(_), some(channel), _) => :kept(channel)
+    (some(_), none, some(made)) => :bought(made)
+    else => panic("the searches lose no link, and revive none")
+  }
 }
 
 // Adds to the plan each seller that still fits when its owner refuses, and buys the others.

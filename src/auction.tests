@@ -257,11 +257,28 @@ test "room that's too hard to find counts as no room, at every offer" (seed: u32
   }
 }
 
-// What the model pays for `link`, if the round retunes the same other links as it did in `fates`.
-fn exact_payment(drawn: Sample, fates: [Fate], link: Size) -> Int? {
+// What the clock buys, before any link is spared.
+fn clock_purchases(drawn: Sample, effort: Effort) -> List<Purchase?> {
+  Sample { network, terms, prices } = drawn
+  var plan = Plan(Puzzle(network, terms.kept)), sellers = List<Seller>()
+  var effort_left = effort.for_holdouts
+  for link, price in prices {
+    if price is some(sealed) and terms.last_accepted(sealed) is some(floor) {
+      sellers.push(Seller { link, price: sealed, floor })
+    } else {
+      :fits(found) = fit(plan, link, edit effort_left) else panic("the holdouts fitted")
+      plan = found
+    }
+  }
+
+  run_clock(edit plan, terms, sellers.sorted_by(seller => -seller.price), effort.per_search)
+}
+
+// What the model pays for `link`, if it retunes the same other links as the clock did.
+fn exact_payment(drawn: Sample, purchases: [Purchase?], link: Size) -> Int? {
   var network = copy drawn.network
-  for other, fate in fates {
-    if other != link and fate is :bought(_) { network.links[other].channel = none }
+  for other, purchase in purchases {
+    if other != link and purchase is not none { network.links[other].channel = none }
   }
 
   (model.payments(network, drawn.terms, drawn.prices) else panic("the holdouts fitted"))[link]
@@ -278,13 +295,17 @@ test "giving up never lowers a payment, and one that isn't marked is exact" (see
       :failed(:search_gave_up) =>
         expect prices.any(price => (price else most_cents) > terms.opening_offer)
       :failed(:over_budget) => expect prices.size * terms.opening_offer > most_cents
-      :cleared(fates) => for link, fate in fates {
-        :bought(purchase) = fate else continue
-        exact = exact_payment(drawn, fates, link)
-        if purchase.search_gave_up {
-          expect purchase.payment >= (exact else 0)
-        } else {
-          expect exact == some(Int(purchase.payment))
+      :cleared(fates) => {
+        purchases = clock_purchases(drawn, effort)
+        for link, fate in fates {
+          :bought(purchase) = fate else continue
+          expect purchases[link] == purchase  // Sparing a link changes no other's payment.
+          exact = exact_payment(drawn, purchases, link)
+          if purchase.search_gave_up {
+            expect purchase.payment >= (exact else 0)
+          } else {
+            expect exact == some(Int(purchase.payment))
+          }
         }
       }
     }
@@ -428,4 +449,39 @@ test "with any effort, no link is bought that the new plan has a free channel fo
       expect model.free_channels(network, terms.kept, plan_in(fates), link).is_empty()
     }
   }
+}
+
+fn on_air(plan: Plan) -> Map<Size, Channel> {
+  var channels = Map<Size, Channel>()
+  for link, channel in plan.channels { channels[link] = channel else continue }
+  channels
+}
+
+test "bought links are spared in the model's order, and on its channels" (seed: u32) {
+  var rng = random.new(seed)
+  network = samples.small_network(edit rng, 9)
+  kept = samples.some_channels(edit rng)
+  var plan = Plan(Puzzle(network, kept))
+  for link in 0..network.links.size {
+    channel = rng.choice(plan.puzzle.choices[link]) else continue
+    if rng.chance(0.4) { _ = plan.place(link, channel) }
+  }
+
+  // There are few amounts, so that many of them tie.
+  purchases = List<Purchase?>.filled_by(plan.channels.size, link => {
+    if plan.channels[link] is not none or rng.chance(0.1) { return none }
+    Purchase { payment: rng.below(3), search_gave_up: true }
+  })
+
+  payments = purchases.map(purchase => purchase.map(made => Int(made.payment)))
+  expected = model.with_spared(network, kept, on_air(plan), payments)
+  spare(edit plan, purchases)
+  expect on_air(plan) == expected
+}
+
+test "a link that's spared counts against the next, and not against the budget" {
+  // With no effort, the clock buys both at the opening offer. The one listed first is spared.
+  network = network_of([[9, 1], [9, 1]], [(0, 1, :same)])
+  outcome = clear(network, in_tens(1, budget: 100), [5, 20], Effort { ..plenty, per_search: 0 })
+  expect outcome == :cleared([:kept(1), :bought(Purchase { payment: 100, search_gave_up: true })])
 }

@@ -78,3 +78,22 @@ pub fn free_channels(
     network.links[link].usable_channels.has(channel) and is_quiet(network, longer)
   })
 }
+
+// Goes through the links that have a payment, highest first and as listed in a tie. Returns the
+// plan with each one added that then has a free channel.
+pub fn with_spared(
+  network: Network,
+  kept: [Channel],
+  take plan: Map<Size, Channel>,
+  take unseen: List<Int?>,
+) -> Map<Size, Channel> {
+  while unseen.filter_map(payment => payment).max() is some(highest) {
+    link = unseen.find(some(highest)) else break
+    unseen[link] = none
+    for channel in free_channels(network, kept, plan, link) {
+      if not plan.has(link) or network.links[link].channel == channel { plan[link] = channel }
+    }
+  }
+
+  plan
+}

@@ -98,6 +98,26 @@ pub fn Plan.place(edit self, link: Size, channel: Channel) -> List<Placement> {
 
 pub fn Plan.lift(edit self, link: Size) { @channels[link] = none }
 
+// Whether `link` could be on this channel without displacing another.
+pub fn Plan.is_free(self, link: Size, channel: Channel) -> Bool {
+  not @puzzle.rivals[link].any(rival => {
+    @channels[rival.link] is some(held) and rival.blocks(held, channel)
+  })
+}
+
+// Puts a link that's off the air on its old channel if that's free, or else on its lowest free one.
+// If it has none, it stays off.
+pub fn Plan.add_if_free(edit self, link: Size) {
+  require link < @channels.size and @channels[link] is none
+
+  free = @puzzle.choices[link].filter(channel => @is_free(link, channel))
+  @channels[link] = if @old_channel(link) is some(former) and free.has(former) {
+    former
+  } else {
+    free.min()
+  }
+}
+
 pub fn Plan.links_on_air(self) -> List<Size> {
   List<Size>.filled_by(@channels.size, link => link).filter(link => @channels[link] is not none)
 }

@@ -33,11 +33,7 @@ fn return_links(edit plan: Plan) -> Bool {
   for link in 0..plan.channels.size {
     current = plan.channels[link] else continue
     former = plan.old_channel(link) else continue
-    is_taken = plan.puzzle.rivals[link].any(rival => {
-      plan.channels[rival.link] is some(held) and rival.blocks(held, former)
-    })
-
-    if current == former or is_taken { continue }
+    if current == former or not plan.is_free(link, former) { continue }
     _ = plan.place(link, former)
     has_moved = true
   }
