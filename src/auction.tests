@@ -485,3 +485,20 @@ test "a link that's spared counts against the next, and not against the budget" 
   outcome = clear(network, in_tens(1, budget: 100), [5, 20], Effort { ..plenty, per_search: 0 })
   expect outcome == :cleared([:kept(1), :bought(Purchase { payment: 100, search_gave_up: true })])
 }
+
+// ## Channels that are listed more than once
+
+test "four links that list their channels 60 times over have no room in three" {
+  var network = clique(4, 4).with_channels([1, 2, 3, 4])
+  for edit link in network.links {
+    link.usable_channels = List<Channel>.filled_by(240, at => 1 + at % 4)
+  }
+
+  terms = Terms { kept: [1, 2, 3], opening_offer: 1_000, step: 100, budget: 1_000 }
+  effort = usual_effort(network)
+  expect clear(network, terms, [none, none, none, none], effort) == :failed(:no_room)
+
+  outcome = clear(network, terms, [100, 140, 180, 220], effort)
+  expect paid(outcome) == [some(100), none, none, none]
+  expect purchase_of(outcome, 0) == some(Purchase { payment: 100, search_gave_up: false })
+}
