@@ -502,3 +502,28 @@ test "four links that list their channels 60 times over have no room in three" {
   expect paid(outcome) == [some(100), none, none, none]
   expect purchase_of(outcome, 0) == some(Purchase { payment: 100, search_gave_up: false })
 }
+
+// Lists some of the channels again, anywhere after they first come.
+fn with_repeats(take channels: List<Channel>, edit rng: random.Rng) -> List<Channel> {
+  for _ in 0..rng.below(10) {
+    at = rng.below(channels.size)
+    channel = channels[at]
+    channels.insert(at + 1 + rng.below(channels.size - at), channel)
+  }
+
+  channels
+}
+
+test "with any effort, listing usable or kept channels again changes nothing" (seed: u32) {
+  Sample { network, terms, prices } = sample(seed)
+  var rng = random.new(seed), repeated = copy network
+  for edit link in repeated.links {
+    link.usable_channels = with_repeats(link.usable_channels, edit rng)
+  }
+
+  repeated_terms = Terms { ..terms, kept: with_repeats(terms.kept, edit rng) }
+  for allowed in [0, 20, 80, 320, 100_000] {
+    effort = Effort { for_holdouts: 4 * allowed, per_search: allowed, for_tidying: allowed }
+    expect clear(repeated, repeated_terms, prices, effort) == clear(network, terms, prices, effort)
+  }
+}
