@@ -1,6 +1,10 @@
 # Notes
 
 ## Open questions
+- **Should a pair that's listed twice count once?** Today a repeated pair uses up a search's effort, so
+  it can change a result. Seven links in six channels fail as `no_room`, but as `search_gave_up` if each
+  pair is listed 2,000 times. Merging repeats would change the payments that the owner has fixed for
+  the band in auction.tests's `crowded_corner`, which without its repeats costs less.
 - **Who may be a coordinator?** Anyone who signs up. Each account may store 200 MB, so someone with
   several accounts can still fill the server's memory for good, or keep others' auctions waiting.
   Approving each coordinator would stop that.
@@ -44,6 +48,8 @@
   channels. So a band that already fits in the kept channels is left as it is, at no cost.
 - A link isn't retuned if its old channel is kept and free in the new plan. The number of retunes
   isn't always the least possible.
+- A usable channel that's listed again is shown as it was sent, but makes no difference to a result.
+  It counts where it first comes, since the list's order can break a tie between channels.
 - The same band, terms and offers always give the same result.
 - A failed round shows only why it failed. Its total, or the link that didn't fit, would give away
   sealed prices.

@@ -139,6 +139,7 @@ revived none. If one of these fails, nothing is saved.
 - What's paid when a search gives up. That's compared with the same model, on bands whose only room is
   too hard to find, and on small ones with little effort allowed.
 - Which bought links are spared when they compete for a free channel, and which channel each gets.
+- That listing a channel again makes no difference to a result.
 - That no link is bought, and no round fails for room, if the links could stay on their channels.
 - That valid requests are accepted, reading and writing JSON, who may see a band or a round, and
   what's shown of a band's links and a round's terms.

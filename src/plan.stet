@@ -44,7 +44,11 @@ spec fn is_listed(rivals: [List<Rival>], conflict: Conflict) -> Bool {
 pub fn Puzzle.new(network: Network, kept: [Channel]) -> Puzzle {
   claim result.network == network and result.kept == kept
 
-  choices = network.links.map(link => link.usable_channels.filter(channel => kept.has(channel)))
+  // A channel counts once, where it's first listed, or the searches would try it again and again.
+  choices = network.links.map(link => {
+    Set.of(link.usable_channels).keys().filter(channel => kept.has(channel))
+  })
+
   var rivals = List.filled(network.links.size, List<Rival>())
   for at, conflict in network.conflicts {
     // Each pair so far is listed under both of its links.

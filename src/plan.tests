@@ -8,9 +8,9 @@ fn empty_plan() -> Plan {
   ]))
 }
 
-test "a link's choices are its usable channels that are kept" {
-  puzzle = Puzzle(network_of([[4, 2, 1], [4]], []), [1, 2, 3])
-  expect puzzle.choices == [[2, 1], []]
+test "a link's choices are its usable channels that are kept, once each" {
+  puzzle = Puzzle(network_of([[4, 2, 1], [4], [3, 1, 3, 2, 1]], []), [1, 2, 3])
+  expect puzzle.choices == [[2, 1], [], [3, 1, 2]]
 }
 
 test "placing a link displaces just the links that are in its way" {
