@@ -700,6 +700,35 @@ test "a revision's id and coordinator are ignored" {
   })
 }
 
+// ## Approved coordinators
+
+test "where coordinators are listed, no other account adds to what's stored, but its round goes on" {
+  with_server(() => {
+    coras = register_valley()
+    Cast { cora, ann, bo, .. } = coras
+    (eve, valley_json) = (sign_up("eve"), band_json(ann, bo))
+    made = eve.client.post("/bands", valley_json)
+    eves = Cast { ..coras, cora: eve, band: "/bands/{made.text_at("id")}" }
+    round = eves.open_round()
+
+    start(["COORDINATORS={cora.id}"])
+    expect cora.client.post("/bands", valley_json).status() == 201
+    expect coras.revise(valley_json).status() == 200
+    _ = coras.open_round()
+    expect_refusal(eve.client.post("/bands", valley_json), 403, "not_approved")
+
+    expect ann.offer(round, "ridge", 400).status() == 200
+    wait(until_closed)
+    expect eve.client.get(round).int_at("total_cents") == 1_000
+    expect_refusal(eves.revise(valley_json), 403, "not_approved")
+    expect_refusal(eve.client.post("{eves.band}/rounds", round_json()), 403, "not_approved")
+    expect eve.client.put(coras.band, at_version(coras.version(), valley_json)).status() == 404
+
+    start(["COORDINATORS="])
+    expect_refusal(cora.client.post("/bands", valley_json), 403, "not_approved")
+  })
+}
+
 // ## Several rounds, against the model
 
 data LinkJson { name: Text, operator: Text, channel: Channel?, usable_channels: List<Channel> }
