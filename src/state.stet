@@ -4,6 +4,7 @@ part result_rules, storage
 import server/private_rows { Private }
 import server/saved_state { Tx }
 import server/store
+import ./approval
 import ./auction { Failure, Fate }
 import ./network { Channel, Link, LinkName, Network, Reach }
 import ./terms { Cents, Terms }
@@ -209,6 +210,11 @@ pub State is saved_state.Stored {
       not adds_band_or_round(before, after) or is_within_allowance(bands, rounds, tx.user_id)
     kept_allowed = tx.keeps_rule("a coordinator stays within its allowance of storage", allowed)
     proved require kept_allowed
+
+    approved = not adds_band_or_round(before, after) or approval.is_approved(tx.user_id)
+    kept_approved =
+      tx.keeps_rule("only an approved account registers, revises or opens a round", approved)
+    proved require kept_approved
   }
 }
 

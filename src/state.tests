@@ -1,5 +1,7 @@
 // These tests break each rule in `State.rules` on purpose. The routes never do, so nothing else
 // would notice if a rule were weakened or removed.
+import settings
+import ./approval { Approved }
 import ./auction { Purchase }
 import ./samples
 
@@ -9,10 +11,11 @@ fn allows(
   user_id: Str,
   make_edit: fn(edit State),
   now: Moment = Moment.epoch(),
+  approved: Approved = :everybody,
 ) -> Bool {
   var after = copy before, tx = saved_state.fake_tx(user_id, now)
   make_edit(edit after)
-  saved_state.run_rules(before, after, edit tx)
+  with settings.Given = settings.give(approved) { saved_state.run_rules(before, after, edit tx) }
   tx.broken_rule is none
 }
 
@@ -338,4 +341,18 @@ test "an account's bands and rounds share one allowance, which is its own" {
   grown = Band { ..largest_band("cora"), version: 2 }
   expect not allows(state, "cora", it => it.bands.put("small", grown))
   expect allows(state, "ann", it => it.bands.put("c", largest_band("ann")))
+}
+
+// ## Approval
+
+test "where coordinators are listed, no other registers or revises a band, or opens a round" {
+  (ids, may): (List<Text>, Bool) =
+    each((["eve", "cora"], true), (["eve", "cor", "coral"], false), ([], false))
+  approved = Approved.listed(ids)
+  idle = state_at(:canceled)
+  expect allows(idle, "cora", it => it.bands.put("c", coras_band("Hills")), approved: approved)
+    == may
+  expect allows(idle, "cora", it => install(edit it, [1, 2]), approved: approved) == may
+  expect allows(idle, "cora", it => it.rounds.put(("b", "s"), round_at(:open)), approved: approved)
+    == may
 }
