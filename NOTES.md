@@ -5,9 +5,6 @@
   it can change a result. Seven links in six channels fail as `no_room`, but as `search_gave_up` if each
   pair is listed 2,000 times. Merging repeats would change the payments that the owner has fixed for
   the band in auction.tests's `crowded_corner`, which without its repeats costs less.
-- **Who may be a coordinator?** Anyone who signs up. Each account may store 200 MB, so someone with
-  several accounts can still fill the server's memory for good, or keep others' auctions waiting.
-  Approving each coordinator would stop that.
 
 ## Rules that must always hold
 1. The final plan never puts two interfering links on channels that are forbidden to them.
@@ -19,6 +16,7 @@
 6. A round's terms and its band stay as they are while it runs, and its result is final.
 7. A revision made from an out-of-date band never changes it.
 8. No round buys a link that its own final plan has a free channel for.
+9. Where coordinators are listed, no other account registers or revises a band, or opens a round.
 
 ## Other rules
 - Coordinators are trusted, and there's no least step. A payment is the offer that some other owner
@@ -27,6 +25,8 @@
   her mill, and not 600, by asking 1,000 for her ridge.
 - Anyone may sign up. A coordinator names each operator by the account id that the operator gave it,
   and the operator needn't agree. So an operator should check a band's `coordinator` before it bids.
+- `not_approved` comes after a malformed body's 400, a 404 and `not_coordinator`, and before any 409.
+  An id in `COORDINATORS` that isn't an account's approves nobody, and isn't an error.
 - An owner accepts an offer that equals its sealed price. A link with no offer, or with a price over
   the opening offer, isn't for sale. Offers don't carry over to the next round.
 - Within one step, the dearest link is retuned first. At equal prices, the one listed first is.

@@ -18,6 +18,13 @@ and you couldn't tell. So only make offers to a coordinator that you trust.
 
 It listens on `HOST` and `PORT` (127.0.0.1 and 8080), and keeps its data in the folder `DATA` (data).
 
+**On a public server, set `COORDINATORS`** to the ids of the accounts that may coordinate, separated by
+commas. It's read at start. Any other account then gets 403 `not_approved` if it would register or
+revise a band, or open a round. Offers, reading and canceling need no approval, and running rounds
+still close. Set but empty, it approves nobody, so start that way until your coordinators have signed
+up and sent you their ids. Unset, it approves everybody, and strangers can fill the server's memory
+for good. It doesn't limit sign-ups.
+
 Here two links have to share one channel. Ann's ridge is retuned when she refuses 600, so her mill
 is bought for 600, though she'd have taken 250.
 
@@ -51,11 +58,11 @@ send "$cora" GET $round
 | Route | Who | What it does |
 |-|-|-|
 | `POST /join`, `/login`, `/logout` | anyone | Accounts. The first two take `name` and `password`, and return `id` and `token` |
-| `POST /bands` | any account | Registers a band, and makes the caller its coordinator |
+| `POST /bands` | any approved account | Registers a band, and makes the caller its coordinator |
 | `GET /bands` | any account | Lists the bands that the caller coordinates or has links in |
 | `GET /bands/:band` | either | Shows the links and their current channels |
-| `PUT /bands/:band` | coordinator | Replaces the name, links and interference, between rounds. It needs the band's `version` |
-| `POST /bands/:band/rounds` | coordinator | Opens a round, which closes by itself at `closes_at` |
+| `PUT /bands/:band` | coordinator, if approved | Replaces the name, links and interference, between rounds. It needs the band's `version` |
+| `POST /bands/:band/rounds` | coordinator, if approved | Opens a round, which closes by itself at `closes_at` |
 | `GET /bands/:band/rounds` | either | Lists the rounds, newest first |
 | `GET …/rounds/:round` | either | Shows a round's terms, status and result |
 | `POST …/rounds/:round/cancel` | coordinator | Cancels a round that has no result yet |
@@ -104,6 +111,8 @@ give up, if it clears:
 - Only a round takes a link off the air. A revision can leave it off, or drop it from the band.
 - A round's terms never change, it doesn't close early, and its result is final.
 - Only a link's operator can change its offer, and only while the round is open and before its closing time.
+- Where coordinators are listed, no other account registers or revises a band, or opens a round.
+  Reading the list from `COORDINATORS` is only tested.
 - No new band, revision or round takes its coordinator past its 200 MB. That's an estimate, and it's
   only tested that real memory stays near it.
 

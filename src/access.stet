@@ -5,6 +5,7 @@
 import error
 import server/http
 import server/private_rows { Private }
+import ./approval
 import ./network { Link }
 import ./state { Band, Bands, Offer, Round, Rounds, State, allowance_mb, is_within_allowance }
 
@@ -55,6 +56,13 @@ pub fn Seat.own_link(self, name: Str) -> Link {
   error.found(
     @band.network.links.first_where(link => link.name == name and link.operator == @user_id)
   )
+}
+
+// For registering or revising a band, or opening a round.
+pub fn check_approved(user_id: Str) {
+  if not approval.is_approved(user_id) {
+    fail error.forbidden("your account isn't approved as a coordinator", code: "not_approved")
+  }
 }
 
 // Call this after adding to what a coordinator stores. If it fails, the change isn't saved.

@@ -4,9 +4,10 @@ import settings
 // `listed` has accounts' ids.
 pub type Approved = everybody | listed(List<Text>)
 
-// A setting that's empty approves nobody.
 pub fn read_setting() -> Approved {
-  :listed(settings.list("COORDINATORS") else return :everybody)
+  // A list that's empty approves nobody, but `settings` would take it for one that isn't set.
+  if Env.get("COORDINATORS") is none { return :everybody }
+  :listed(settings.list("COORDINATORS") else [])
 }
 
 // The routes and the rules both call this, so only its own claim would notice a slip.

@@ -46,6 +46,7 @@ pub fn add_band(
   proved require form.describes(network.value)
   claim if succeeds { is_stored(state, result.id, form) }
 
+  access.check_approved(tx.user_id)
   check_null_channels(network.value, [])
   check_operators(tx, network.value)
   if state.bands.count_by(it => it.coordinator, tx.user_id) >= max_bands_per_coordinator {
@@ -90,6 +91,7 @@ pub fn replace_band(
   }
 
   seat = access.coordinator_seat(state, tx.user_id, id)
+  access.check_approved(tx.user_id)
   rounds.check_none_running(state, id)
   if form.version != seat.band.version {
     fail error.conflict("that isn't the band's present version", code: "stale_band")

@@ -702,6 +702,9 @@ test "a revision's id and coordinator are ignored" {
 
 // ## Approved coordinators
 
+// A scene unsets a variable that's given no value, so test/restarts.stet tries the empty setting.
+const nobody_approved = "COORDINATORS=,"
+
 test "where coordinators are listed, no other account adds to what's stored, but its round goes on" {
   with_server(() => {
     coras = register_valley()
@@ -724,8 +727,42 @@ test "where coordinators are listed, no other account adds to what's stored, but
     expect_refusal(eve.client.post("{eves.band}/rounds", round_json()), 403, "not_approved")
     expect eve.client.put(coras.band, at_version(coras.version(), valley_json)).status() == 404
 
-    start(["COORDINATORS="])
+    start([nobody_approved])
     expect_refusal(cora.client.post("/bands", valley_json), 403, "not_approved")
+  })
+}
+
+test "with nobody approved, people still sign up, read, make offers and cancel" {
+  with_server(() => {
+    cast = register_valley()
+    Cast { cora, ann, bo, band } = cast
+    round = cast.open_round()
+    start([nobody_approved])
+
+    expect sign_up("dee").client.get("/bands").status() == 200
+    expect ann.offer(round, "ridge", 400).status() == 200
+    expect ann.client.delete("{round}/offers/ridge").status() == 204
+    for path in [band, "{band}/rounds", round, "{round}/offers"] {
+      expect cora.client.get(path).status() == 200
+    }
+
+    // An operator hears that it's not the coordinator, and the coordinator that it's not approved.
+    for (person, code) in [(ann, "not_coordinator"), (cora, "not_approved")] {
+      expect_refusal(person.client.put(band, at_version(9, band_json(ann, bo))), 403, code)
+      expect_refusal(person.client.post("{band}/rounds", round_json()), 403, code)
+    }
+
+    expect cora.client.post("{round}/cancel", "").status() == 200
+  })
+}
+
+test "the setting lists whole ids, and may have spaces and spare commas" {
+  with_server(() => {
+    Cast { cora, ann, bo, .. } = register_valley()
+    start(["COORDINATORS= {cora.id} ,,{ann.id},{bo.id}x,{bo.id.first_bytes(9)},bo,"])
+    for (person, status) in [(cora, 201), (ann, 201), (bo, 403)] {
+      expect person.client.post("/bands", band_json(ann, bo)).status() == status
+    }
   })
 }
 

@@ -50,6 +50,7 @@ pub fn add_round(edit state: State, edit tx: Tx, band: Str, form: RoundForm) -> 
   }
 
   seat = access.coordinator_seat(state, tx.user_id, band)
+  access.check_approved(tx.user_id)
   if form.closes_at <= tx.now { fail bad_field("closes_at", "has already passed") }
   check_none_running(state, band)
   opened = insert_round(edit state.rounds, edit tx, seat, band, form)
