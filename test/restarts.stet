@@ -2,6 +2,7 @@
 //
 // It runs in an empty folder, with the program's path in PROGRAM and its address in URL.
 import exec
+import io
 import json { Json }
 import settings
 import web
@@ -67,4 +68,37 @@ fn empty_setting_approves_nobody() {
   stop(server)
 }
 
-fn main() { empty_setting_approves_nobody() }
+// A release whose bands had no version wrote these files, as it ran README.md's example.
+const unversioned = embed "unversioned/"
+const old_band = "0664a218ce2e8819b17072898c0cb8d5"
+const old_round = "0664a218ce36580b1ec69644444c4b0f"
+
+// This is what that release showed.
+const old_result = `
+  {"id":"0664a218ce36580b1ec69644444c4b0f","status":"cleared","closes_at":"2027-01-09T12:20:25.000Z",
+  "keep_channels":[1],"opening_offer_cents":1000,"step_cents":100,"budget_cents":5000,"total_cents":600,
+  "links":[{"name":"ridge","operator":"m0664a218ce0e23c4ec8cd992445a3b33","outcome":"retuned",
+  "old_channel":2,"channel":1},{"name":"mill","operator":"m0664a218ce0e23c4ec8cd992445a3b33",
+  "outcome":"bought","old_channel":1,"payment_cents":600,"search_gave_up":false}]}
+  `
+
+data Band is Json { version: Int, links: List<Link> }
+
+fn old_data_opens() {
+  io.make_folders("old")
+  for (name, bytes) in unversioned { io.save("old/{name}", bytes) }
+  server = start([exec.EnvVar { name: "DATA", value: "old" }])
+  api = sign_in_as_cora("/login").api
+
+  band = api.get_json<Band>("/bands/{old_band}")
+  ensure(band.version == 1, "an old band is at version 1")
+  ensure(band.links.map(link => link.channel) == [some(1), none], "it has its round's plan")
+  result = api.get_json<json.RawJson>("/bands/{old_band}/rounds/{old_round}")
+  ensure(result.text() == old_result.replace("\n", ""), "its round's result is as it was")
+  stop(server)
+}
+
+fn main() {
+  empty_setting_approves_nobody()
+  old_data_opens()
+}

@@ -1,0 +1,2 @@
+
+2165136008 8248 13 2 4759
