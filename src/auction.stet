@@ -115,6 +115,7 @@ pub fn clear(network: Network, terms: Terms, prices: [Cents?], effort: Effort) -
   spare(edit plan, purchases)
 
   fates = List.filled_by(prices.size, link => fate_of(plan, link, purchases[link]))
+  prove fates.map(fate => fate.channel()) == plan.channels
   if fates.sum(fate => fate.payment()) > terms.budget { return :failed(:over_budget) }
   :cleared(fates)
 }
@@ -123,15 +124,24 @@ pub fn clear(network: Network, terms: Terms, prices: [Cents?], effort: Effort) -
 // each bought link that has a free channel back on the air, starting with the highest payment.
 fn spare(edit plan: Plan, purchases: [Purchase?]) {
   claim identical(plan.puzzle, old plan.puzzle)
+  claim every link in 0..purchases.size { purchases[link] is none or plan.is_settled(link) }
 
   var bought = List<(Size, Cents)>()
   for link, purchase in purchases {
+    invariant every done in 0..link {
+      if purchases[done] is some(made) { bought.has((done, made.payment)) }
+    }
+
     if purchase is some(made) { bought.push((link, made.payment)) }
   }
 
   // The sort is stable, so equal payments stay in the order that their links are listed.
   bought.sort_by(((_, paid)) => -paid)
-  for (link, _) in bought { plan.add_if_free(link) }
+  for at, (link, _) in bought {
+    invariant every done in bought[..at] { plan.is_settled(done.0) }
+
+    plan.add_if_free(link)
+  }
 }
 
 // A link that's in the plan isn't paid, even if the clock bought it.

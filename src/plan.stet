@@ -32,6 +32,7 @@ pub type Puzzle {
     }
   }
   claim every conflict in @network.conflicts { is_listed(@rivals, conflict) }
+  claim are_real(@rivals, @network.conflicts)
 
 spec fn is_listed(rivals: [List<Rival>], conflict: Conflict) -> Bool {
   spread = spread_of(conflict.reach)
@@ -39,6 +40,19 @@ spec fn is_listed(rivals: [List<Rival>], conflict: Conflict) -> Bool {
     and conflict.second < rivals.size
     and rivals[conflict.first].has(Rival { link: conflict.second, spread })
     and rivals[conflict.second].has(Rival { link: conflict.first, spread })
+}
+
+// Each rival comes from one of the conflicts.
+spec fn are_real(rivals: [List<Rival>], conflicts: [Conflict]) -> Bool {
+  every link in 0..rivals.size {
+    every rival in rivals[link] {
+      any conflict in conflicts {
+        rival.spread == spread_of(conflict.reach)
+          and ((conflict.first == link and conflict.second == rival.link)
+            or (conflict.second == link and conflict.first == rival.link))
+      }
+    }
+  }
 }
 
 pub fn Puzzle.new(network: Network, kept: [Channel]) -> Puzzle {
@@ -53,6 +67,7 @@ pub fn Puzzle.new(network: Network, kept: [Channel]) -> Puzzle {
   for at, conflict in network.conflicts {
     // Each pair so far is listed under both of its links.
     invariant every done in network.conflicts[..at] { is_listed(rivals, done) }
+    invariant are_real(rivals, network.conflicts)
 
     spread = spread_of(conflict.reach)
     rivals[conflict.first].push(Rival { link: conflict.second, spread })
@@ -104,15 +119,29 @@ pub fn Plan.lift(edit self, link: Size) { @channels[link] = none }
 
 // Whether `link` could be on this channel without displacing another.
 pub fn Plan.is_free(self, link: Size, channel: Channel) -> Bool {
+  claim if link < @channels.size and @puzzle.choices[link].has(channel) {
+    result == @puzzle.network.allows(@puzzle.kept, @channels.with_item_at(link, some(channel)))
+  }
+
   not @puzzle.rivals[link].any(rival => {
     @channels[rival.link] is some(held) and rival.blocks(held, channel)
   })
+}
+
+// Whether `link` is on the air, or has no free channel to go on.
+pub spec fn Plan.is_settled(self, link: Size) -> Bool {
+  @channels.get(link) is some(some(_))
+    or not @puzzle.network.has_free_channel(@puzzle.kept, @channels, link)
 }
 
 // Puts a link that's off the air on its old channel if that's free, or else on its lowest free one.
 // If it has none, it stays off.
 pub fn Plan.add_if_free(edit self, link: Size) {
   require link < @channels.size and @channels[link] is none
+  claim @is_settled(link)
+  claim every other: Size {
+    if (old self).is_settled(other) { @is_settled(other) }
+  }
 
   free = @puzzle.choices[link].filter(channel => @is_free(link, channel))
   @channels[link] = if @old_channel(link) is some(former) and free.has(former) {

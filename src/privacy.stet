@@ -4,9 +4,11 @@
 // It trusts each handler to pass the real caller, and to send just what these functions return. It
 // says nothing of the auction, whose result has to depend on the offers.
 import error
+import settings
 import server/http { SignedIn }
 import server/private_rows { Private }
 import server/saved_state { Tx }
+import ./approval { Approved }
 import ./band_forms { BandForm, RevisionForm }
 import ./bands
 import ./offers { OfferForm }
@@ -83,27 +85,33 @@ inline fn reads_alike<T: Owned>(
 
 // A change that's about to begin, which is tried with the secret and without it. Each route has a
 // proof of its own, since one for all of them is too slow.
-pub data Trial { state: State, secret: Secret, tx: Tx }
+pub data Trial { state: State, secret: Secret, tx: Tx, approved: Approved }
 
 // In these two, a form that makes no sense is refused before the stored data is read.
 pub fn Trial.register(self, form: BandForm) -> ProofOnly<Bool> fails nothing {
   claim result
 
   network = Frozen.of(form.network() catch _ { return proof_only(true) })
-  @writes_alike((state, tx) => bands.add_band(edit state, edit tx, form, network))
+  with settings.Given = settings.give(@approved) {
+    @writes_alike((state, tx) => bands.add_band(edit state, edit tx, form, network))
+  }
 }
 
 pub fn Trial.revise(self, band: Str, form: RevisionForm) -> ProofOnly<Bool> fails nothing {
   claim result
 
   network = Frozen.of(form.band.value.network() catch _ { return proof_only(true) })
-  @writes_alike((state, tx) => bands.replace_band(edit state, tx, band, form, network))
+  with settings.Given = settings.give(@approved) {
+    @writes_alike((state, tx) => bands.replace_band(edit state, tx, band, form, network))
+  }
 }
 
 pub fn Trial.open(self, band: Str, form: RoundForm) -> ProofOnly<Bool> fails nothing {
   claim result
 
-  @writes_alike((state, tx) => rounds.add_round(edit state, edit tx, band, form))
+  with settings.Given = settings.give(@approved) {
+    @writes_alike((state, tx) => rounds.add_round(edit state, edit tx, band, form))
+  }
 }
 
 pub fn Trial.cancel(self, band: Str, round: Str) -> ProofOnly<Bool> fails nothing {
