@@ -93,6 +93,8 @@ pub fn BandForm.network(self) -> Network {
   var conflicts = List<Conflict>()
   for at, conflict in @interference {
     invariant conflicts.size == at
+
+    // Each pair so far has its conflict, at the same position.
     invariant every done in 0..at { is_conflict_for(@interference[done], links, conflicts[done]) }
 
     (some(first), some(second)) = (

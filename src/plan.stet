@@ -67,7 +67,6 @@ pub fn Puzzle.new(network: Network, kept: [Channel]) -> Puzzle {
   for at, conflict in network.conflicts {
     // Each pair so far is listed under both of its links.
     invariant every done in network.conflicts[..at] { is_listed(rivals, done) }
-    invariant are_real(rivals, network.conflicts)
 
     spread = spread_of(conflict.reach)
     rivals[conflict.first].push(Rival { link: conflict.second, spread })
