@@ -146,6 +146,14 @@ fn check_payments(round: Round, prices: [Int]) {
   )
 }
 
+// The reply for the largest band has to fit in a request, null channels and all.
+fn send_back(api: web.Client, band: Str) {
+  as_read = api.get_json<json.RawJson>("/bands/{band}")
+  revision = web.Request { method: "PUT", body: :json(json.encode(as_read)) }
+  ensure(api.send("/bands/{band}", revision).status() == 200, "the band can be sent back")
+  ensure(api.send("/bands/{band}", revision).status() == 409, "that copy is then stale")
+}
+
 fn main() {
   url = settings.url("URL") else panic("URL isn't set")
   var api = web.Client { site: web.site(url) }, server = start(), rng = random.new(1)
@@ -182,5 +190,7 @@ fn main() {
   round = wait_while(api, opened, ["closing"])
   check_plan(api, opened, band, round)
   check_payments(round, prices)
+  send_back(api, opened.band)
+  check_plan(api, opened, band, round)
   ensure(exec.stop(server, :term, 10s) is :exited(0), "the server stopped cleanly")
 }
