@@ -43,7 +43,7 @@
 - Two links that interfere on neighboring channels can't share one either.
 - The offer stops at 0. A link that still fits then is kept, even if its price is 0.
 - A link that can't be fitted from the start, as when its equipment can't use any kept channel, is
-  bought at the opening offer.
+  bought at the opening offer, unless it's spared.
 - A link always fits if it, and every link that has been kept so far, can stay on their old
   channels. So a band that already fits in the kept channels is left as it is, at no cost.
 - A link isn't retuned if its old channel is kept and free in the new plan. The number of retunes
