@@ -1,10 +1,10 @@
 # Notes
 
 ## Open questions
-- **Should a pair that's listed twice count once?** Today a repeated pair uses up a search's effort, so
-  it can change a result. Seven links in six channels fail as `no_room`, but as `search_gave_up` if each
-  pair is listed 2,000 times. Merging repeats would change the payments that the owner has fixed for
-  the band in auction.tests's `crowded_corner`, which without its repeats costs less.
+- **What should follow a cutover that's canceled, or never started?** The band has the new plan from the
+  moment its round clears, and a later round and its cutover take those channels for the old ones. So
+  if some links never moved, that cutover can tell a link to retune onto one of them. Today the
+  coordinator has to finish the moves by hand, or revise the band to say where the links really are.
 
 ## Rules that must always hold
 1. The final plan never puts two interfering links on channels that are forbidden to them.
@@ -16,7 +16,13 @@
 6. A round's terms and its band stay as they are while it runs, and its result is final.
 7. A revision made from an out-of-date band never changes it.
 8. No round buys a link that its own final plan has a free channel for.
-9. Where coordinators are listed, no other account registers or revises a band, or opens a round.
+9. Where coordinators are listed, no other account registers or revises a band, opens a round or starts
+   a cutover.
+10. By a cutover's accepted reports, no link that has retuned interferes with any link on the air.
+11. A running cutover always has a link whose `next` isn't `wait`, and such a `next` stands until it's
+    reported or the cutover is canceled.
+12. A cutover never shows an operator another's link, or who is in its way.
+13. A cutover never changes its band or a result. While it runs, the band isn't revised and has no round.
 
 ## Other rules
 - Coordinators are trusted, and there's no least step. A payment is the offer that some other owner
@@ -50,6 +56,8 @@
   isn't always the least possible.
 - A usable channel that's listed again is shown as it was sent, but makes no difference to a result.
   It counts where it first comes, since the list's order can break a tie between channels.
+- A pair that's listed again, in either order, is shown as it was sent. It counts once, where it's first
+  listed, and as `neighboring` if any entry says so. Each entry still counts toward the band's limits.
 - The same band, terms and offers always give the same result.
 - A failed round shows only why it failed. Its total, or the link that didn't fit, would give away
   sealed prices.
@@ -59,7 +67,14 @@
   be renamed while it's null. Only a revision may have `id`, `coordinator` and `version`.
 - A revision, or a round that clears, raises the band's `version` even if it changes nothing else.
   A revision with no `version` gets its 400 before any 404, 403 or 409, as any malformed body does.
-- An operator who's dropped from a band can still read the cleared rounds that it was in.
-- Accounts, bands and rounds can't be deleted.
+- An operator who's dropped from a band can still read the cleared rounds that it was in, and their
+  cutovers, and can repeat its reports. Starting or canceling a cutover gives it 404, as canceling a round does.
+- A cutover's links keep the names and operators that they had in its round, whatever is revised later.
+- A round that cleared before there were cutovers can't have one. One that was still running then can.
+- Starting an earlier round's cutover while a later one's is running gets `stale_band`.
+- A `pause` that was accepted can be repeated even after the link has retuned, and by the coordinator or
+  the operator, whichever sent it first. A report that isn't one of the three words gets its 400 before any 404.
+- Accounts, bands, rounds and cutovers can't be deleted.
 - An account may store 200 MB. A round uses up 500 bytes of that for each of the band's links, however
-  it ends. Rounds from before that limit count only for their terms. An offer is never refused for it.
+  it ends. Rounds from before that limit count only for their terms. A cutover uses up another 500 for
+  each of the band's links, even those that take no part. An offer, a report or a cancel is never refused for it.
