@@ -1,6 +1,6 @@
 import random
 import ./model
-import ./network { Reach }
+import ./network { Conflict, Reach }
 import ./samples { channels_up_to, clique, network_of }
 
 const plenty = Effort { for_holdouts: 10_000_000, per_search: 10_000_000, for_tidying: 10_000_000 }
@@ -217,13 +217,20 @@ test "a purchase is marked by the search at its own offer, though a later one fi
 }
 
 test "a purchase isn't marked if there was no room at its own offer, though a later search gave up" {
-  // Link 0 crowds link 2 out for certain. Link 1 is listed so often against link 3 that any search
+  // Link 0 crowds link 2 out for certain. Link 1 interferes with so many others that any search
   // which displaces it runs out of effort.
-  pairs: List<(Size, Size, Reach)> = [(0, 2, :neighboring), (1, 2, :neighboring)]
-  network = network_of([[1], [1], [1, 2], [2]], pairs + List.filled(500, (1, 3, Reach.same)))
-  expect purchase_of(clear(network, in_tens(2), [75, 35, 5, none], hurried), 2)
+  var usable: List<List<Channel>> = [[1], [1], [1, 2]]
+  var pairs: List<(Size, Size, Reach)> = [(0, 2, :neighboring), (1, 2, :neighboring)]
+  for other in 3..503 {
+    usable.push([2])
+    pairs.push((1, other, :same))
+  }
+
+  network = network_of(usable, pairs)
+  others = List<Cents?>.filled(500, none)
+  expect purchase_of(clear(network, in_tens(2), [75, 35, 5] + others, hurried), 2)
     == some(Purchase { payment: 70, search_gave_up: false })
-  expect purchase_of(clear(network, in_tens(2), [35, 75, 5, none], hurried), 2)
+  expect purchase_of(clear(network, in_tens(2), [35, 75, 5] + others, hurried), 2)
     == some(Purchase { payment: 70, search_gave_up: true })
 }
 
@@ -382,8 +389,8 @@ test "when a crowded band loses a channel, its links move into the gaps in the o
 // ## Links that the finished plan has a channel for
 
 // The first 300 of its 2,000 links are crowded, and the others leave each search less effort.
-fn crowded_corner() -> Network {
-  var draw = 1, pairs = List<(Size, Size, Reach)>()
+fn crowded_corner(seed: Int, budget: Cents) -> Sample {
+  var draw = seed, pairs = List<(Size, Size, Reach)>()
   for _ in 0..3_000 {
     draw = draw * 48_271 % 2_147_483_647
     first = draw % 300
@@ -391,46 +398,32 @@ fn crowded_corner() -> Network {
     if first != draw % 300 { pairs.push((first, draw % 300, :same)) }
   }
 
-  expect pairs.size == 2_984
-  network_of(List.filled(2_000, channels_up_to(16)), pairs)
-    .with_channels(List<Channel?>.filled(2_000, 16))
+  Sample {
+    network: network_of(List.filled(2_000, channels_up_to(16)), pairs)
+      .with_channels(List<Channel?>.filled(2_000, 16)),
+    terms: Terms { kept: channels_up_to(5), opening_offer: 1_000, step: 1, budget },
+    prices: List<Cents?>.filled_by(2_000, link => if link < 300 { 1_000 - link } else { none }),
+  }
 }
 
-fn clear_corner(budget: Cents) -> Outcome {
-  network = crowded_corner()
-  terms = Terms { kept: channels_up_to(5), opening_offer: 1_000, step: 1, budget }
-  prices = List<Cents?>.filled_by(2_000, link => if link < 300 { 1_000 - link } else { none })
-  clear(network, terms, prices, usual_effort(network))
-}
-
-// The clock buys these links for these payments, and link 221 for 824.
-const corner_bought: List<Size> = [
-  190, 191, 194, 195, 197, 198, 199, 200, 204, 205, 206, 209, 210, 211, 213, 214, 216, 217, 218,
-  224, 227, 230, 231, 233, 234, 235, 236, 237, 238, 239, 241, 242, 244, 245, 246, 248, 250, 251,
-  252, 253, 255, 256, 257, 259, 260, 261, 262, 265, 266, 267, 268, 269, 270, 271, 272, 273, 274,
-  276, 278, 279, 280, 281, 282, 283, 284, 285, 286, 287, 288, 289, 290, 291, 293, 294, 295,
-]
-
-const corner_payments: List<Int> = [
-  812, 819, 820, 817, 817, 819, 815, 819, 816, 810, 821, 810, 813, 817, 812, 816, 818, 818, 811,
-  819, 798, 797, 821, 815, 817, 817, 817, 807, 819, 813, 815, 818, 814, 818, 821, 818, 817, 774,
-  818, 816, 818, 818, 814, 817, 825, 767, 811, 817, 818, 752, 820, 816, 815, 815, 815, 818, 816,
-  819, 814, 822, 819, 819, 807, 816, 820, 815, 779, 816, 803, 771, 815, 815, 813, 817, 816,
-]
+fn Sample.outcome(self) -> Outcome { clear(@network, @terms, @prices, usual_effort(@network)) }
 
 test "a link with a free channel in the finished plan isn't bought, and the others are paid the same" {
   set_time_limit(5m)
-  outcome = clear_corner(budget: 60_937)
-  expect outcome is :cleared(fates) and fates[221] == :kept(5)
+  corner = crowded_corner(2, budget: 64_290)
+  purchases = clock_purchases(corner, usual_effort(corner.network))
+  var due = purchases.map(purchase => purchase.map(made => Int(made.payment)))
+  expect due[186] is not none
+  due[186] = none
 
-  var due = List<Int?>.filled(2_000, none)
-  for at, link in corner_bought { due[link] = corner_payments[at] }
-  expect paid(outcome) == due
+  outcome = corner.outcome()
+  expect outcome is :cleared(fates) and fates[186] is :kept(_)
+  expect paid(outcome) == due and due.sum(payment => payment else 0) == 64_290
 }
 
 test "the budget has to cover the links that are still bought" {
   set_time_limit(5m)
-  expect clear_corner(budget: 60_936) == :failed(:over_budget)
+  expect crowded_corner(2, budget: 64_289).outcome() == :failed(:over_budget)
 }
 
 fn plan_in(fates: [Fate]) -> Map<Size, Channel> {
@@ -525,5 +518,57 @@ test "with any effort, listing usable or kept channels again changes nothing" (s
   for allowed in [0, 20, 80, 320, 100_000] {
     effort = Effort { for_holdouts: 4 * allowed, per_search: allowed, for_tidying: allowed }
     expect clear(repeated, repeated_terms, prices, effort) == clear(network, terms, prices, effort)
+  }
+}
+
+// ## Pairs that are listed more than once
+
+test "seven links whose pairs are each listed 2,000 times have no room in six channels" {
+  once = clique(7, 7).with_channels([1, 2, 3, 4, 5, 6, 7])
+  network = Network { ..once, conflicts: once.conflicts.flat_map(it => List.filled(2_000, it)) }
+  terms = Terms { kept: channels_up_to(6), opening_offer: 1_000, step: 100, budget: 1_000 }
+  expect Sample { network, terms, prices: List<Cents?>.filled(7, none) }.outcome()
+    == :failed(:no_room)
+}
+
+test "a crowded band with repeated pairs costs what its distinct pairs do" {
+  set_time_limit(5m)
+  corner = crowded_corner(1, budget: 60_937)
+  expect corner.network.conflicts.size == 2_984
+  expect corner.network.distinct_conflicts().size == 2_879
+
+  payments = paid(corner.outcome()).filter_map(payment => payment)
+  expect payments.size == 67 and payments.sum() == 53_998
+}
+
+// Lists some of the pairs again, in either order and anywhere after they first come. One entry or
+// the other still has the pair's reach.
+fn with_repeated_pairs(take conflicts: List<Conflict>, edit rng: random.Rng) -> List<Conflict> {
+  for _ in 0..rng.below(3 * conflicts.size + 1) {
+    at = rng.below(conflicts.size)
+    var again = copy conflicts[at]
+    if rng.chance(0.5) {
+      again = Conflict { ..again, first: again.second, second: again.first }
+    }
+
+    match rng.below(3) {
+      0 => again.reach = :same
+      1 => conflicts[at].reach = :same
+      else => {}
+    }
+
+    conflicts.insert(at + 1 + rng.below(conflicts.size - at), again)
+  }
+
+  conflicts
+}
+
+test "with any effort, listing pairs again changes nothing" (seed: u32) {
+  Sample { network, terms, prices } = sample(seed)
+  var rng = random.new(seed)
+  repeated = Network { ..network, conflicts: with_repeated_pairs(network.conflicts, edit rng) }
+  for allowed in [0, 20, 80, 320, 100_000] {
+    effort = Effort { for_holdouts: 4 * allowed, per_search: allowed, for_tidying: allowed }
+    expect clear(repeated, terms, prices, effort) == clear(network, terms, prices, effort)
   }
 }

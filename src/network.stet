@@ -40,6 +40,17 @@ pub fn Network.with_channels(self, channels: [Channel?]) -> Network {
   Network { links, conflicts: @conflicts }
 }
 
+// Returns each pair once, where it's first listed, and as neighboring if any of its entries is.
+pub fn Network.distinct_conflicts(self) -> List<Conflict> {
+  var reaches = Map<(Size, Size), Reach>()
+  for conflict in @conflicts {
+    pair = (min(conflict.first, conflict.second), max(conflict.first, conflict.second))
+    if conflict.reach is :neighboring or not reaches.has(pair) { reaches[pair] = conflict.reach }
+  }
+
+  reaches.map((pair, reach) => Conflict { first: pair.0, second: pair.1, reach })
+}
+
 // What a channel plan has to satisfy. `channels` has an entry for each link, which is none for one
 // that's off the air, and `kept` is the channels that stay in use.
 pub spec fn Network.allows(self, kept: [Channel], channels: [Channel?]) -> Bool {

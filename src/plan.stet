@@ -63,10 +63,12 @@ pub fn Puzzle.new(network: Network, kept: [Channel]) -> Puzzle {
     Set.of(link.usable_channels).keys().filter(channel => kept.has(channel))
   })
 
+  // So does a pair, or its repeats would use up a search's effort.
+  conflicts = network.distinct_conflicts()
   var rivals = List.filled(network.links.size, List<Rival>())
-  for at, conflict in network.conflicts {
+  for at, conflict in conflicts {
     // Each pair so far is listed under both of its links.
-    invariant every done in network.conflicts[..at] { is_listed(rivals, done) }
+    invariant every done in conflicts[..at] { is_listed(rivals, done) }
 
     spread = spread_of(conflict.reach)
     rivals[conflict.first].push(Rival { link: conflict.second, spread })

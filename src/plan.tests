@@ -13,6 +13,19 @@ test "a link's choices are its usable channels that are kept, once each" {
   expect puzzle.choices == [[2, 1], [], [3, 1, 2]]
 }
 
+test "a pair counts once, where it's first listed, and as neighboring if any entry says so" {
+  pairs: List<(Size, Size, Reach)> = [
+    (0, 2, :same),
+    (1, 0, :neighboring),
+    (0, 3, :same),
+    (2, 0, :neighboring),
+    (0, 1, :same),
+  ]
+  puzzle = Puzzle(network_of([[1], [1], [1], [1]], pairs + [(3, 0, :same)]), [1])
+  expect puzzle.rivals.map(rivals => rivals.map(rival => (rival.link, rival.spread)))
+    == [[(2, 1), (1, 1), (3, 0)], [(0, 1)], [(0, 1)], [(0, 0)]]
+}
+
 test "placing a link displaces just the links that are in its way" {
   var plan = empty_plan()
   expect plan.place(1, 1).is_empty() and plan.place(2, 1).is_empty()
