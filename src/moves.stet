@@ -1,0 +1,32 @@
+// The moves from a band's old plan to its new one, and which links are in each other's way.
+import ./network { Channel, Conflict, Reach }
+
+// Where a link was before a round, and where it ends up. A channel is none if it's off the air.
+pub data Move { old_channel: Channel?, channel: Channel? }
+
+pub fn Move.takes_part(self) -> Bool { @old_channel is not none and @channel != @old_channel }
+pub fn Move.is_bought(self) -> Bool { @takes_part() and @channel is none }
+pub fn Move.is_retuned(self) -> Bool { @takes_part() and @channel is not none }
+
+// Whether this link's old channel and the other's new one are forbidden to a pair of this reach.
+fn Move.blocks(self, other: Move, reach: Reach) -> Bool {
+  (some(held), some(wanted)) = (@old_channel, other.channel) else return false
+  @takes_part()
+    and other.is_retuned()
+    and (held == wanted or (reach is :neighboring and (held - wanted).abs() == 1))
+}
+
+// `links` has a move for each of the band's links. `waiters[link]` has the links that it's in the
+// way of while it's on its old channel, once for each entry of their pair.
+pub type Moves { pub readonly links: List<Move>, pub readonly waiters: List<List<Size>> }
+
+pub fn Moves.new(links: [Move], conflicts: [Conflict]) -> Moves {
+  var waiters = List.filled(links.size, List<Size>())
+  for conflict in conflicts {
+    Conflict { first, second, reach } = conflict
+    if links[first].blocks(links[second], reach) { waiters[first].push(second) }
+    if links[second].blocks(links[first], reach) { waiters[second].push(first) }
+  }
+
+  Moves { links, waiters }
+}
