@@ -1,0 +1,86 @@
+// How far each link has got on its way from the old plan to the new one, and what it may do next.
+import ./moves { Move, Moves }
+import ./rings
+
+pub type LinkState = old_channel | paused | done
+pub data Progress { must_pause: Bool, state: LinkState }
+
+// `links` has an entry for each of the band's links. One that takes no part is `done` from the
+// start. Who waits for whom isn't kept, since the band can't change while a cutover is running.
+pub data Cutover { links: List<Progress>, is_canceled: Bool }
+
+pub type Next = shut_down | retune | pause | wait
+
+pub table Report | step: Next | leaves: LinkState {
+  shut_down      | :shut_down | :done
+  retune         | :retune    | :done
+  pause          | :pause     | :paused
+}
+
+// `waits_for` has the links that are in this one's way, once each and in order.
+pub data Turn { next: Next, waits_for: List<Size> }
+
+pub fn Cutover.new(moves: Moves) -> Cutover {
+  must_pause = rings.choose_pauses(moves.waiters)
+  links = List.filled_by(moves.links.size, link => Progress {
+    must_pause: must_pause[link],
+    state: if moves.links[link].takes_part() { :old_channel } else { :done },
+  })
+
+  Cutover { links, is_canceled: false }
+}
+
+pub fn Cutover.is_running(self) -> Bool {
+  not @is_canceled and @links.any(link => link.state is not :done)
+}
+
+// Returns each link's turn, which is none once it's done.
+pub fn Cutover.turns(self, moves: Moves) -> List<Turn?> {
+  in_the_way = @links_in_the_way(moves)
+  needs_only_pauses = in_the_way.map(links => links.all(link => @links[link].must_pause))
+  List<Turn?>.filled_by(@links.size, link => {
+    state = @links[link].state
+    if state is :done { return none }
+
+    next: Next = if moves.links[link].is_bought() {
+      :shut_down
+    } else if in_the_way[link].is_empty() {
+      :retune
+    } else if state is :old_channel and moves.waiters[link].any(it => needs_only_pauses[it]) {
+      :pause
+    } else {
+      :wait
+    }
+
+    Turn { next, waits_for: in_the_way[link] }
+  })
+}
+
+fn Cutover.links_in_the_way(self, moves: Moves) -> List<List<Size>> {
+  var in_the_way = List.filled(@links.size, List<Size>())
+  for link, progress in @links {
+    if progress.state is not :old_channel { continue }
+    for waiter in moves.waiters[link] {
+      if in_the_way[waiter].last() != some(link) { in_the_way[waiter].push(link) }
+    }
+  }
+
+  in_the_way
+}
+
+// Returns false, and changes nothing, unless that's the link's next step.
+pub fn Cutover.accept(edit self, moves: Moves, link: Size, report: Report) -> Bool {
+  if @is_canceled or @turns(moves)[link]?.next != some(report.step) { return false }
+  @links[link].state = report.leaves
+  true
+}
+
+// Whether this report has been accepted for a link that makes this move. A link that must pause is
+// held up by its own ring, so it can't have left its old channel in any other way.
+pub fn Progress.has_accepted(self, move: Move, report: Report) -> Bool {
+  match report {
+    :shut_down => move.is_bought() and @state is :done
+    :retune => move.is_retuned() and @state is :done
+    :pause => @must_pause and @state is not :old_channel
+  }
+}
