@@ -158,13 +158,11 @@ fn save(edit state: State, edit _tx: Tx, job: Auction, answer: Decision?) {
         }
       })
 
-      state.rounds.put(key, Round { ..round, stage: :cleared(Frozen.of(settlements)) })
+      version = band.version + 1
+      stage: Stage = :cleared(Frozen.of(settlements))
+      state.rounds.put(key, Round { ..round, stage, band_version: version })
       network = band.network.value.with_channels(fates.map(fate => fate.channel()))
-      state.bands.put(job.band, Band {
-        ..band,
-        network: Frozen.of(network),
-        version: band.version + 1,
-      })
+      state.bands.put(job.band, Band { ..band, network: Frozen.of(network), version })
     }
   }
 }

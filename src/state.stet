@@ -38,7 +38,15 @@ pub data Settlement { link: LinkName, operator: Text, old_channel: Channel?, fat
 pub type Stage = open | closing | canceled | failed(Failure) | cleared(Frozen<List<Settlement>>)
 
 // `link_count` is how many links the band had when the round opened. It's 0 in older rounds.
-pub data Round { terms: Terms, closes_at: Moment, stage: Stage, link_count: Size = 0 }
+// `band_version` is the version that the round gave its band by clearing. It's none in a round that
+// cleared before there were cutovers.
+pub data Round {
+  terms: Terms,
+  closes_at: Moment,
+  stage: Stage,
+  link_count: Size = 0,
+  band_version: Int? = none,
+}
 
 // A band's id, and the round's.
 pub type RoundKey = (Text, Text)
@@ -179,6 +187,14 @@ pub State is saved_state.Stored {
 
     kept_installed = tx.keeps_rule("a band gets the plan in its result", installed)
     proved require kept_installed
+
+    dated = rounds.all_changes(before.rounds, ((band_id, _), _, new_round) => {
+      new_round?.stage is not some(:cleared(_))
+        or new_round?.band_version == bands.get(band_id)?.version
+    })
+
+    kept_dated = tx.keeps_rule("a round that clears notes the version that it gave its band", dated)
+    proved require kept_dated
 
     by_operator = offers.all_changes(before.offers, ((band_id, _, name), _, offer) => {
       before.bands.get(band_id) is some(band)

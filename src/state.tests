@@ -153,7 +153,7 @@ test "a round closes on time, and only then gets a result, which is final" {
 fn install(edit state: State, channels: [Channel?]) { state.bands.put("b", revision(channels, 2)) }
 
 // Keeps link-0 on channel 1, and buys link-1.
-fn buy_second_link(edit state: State, payment: Cents) {
+fn buy_second_link(edit state: State, payment: Cents, band_version: Int? = 2) {
   settlements: List<Settlement> = [
     Settlement { link: "link-0", operator: "ann", old_channel: 1, fate: :kept(1) },
     Settlement {
@@ -164,7 +164,7 @@ fn buy_second_link(edit state: State, payment: Cents) {
     },
   ]
 
-  state.rounds.put(key, round_at(:cleared(Frozen.of(settlements))))
+  state.rounds.put(key, Round { ..round_at(:cleared(Frozen.of(settlements))), band_version })
   install(edit state, [1, none])
 }
 
@@ -181,6 +181,14 @@ test "a result has to pay each sealed price, keep to the budget and install its 
     buy_second_link(edit it, 50)
     install(edit it, [2, none])
   })
+}
+
+test "a round that clears has to note its band's new version" {
+  var state = state_at(:closing)
+  seal(edit state, "link-1", "ann", 50)
+  for version in [none, some(1), some(2), some(3)] {
+    expect allows(state, "", it => buy_second_link(edit it, 50, version)) == (version == 2)
+  }
 }
 
 test "a round that fails can't change its band" {
@@ -219,7 +227,12 @@ fn allows_result(before: State, settlements: [Settlement]) -> Bool {
   (band, round) = before.round_in_band(key)
   channels = List.filled_by(3, at => settlements.get(at)?.fate.channel())
   allows(before, "", it => {
-    it.rounds.put(key, Round { ..round, stage: :cleared(Frozen.of(copy settlements)) })
+    it.rounds.put(key, Round {
+      ..round,
+      stage: :cleared(Frozen.of(copy settlements)),
+      band_version: 2,
+    })
+
     it.bands.put("b", Band {
       ..band,
       network: Frozen.of(band.network.value.with_channels(channels)),
