@@ -6,8 +6,11 @@ import error
 import server/http
 import server/private_rows { Private }
 import ./approval
+import ./cutover { Cutover }
 import ./network { Link }
-import ./state { Band, Bands, Offer, Round, Rounds, State, allowance_mb, is_within_allowance }
+import ./state {
+  Band, Bands, Offer, Round, Rounds, Settlement, State, allowance_mb, is_within_allowance,
+}
 
 // A band as one of its parties may use it.
 pub check Seat { pub readonly band: Band, pub readonly user_id: Text }
@@ -47,9 +50,27 @@ pub fn round(state: State, user_id: Str, band_id: Str, round_id: Str) -> (Seat, 
   (seat(state, user_id, band_id), found)
 }
 
+// A cutover is for whoever can read its round. It comes with that round's settlements.
+pub fn cutover(
+  state: State,
+  user_id: Str,
+  band_id: Str,
+  round_id: Str,
+) -> (Seat, Frozen<List<Settlement>>, Cutover) {
+  (found_seat, found_round) = round(state, user_id, band_id, round_id)
+  found = error.found(state.cutovers.get((band_id, round_id)))
+  :cleared(settlements) = found_round.stage else panic("only a round that cleared has a cutover")
+  (found_seat, settlements, found)
+}
+
 pub fn Seat.is_coordinator(self) -> Bool { @band.coordinator == @user_id }
 
 pub fn Seat.sees_links_of(self, operator: Str) -> Bool { @is_coordinator() or operator == @user_id }
+
+// Whoever sees a link in a cutover can also report for it.
+pub fn Seat.sees_in_cutover(self, settled: Settlement) -> Bool {
+  settled.move().takes_part() and @sees_links_of(settled.operator)
+}
 
 // Fails with 404 unless the user operates a link of that name, even if it's the coordinator.
 pub fn Seat.own_link(self, name: Str) -> Link {
@@ -58,7 +79,7 @@ pub fn Seat.own_link(self, name: Str) -> Link {
   )
 }
 
-// For registering or revising a band, or opening a round.
+// For registering or revising a band, opening a round or starting a cutover.
 pub fn check_approved(user_id: Str) {
   if not approval.is_approved(user_id) {
     fail error.forbidden("your account isn't approved as a coordinator", code: "not_approved")

@@ -15,6 +15,7 @@ import ./accounts
 import ./approval
 import ./bands
 import ./closing
+import ./cutovers
 import ./offers
 import ./privacy
 import ./rounds
@@ -34,6 +35,7 @@ fn add_routes(edit router: http.Router<Text>) {
   bands.add_routes(edit router)
   rounds.add_routes(edit router)
   offers.add_routes(edit router)
+  cutovers.add_routes(edit router)
   closing.add_work(edit router)
   router.health("/healthz", () => true)
 }

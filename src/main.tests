@@ -937,6 +937,157 @@ test "a crowded band that already fits in the kept channels loses no link, and c
   })
 }
 
+// ## Starting a cutover
+
+fn Person.start_cutover(self, round: Str) -> Reply { @client.post("{round}/cutover", "") }
+
+data ProgressJson is Json {
+  name: Text,
+  channel: Channel?,
+  must_pause: Bool,
+  state: Text,
+  next: Text?,
+  waits_for: List<Text>?,
+}
+
+data CutoverJson is Json { status: Text, links: List<ProgressJson> }
+
+fn Person.cutover(self, round: Str) -> CutoverJson {
+  json.decode<CutoverJson>(@client.get("{round}/cutover").body)
+}
+
+// Each link's name and state, and then any `next` and `waits_for`, as in "A old_channel wait [B
+// D]".
+fn Person.progress(self, round: Str) -> List<Text> {
+  @cutover(round).links.map(link => {
+    var line = "{link.name} {link.state}"
+    if link.next is some(next) { line += " {next}" }
+    if link.waits_for is some(names) { line += " [{names.join(" ")}]" }
+    line
+  })
+}
+
+fn Person.link(self, name: Str, channel: Channel, usable_channels: [Channel]) -> LinkJson {
+  LinkJson { name, operator: @id, channel, usable_channels }
+}
+
+// Each pair is two names of one letter.
+fn on_same(pairs: [Str]) -> List<PairJson> {
+  pairs.map(pair => PairJson { between: [pair[..1], pair[1..]], on: :same })
+}
+
+// Gives the band these links and pairs, and returns the path of a round that's open in it.
+fn Cast.open_in(self, links: [LinkJson], interference: [PairJson], kept: [Channel]) -> Text {
+  expect @revise(json.encode(BandJson { name: "Valley", links, interference })).status() == 200
+  body = round_json(1_000).replace("[1,2]", json.encode(copy kept))
+  "{@band}/rounds/{@cora.client.post("{@band}/rounds", body).text_at("id")}"
+}
+
+fn Cast.close_and_start_cutover(self, round: Str) {
+  wait(until_closed)
+  expect @cora.start_cutover(round).status() == 201
+}
+
+// Ann's A and Bo's B have to swap channels. Ann's C waits for A, and Bo's D is bought.
+fn Cast.start_swap(self) -> Text {
+  links = [
+    @ann.link("A", 1, [1, 2]),
+    @bo.link("B", 2, [1, 2]),
+    @ann.link("C", 3, [1, 3]),
+    @bo.link("D", 2, [2]),
+  ]
+
+  round = @open_in(links, on_same(["AB", "AC", "AD"]), [1, 2])
+  expect @bo.offer(round, "D", 100).status() == 200
+  @close_and_start_cutover(round)
+  round
+}
+
+test "the coordinator starts a cleared round's one cutover, which shows who waits for whom" {
+  with_server(() => {
+    cast = register_example()
+    Cast { cora, ann, .. } = cast
+    round = cast.open_example_round()
+    wait(until_closed)
+    expect cora.client.get("{round}/cutover").status() == 404
+    expect_refusal(ann.start_cutover(round), 403, "not_coordinator")
+    expect cast.bo.start_cutover(round).status() == 404
+    expect cora.start_cutover("{round}0").status() == 404
+
+    started = cora.start_cutover(round)
+    expected = `
+      {"status":"running","links":[
+      {"name":"ridge","operator":"ANN","old_channel":2,"channel":1,"must_pause":false,
+      "state":"old_channel","next":"wait","waits_for":["mill"]},
+      {"name":"mill","operator":"ANN","old_channel":1,"must_pause":false,
+      "state":"old_channel","next":"shut_down","waits_for":[]}]}
+      `
+    expect started.status() == 201
+    expect started.body == expected.replace("\n", "").replace("ANN", ann.id)
+    expect cora.client.get("{round}/cutover").body == started.body
+    expect_refusal(cora.start_cutover(round), 409, "cutover_exists")
+  })
+}
+
+test "an operator is shown only its own links in a cutover, and not who's in their way" {
+  with_server(() => {
+    cast = register_valley()
+    round = cast.start_swap()
+    expect cast.ann.progress(round) == ["A old_channel wait", "C old_channel wait"]
+    expect cast.bo.progress(round) == ["B old_channel wait", "D old_channel shut_down"]
+    expect sign_up("dee").client.get("{round}/cutover").status() == 404
+  })
+}
+
+test "a round that hasn't cleared has no cutover" {
+  with_server(() => {
+    cast = register_valley()
+    canceled = cast.open_round()
+    expect cast.cora.client.post("{canceled}/cancel", "").status() == 200
+    failed = cast.open_round()
+    wait(until_closed)
+    for round in [canceled, failed, cast.open_round()] {
+      expect_refusal(cast.cora.start_cutover(round), 409, "not_cleared")
+      expect cast.cora.client.get("{round}/cutover").status() == 404
+    }
+  })
+}
+
+test "a cutover can't start during a later round, or once the band has changed" {
+  with_server(() => {
+    cast = register_example()
+    cora = cast.cora
+    round = cast.open_example_round()
+    wait(until_closed)
+    later = cast.open_round()
+    expect_refusal(cora.start_cutover(round), 409, "round_running")
+    expect cora.client.post("{later}/cancel", "").status() == 200
+    if each(true, false) {
+      expect cora.start_cutover(round).status() == 201
+      return
+    }
+
+    cast.send_back()
+    expect_refusal(cora.start_cutover(round), 409, "stale_band")
+    _ = cast.open_round()
+    expect_refusal(cora.start_cutover(round), 409, "round_running")
+  })
+}
+
+test "a round that moves no link has a cutover that's done at once" {
+  with_server(() => {
+    cast = cleared_example()
+    round = cast.open_round()
+    wait(until_closed)
+    started = cast.cora.start_cutover(round)
+    expect started.status() == 201 and started.body == `{"status":"done","links":[]}`
+
+    cast.send_back()
+    _ = cast.open_round()
+    expect_refusal(cast.cora.start_cutover(round), 409, "cutover_exists")
+  })
+}
+
 // ## Every route
 
 // A customer is a band's coordinator along with its operators.

@@ -142,11 +142,14 @@ inline fn Trial.writes_alike<T: Owned>(
 
   (first, one, _) = run(copy @state, copy @tx, change)
   (second, other, _) = run(@secret.applied_to(copy @state), copy @tx, change)
-  State { bands, rounds, offers } = other  // A new table won't compile until it's listed here.
+
+  // A new table won't compile until it's listed here.
+  State { bands, rounds, offers, cutovers } = other
   proof_only(
     identical(first, second)
       and identical(one.bands.contents(), bands.contents())
       and identical(one.rounds.contents(), rounds.contents())
+      and identical(one.cutovers.contents(), cutovers.contents())
       and every key: OfferKey {
         key == @secret.key or identical(one.offers.row(key), offers.row(key))
       }

@@ -6,6 +6,8 @@ import server/saved_state { Tx }
 import server/store
 import ./approval
 import ./auction { Failure, Fate }
+import ./cutover { Cutover }
+import ./moves { Move, Moves }
 import ./network { Channel, Link, LinkName, Network, Reach }
 import ./terms { Cents, Terms }
 
@@ -32,6 +34,17 @@ pub BandIndexes is store.Indexes<Text, Band> {
 
 // What a round did to one link. It outlasts any later revision of the band.
 pub data Settlement { link: LinkName, operator: Text, old_channel: Channel?, fate: Fate }
+
+pub fn Settlement.move(self) -> Move {
+  Move { old_channel: @old_channel, channel: @fate.channel() }
+}
+
+// The settlements have to be those of the round that gave the band its present version.
+pub fn Band.moves(self, settlements: [Settlement]) -> Moves {
+  require settlements.size == @network.links.size
+
+  Moves(settlements.map(settled => settled.move()), @network.conflicts)
+}
 
 // A round is `closing` from its closing time until its auction has been run. One that has cleared
 // has a settlement for each of the band's links, in their order.
@@ -78,11 +91,13 @@ pub type OfferKey = (Text, Text, Text)
 
 pub type Bands = store.Table<Text, Band, store.InMemory, BandIndexes>
 pub type Rounds = store.Table<RoundKey, Round, store.InMemory, RoundIndexes>
+pub type Cutovers = store.Table<RoundKey, Cutover>
 
 pub type State {
   pub bands: Bands = store.Table(),
   pub rounds: Rounds = store.Table(),
   pub offers: store.Table<OfferKey, Private<Offer>> = store.Table(),
+  pub cutovers: Cutovers = store.Table(),
 }
 
 pub State is store.Tables
@@ -114,7 +129,8 @@ pub State is saved_state.Stored {
   // This runs after every change, whichever route or job made it. If a rule is broken, nothing is
   // saved.
   fn rules(before: State, after: State, edit tx: Tx) {
-    State { bands, rounds, offers } = after  // A new table won't compile until it's listed here.
+    // A new table won't compile until it's listed here.
+    State { bands, rounds, offers, cutovers } = after
 
     bands_ok = bands.all_changes(before.bands, (id, old_band, new_band) => {
       match before.running_round(id) {
@@ -222,6 +238,16 @@ pub State is saved_state.Stored {
     kept_counted = tx.keeps_rule("a round is counted with its band's links", counted)
     proved require kept_counted
 
+    started_in_turn = cutovers.all_changes(before.cutovers, (key, old_cutover, _) => {
+      old_cutover is not none or may_start_cutover(before, key, tx.user_id)
+    })
+
+    kept_started_in_turn = tx.keeps_rule(
+      "a coordinator starts a cutover between rounds, in the band as its round left it",
+      started_in_turn,
+    )
+    proved require kept_started_in_turn
+
     allowed =
       not adds_band_or_round(before, after) or is_within_allowance(bands, rounds, tx.user_id)
     kept_allowed = tx.keeps_rule("a coordinator stays within its allowance of storage", allowed)
@@ -260,4 +286,12 @@ fn is_next_stage(old_round: Round?, new_round: Round?, is_coordinator: Bool, now
     :failed(_) | :cleared(_) => earlier.stage is :closing
     :canceled => is_coordinator and earlier.is_running()
   }
+}
+
+fn may_start_cutover(state: State, key: RoundKey, user_id: Str) -> Bool {
+  (some(band), some(round)) = (state.bands.get(key.0), state.rounds.get(key)) else return false
+  band.coordinator == user_id
+    and round.stage is :cleared(_)
+    and round.band_version == some(band.version)
+    and state.running_round(key.0) is none
 }

@@ -369,3 +369,43 @@ test "where coordinators are listed, no other registers or revises a band, or op
   expect allows(idle, "cora", it => it.rounds.put(("b", "s"), round_at(:open)), approved: approved)
     == may
 }
+
+// ## Cutovers
+
+// The two links of Cora's band have to swap channels, and it's at version 2.
+fn cleared_swap() -> State {
+  var state = State {}
+  state.bands.put("b", revision([2, 1], 2))
+  settlements: List<Settlement> = [
+    Settlement { link: "link-0", operator: "ann", old_channel: 1, fate: :kept(2) },
+    Settlement { link: "link-1", operator: "bo", old_channel: 2, fate: :kept(1) },
+  ]
+
+  state.rounds.put(key, Round { ..round_at(:cleared(Frozen.of(settlements))), band_version: 2 })
+  state
+}
+
+fn start_swap(edit state: State) {
+  links = [Move { old_channel: 1, channel: 2 }, Move { old_channel: 2, channel: 1 }]
+  state.cutovers.put(key, Cutover(Moves(links, samples.clique(2, 2).conflicts)))
+}
+
+fn allows_start_after(make_edit: fn(edit State)) -> Bool {
+  var state = cleared_swap()
+  make_edit(edit state)
+  allows(state, "cora", start_swap)
+}
+
+test "only the coordinator starts a cutover, between rounds and in the band as its round left it" {
+  expect allows(cleared_swap(), "cora", start_swap)
+  expect not allows(cleared_swap(), "ann", start_swap)
+  expect not allows_start_after(it => it.bands.put("b", revision([2, 1], 3)))
+  expect not allows_start_after(it => it.rounds.put(("b", "s"), round_at(:open)))
+  expect not allows_start_after(it => {
+    it.rounds.put(key, Round { ..round_at(:canceled), band_version: 2 })
+  })
+
+  expect not allows_start_after(it => {
+    _ = it.rounds.update(key, round => { round.band_version = none })
+  })
+}
