@@ -37,6 +37,15 @@ pub fn in_full(seat: Seat, settlements: [Settlement], cutover: Cutover) -> Cutov
   CutoverView { status, links }
 }
 
+pub fn one_link(
+  seat: Seat,
+  settlements: [Settlement],
+  cutover: Cutover,
+  link: Size,
+) -> ProgressView {
+  progress_view(seat, settlements, cutover, link, present_turns(seat, settlements, cutover)[link])
+}
+
 // Once a cutover is over, no link has a turn, and the band may have been revised.
 fn present_turns(seat: Seat, settlements: [Settlement], cutover: Cutover) -> List<Turn?> {
   if not cutover.is_running() { return List<Turn?>.filled(cutover.links.size, none) }

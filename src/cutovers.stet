@@ -1,13 +1,14 @@
 // The routes for a round's cutover, which guides its links from the old plan to the new one.
 import error
+import json { Json }
 import server/http { Created, Reply, Request, Response, SignedIn }
 import server/saved_state { Tx }
 import server/verbs { Verbs }
 import ./access
-import ./cutover { Cutover }
-import ./cutover_views { CutoverView }
+import ./cutover { Cutover, Report }
+import ./cutover_views { CutoverView, ProgressView }
 import ./rounds
-import ./state { State, database }
+import ./state { RoundKey, State, database }
 
 // With every link's `waits_for`, the largest cutover is about 7 MB of JSON.
 const whole_cutover = http.Options { cpu: 5s }
@@ -17,6 +18,8 @@ pub fn add_routes(edit router: http.Router<Text>) {
     group.write("POST /bands/:band/rounds/:round/cutover", start)
     group.read("GET /bands/:band/rounds/:round/cutover", show)
   })
+
+  router.write("POST /bands/:band/rounds/:round/cutover/links/:link", report)
 }
 
 fn start(caller: SignedIn<Text>, request: Request, band: Str, round: Str) -> Response {
@@ -52,4 +55,43 @@ fn show(caller: SignedIn<Text>, request: Request, band: Str, round: Str) -> Cuto
 pub fn show_cutover(state: State, user_id: Str, band: Str, round: Str) -> CutoverView {
   (seat, settlements, cutover) = access.cutover(state, user_id, band, round)
   cutover_views.in_full(seat, settlements.value, cutover)
+}
+
+pub data ReportForm is Json { did: Report }
+
+fn report(
+  caller: SignedIn<Text>,
+  request: Request,
+  band: Str,
+  round: Str,
+  link: Str,
+  form: ReportForm,
+) -> Response {
+  database.write(request, caller, (state, tx) => {
+    http.json_of(200, add_report(edit state, tx, (band, round), link, form.did))
+  })
+}
+
+pub fn add_report(
+  edit state: State,
+  tx: Tx,
+  key: RoundKey,
+  name: Str,
+  did: Report,
+) -> ProgressView {
+  (seat, settlements, found) = access.cutover(state, tx.user_id, key.0, key.1)
+  link =
+    error.found(settlements.value.find_where(it => it.link == name and seat.sees_in_cutover(it)))
+
+  var cutover = found
+  if not cutover.links[link].has_accepted(settlements.value[link].move(), did) {
+    if not cutover.is_running()
+        or not cutover.accept(seat.band.moves(settlements.value), link, did) {
+      fail error.conflict("that isn't this link's next step", code: "out_of_turn")
+    }
+
+    state.cutovers.put(key, cutover)
+  }
+
+  cutover_views.one_link(seat, settlements.value, cutover, link)
 }
