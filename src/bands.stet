@@ -57,7 +57,10 @@ pub fn add_band(
   }
 
   id = tx.new_id()
-  if state.running_round(id) is not none { panic("a new band has no rounds") }
+  if state.running_round(id) is not none or state.has_running_cutover(id) {
+    panic("a new band has no rounds")
+  }
+
   band = Band { name: form.name, coordinator: tx.user_id, network, version: 1 }
   state.bands.insert(id, band)
   access.check_allowance(state.bands, state.rounds, tx.user_id)
@@ -92,7 +95,7 @@ pub fn replace_band(
 
   seat = access.coordinator_seat(state, tx.user_id, id)
   access.check_approved(tx.user_id)
-  rounds.check_none_running(state, id)
+  rounds.check_band_is_idle(state, id)
   if form.version != seat.band.version {
     fail error.conflict("that isn't the band's present version", code: "stale_band")
   }

@@ -20,6 +20,7 @@ pub fn add_routes(edit router: http.Router<Text>) {
   })
 
   router.write("POST /bands/:band/rounds/:round/cutover/links/:link", report)
+  router.write("POST /bands/:band/rounds/:round/cutover/cancel", cancel)
 }
 
 fn start(caller: SignedIn<Text>, request: Request, band: Str, round: Str) -> Response {
@@ -94,4 +95,22 @@ pub fn add_report(
   }
 
   cutover_views.one_link(seat, settlements.value, cutover, link)
+}
+
+fn cancel(caller: SignedIn<Text>, request: Request, band: Str, round: Str) -> Response {
+  database.write(request, caller, (state, tx) => {
+    http.json_of(200, cancel_cutover(edit state, tx, band, round))
+  })
+}
+
+pub fn cancel_cutover(edit state: State, tx: Tx, band: Str, round: Str) -> CutoverView {
+  _ = access.coordinator_seat(state, tx.user_id, band)
+  (seat, settlements, found) = access.cutover(state, tx.user_id, band, round)
+  if not found.is_running() {
+    fail error.conflict("this cutover is already over", code: "cutover_over")
+  }
+
+  canceled = Cutover { ..found, is_canceled: true }
+  state.cutovers.put((band, round), canceled)
+  cutover_views.in_full(seat, settlements.value, canceled)
 }

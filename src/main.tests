@@ -327,9 +327,16 @@ test "a link's new operator can't read the offers of its last one" {
   })
 }
 
+// These have a test of their own for secrets, since one scene with every route is too large.
+const cutover_writes: [Str] = [
+  "POST /bands/:band/rounds/:round/cutover",
+  "POST /bands/:band/rounds/:round/cutover/links/:link",
+  "POST /bands/:band/rounds/:round/cutover/cancel",
+]
+
 test "while a round is open, nobody else can tell that Ann has made an offer" {
   set_time_limit(5m)
-  two_worlds.run(with_server, worlds => {
+  two_worlds.run(with_server, except: cutover_writes, worlds => {
     cast = register_valley()
     round = cast.open_round()
     _ = worlds.secretly(
@@ -507,7 +514,7 @@ test "an operator who's dropped from the band still sees what it was paid, but n
 
 test "a bought link's sealed price stays hidden after closing" {
   set_time_limit(5m)
-  two_worlds.run(with_server, worlds => {
+  two_worlds.run(with_server, except: cutover_writes, worlds => {
     cast = register_valley()
     round = cast.open_round()
     _ = cast.bo.offer(round, "mill", 650)
@@ -1279,6 +1286,124 @@ test "whatever fails as crews report at once, each acknowledged report is kept, 
   })
 }
 
+// ## Canceling a cutover
+
+fn Person.cancel_cutover(self, round: Str) -> Reply { @client.post("{round}/cutover/cancel", "") }
+
+test "a cutover holds its band until it's canceled, and then outlasts a revision" {
+  with_server(() => {
+    cast = register_valley()
+    Cast { cora, ann, bo, band } = cast
+    round = cast.start_swap()
+    expect_refusal(ann.cancel_cutover(round), 403, "not_coordinator")
+    expect sign_up("dee").cancel_cutover(round).status() == 404
+    expect cora.report(round, "D", "shut_down").status() == 200
+    for version in [1, cast.version(), 99] {
+      revision = at_version(version, band_json(ann, ann))
+      expect_refusal(cora.client.put(band, revision), 409, "cutover_running")
+    }
+
+    expect_refusal(cora.client.post("{band}/rounds", round_json()), 409, "cutover_running")
+
+    canceled = cora.cancel_cutover(round)
+    expect canceled.status() == 200 and canceled.text_at("status") == "canceled"
+    expect cora.progress(round) == ["A old_channel", "B old_channel", "C old_channel", "D done"]
+    expect cast.version() == 3
+
+    for _ in 0..2 {
+      expect cora.client.get("{round}/cutover").body == canceled.body
+      expect bo.progress(round) == ["B old_channel", "D done"]
+      expect_refusal(bo.report(round, "B", "pause"), 409, "out_of_turn")
+      expect bo.report(round, "D", "shut_down").text_at("state") == "done"
+      expect_refusal(cora.cancel_cutover(round), 409, "cutover_over")
+      expect_refusal(cora.start_cutover(round), 409, "cutover_exists")
+      expect cast.revise(band_json(ann, ann)).status() == 200
+    }
+  })
+}
+
+test "a later round's cutover makes an earlier round stale, and can't be canceled once it's done" {
+  with_server(() => {
+    cast = register_example()
+    cora = cast.cora
+    earlier = cast.open_round()
+    wait(until_closed)
+    round = cast.open_example_round()
+    cast.close_and_start_cutover(round)
+    expect_refusal(cora.start_cutover(earlier), 409, "stale_band")
+    expect cora.cancel_cutover(earlier).status() == 404
+
+    expect cora.report(round, "mill", "shut_down").status() == 200
+    expect cora.report(round, "ridge", "retune").status() == 200
+    expect_refusal(cora.cancel_cutover(round), 409, "cutover_over")
+    _ = cast.open_round()
+  })
+}
+
+test "of a cutover, a revision and a round that are sent at once, only one goes ahead" {
+  with_server(() => {
+    cast = register_example()
+    Cast { cora, band, .. } = cast
+    round = cast.open_example_round()
+    wait(until_closed)
+    (revision, terms) = (cora.client.get(band).body, round_json())
+    replies = simulate(only: [], () => tasks.map_index(3, at => match at {
+      0 => cora.start_cutover(round)
+      1 => cora.client.put(band, revision)
+      else => cora.client.post("{band}/rounds", terms)
+    }))
+
+    // A round can follow a revision.
+    expect replies.map(reply => reply.status()) is [201, 409, 409]
+      | [409, 200, 201]
+      | [409, 409, 201]
+  })
+}
+
+test "a report that races with a cancel counts if it was accepted, and only then" {
+  with_server(() => {
+    cast = register_valley()
+    round = cast.start_swap()
+    replies = simulate(only: [], () => tasks.map_index(2, at => {
+      if at == 0 {
+        cast.bo.report(round, "D", "shut_down")
+      } else {
+        cast.cora.cancel_cutover(round)
+      }
+    }))
+
+    expect cast.cora.client.get("{round}/cutover").body == replies[1].body
+    ending = (replies[0].status(), replies[1].text_at("links.3.state"))
+    expect ending == (200, "done") or ending == (409, "old_channel")
+  })
+}
+
+test "a cutover gives away no sealed price" {
+  set_time_limit(5m)
+  tested_above: [Str] = [
+    "PUT /bands/:band",
+    "POST /bands/:band/rounds/:round/cancel",
+    "DELETE /bands/:band/rounds/:round/offers/:link",
+  ]
+
+  two_worlds.run(with_server, except: tested_above, worlds => {
+    (cora, ann) = (sign_up("cora"), sign_up("ann"))
+    made = cora.client.post("/bands", example.replace("ANN", ann.id))
+    round = Cast { cora, ann, bo: ann, band: "/bands/{made.text_at("id")}" }.open_example_round()
+    _ = worlds.secretly_either(
+      owner: ann.client,
+      outsiders: [cora.client],
+      () => ann.offer(round, "mill", 217),
+      () => ann.offer(round, "mill", 583),
+    )
+
+    wait(until_closed)
+    expect cora.start_cutover(round).status() == 201
+    expect cora.report(round, "mill", "shut_down").status() == 200
+    expect cora.cancel_cutover(round).status() == 200
+  })
+}
+
 // ## Every route
 
 // A customer is a band's coordinator along with its operators.
@@ -1286,12 +1411,24 @@ fn set_up_customer(name: Str) -> Customer {
   cast = register_valley(name)
   Cast { cora, ann, band, .. } = cast
 
-  // The coordinator gets a link too, so that each person has an offer to be shown.
-  revised = band_json(cora, ann)
-    .replace("Valley", "{name} valley")
-    .replace("ridge", "{name}-ridge")
-    .replace("harbor", "{name}-harbor")
-    .replace(`"same"}]`, `"neighboring"}]`)
+  // The coordinator gets a link too, so that each person has an offer to be shown. Harbor is
+  // bought, and ridge has to swap with mill, so that the cutover needs each kind of report.
+  (ridge, harbor) = ("{name}-ridge", "{name}-harbor")
+  revised = json.encode(BandJson {
+    name: "{name} valley",
+    links: [
+      cora.link(ridge, 1, [1, 2]),
+      ann.link(harbor, 2, [2]),
+      ann.link("mill", 2, [1, 2]),
+      ann.link("dam", 3, [1, 3]),
+    ],
+    interference: [
+      PairJson { between: [ridge, harbor], on: :neighboring },
+      PairJson { between: [ridge, "mill"], on: :same },
+      PairJson { between: [ridge, "dam"], on: :same },
+    ],
+  })
+
   expect cora.client.post("/bands", revised).status() == 201
   expect cast.revise(revised).status() == 200
   expect cora.client.post("{cast.open_round()}/cancel", "").status() == 200
@@ -1299,14 +1436,19 @@ fn set_up_customer(name: Str) -> Customer {
   // The first of these rounds clears, and the second stays open.
   for is_last in [false, true] {
     round = cast.open_round()
-    expect cora.offer(round, "{name}-ridge", 500).status() == 200
-    expect cora.client.delete("{round}/offers/{name}-ridge").status() == 204
-    expect cora.offer(round, "{name}-ridge", 400).status() == 200
-    expect ann.offer(round, "{name}-harbor", 300).status() == 200
+    expect cora.offer(round, ridge, 500).status() == 200
+    expect cora.client.delete("{round}/offers/{ridge}").status() == 204
+    expect cora.offer(round, ridge, 400).status() == 200
+    expect ann.offer(round, harbor, 300).status() == 200
     if is_last { break }
 
     wait(until_closed)
     expect cora.client.get(round).text_at("status") == "cleared"
+    expect cora.start_cutover(round).status() == 201
+    expect ann.report(round, harbor, "shut_down").status() == 200
+    expect ann.report(round, "mill", "pause").status() == 200
+    expect cora.report(round, ridge, "retune").status() == 200
+    expect cora.cancel_cutover(round).status() == 200
     expect cast.revise(revised).status() == 200
   }
 

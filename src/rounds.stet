@@ -25,6 +25,14 @@ pub fn check_none_running(state: State, band_id: Str) {
   }
 }
 
+// For revising a band or opening a round.
+pub fn check_band_is_idle(state: State, band_id: Str) {
+  check_none_running(state, band_id)
+  if state.has_running_cutover(band_id) {
+    fail error.conflict("a cutover is running in this band", code: "cutover_running")
+  }
+}
+
 pub data RoundForm is Json {
   keep_channels: Channels,
   opening_offer_cents: Cents,
@@ -52,7 +60,7 @@ pub fn add_round(edit state: State, edit tx: Tx, band: Str, form: RoundForm) -> 
   seat = access.coordinator_seat(state, tx.user_id, band)
   access.check_approved(tx.user_id)
   if form.closes_at <= tx.now { fail bad_field("closes_at", "has already passed") }
-  check_none_running(state, band)
+  check_band_is_idle(state, band)
   opened = insert_round(edit state.rounds, edit tx, seat, band, form)
   access.check_allowance(state.bands, state.rounds, tx.user_id)
   opened

@@ -1,5 +1,5 @@
 // The stored data, and the rules that every change to it follows.
-part result_rules, storage
+part cutover_rules, result_rules, storage
 
 import server/private_rows { Private }
 import server/saved_state { Tx }
@@ -83,6 +83,14 @@ pub RoundIndexes is store.Indexes<RoundKey, Round> {
   }
 }
 
+pub data CutoverIndexes { running_in_band: store.Index<Text> }
+
+pub CutoverIndexes is store.Indexes<RoundKey, Cutover> {
+  fn add_keys(edit self, key: RoundKey, cutover: Cutover) {
+    if cutover.is_running() { @running_in_band.add_unique(key.0) }
+  }
+}
+
 // The lowest price at which an operator would shut a link down.
 pub data Offer { price: Cents }
 
@@ -91,7 +99,7 @@ pub type OfferKey = (Text, Text, Text)
 
 pub type Bands = store.Table<Text, Band, store.InMemory, BandIndexes>
 pub type Rounds = store.Table<RoundKey, Round, store.InMemory, RoundIndexes>
-pub type Cutovers = store.Table<RoundKey, Cutover>
+pub type Cutovers = store.Table<RoundKey, Cutover, store.InMemory, CutoverIndexes>
 
 pub type State {
   pub bands: Bands = store.Table(),
@@ -113,6 +121,10 @@ pub fn State.running_round(self, band_id: Str) -> RoundKey? {
 
   (key, _) = try @rounds.find(it => it.running_in_band, band_id)
   key
+}
+
+pub fn State.has_running_cutover(self, band_id: Str) -> Bool {
+  @cutovers.find(it => it.running_in_band, band_id) is not none
 }
 
 // For a key that the server itself stored.
@@ -248,6 +260,14 @@ pub State is saved_state.Stored {
     )
     proved require kept_started_in_turn
 
+    held = holds_bands_for_cutovers(before, after)
+    kept_held = tx.keeps_rule("while a cutover runs, its band has no revision or round", held)
+    proved require kept_held
+
+    alone = changes_cutover_alone(before, after)
+    kept_alone = tx.keeps_rule("a cutover never changes a band or a round", alone)
+    proved require kept_alone
+
     allowed =
       not adds_band_or_round(before, after) or is_within_allowance(bands, rounds, tx.user_id)
     kept_allowed = tx.keeps_rule("a coordinator stays within its allowance of storage", allowed)
@@ -286,12 +306,4 @@ fn is_next_stage(old_round: Round?, new_round: Round?, is_coordinator: Bool, now
     :failed(_) | :cleared(_) => earlier.stage is :closing
     :canceled => is_coordinator and earlier.is_running()
   }
-}
-
-fn may_start_cutover(state: State, key: RoundKey, user_id: Str) -> Bool {
-  (some(band), some(round)) = (state.bands.get(key.0), state.rounds.get(key)) else return false
-  band.coordinator == user_id
-    and round.stage is :cleared(_)
-    and round.band_version == some(band.version)
-    and state.running_round(key.0) is none
 }

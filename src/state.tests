@@ -409,3 +409,34 @@ test "only the coordinator starts a cutover, between rounds and in the band as i
     _ = it.rounds.update(key, round => { round.band_version = none })
   })
 }
+
+fn running_swap() -> State {
+  var state = cleared_swap()
+  start_swap(edit state)
+  state
+}
+
+fn cancel_swap(edit state: State) {
+  _ = state.cutovers.update(key, cutover => { cutover.is_canceled = true })
+}
+
+test "a band has no revision or round until its cutover is over" {
+  var state = running_swap()
+  is_over = each(false, true)
+  if is_over { cancel_swap(edit state) }
+  expect allows(state, "cora", it => it.bands.put("b", revision([2, 1], 3))) == is_over
+  expect allows(state, "cora", it => it.rounds.put(("b", "s"), round_at(:open))) == is_over
+  expect allows(state, "cora", it => it.bands.put("c", coras_band("Hills")))
+}
+
+test "a cutover can't start along with a revision or a round" {
+  expect not allows(cleared_swap(), "cora", it => {
+    start_swap(edit it)
+    it.bands.put("b", revision([2, 1], 3))
+  })
+
+  expect not allows(cleared_swap(), "cora", it => {
+    start_swap(edit it)
+    it.rounds.put(("b", "s"), round_at(:open))
+  })
+}
