@@ -9,7 +9,7 @@ import ./approval
 import ./cutover { Cutover }
 import ./network { Link }
 import ./state {
-  Band, Bands, Offer, Round, Rounds, Settlement, State, allowance_mb, is_within_allowance,
+  Band, Bands, Cutovers, Offer, Round, Rounds, Settlement, State, allowance_mb, is_within_allowance,
 }
 
 // A band as one of its parties may use it.
@@ -87,10 +87,10 @@ pub fn check_approved(user_id: Str) {
 }
 
 // Call this after adding to what a coordinator stores. If it fails, the change isn't saved.
-pub fn check_allowance(bands: Bands, rounds: Rounds, coordinator: Str) {
-  claim succeeds == is_within_allowance(bands, rounds, coordinator)
+pub fn check_allowance(bands: Bands, rounds: Rounds, cutovers: Cutovers, coordinator: Str) {
+  claim succeeds == is_within_allowance(bands, rounds, cutovers, coordinator)
 
-  if not is_within_allowance(bands, rounds, coordinator) {
+  if not is_within_allowance(bands, rounds, cutovers, coordinator) {
     fail error.conflict(
       "your bands and rounds would take more than {allowance_mb} MB",
       code: "too_much_stored",

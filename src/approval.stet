@@ -1,4 +1,4 @@
-// Who may register and revise bands, and open rounds. The setting COORDINATORS says.
+// Who may register and revise bands, open rounds and start cutovers. The setting COORDINATORS says.
 import settings
 
 // `listed` has accounts' ids.

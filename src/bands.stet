@@ -63,7 +63,7 @@ pub fn add_band(
 
   band = Band { name: form.name, coordinator: tx.user_id, network, version: 1 }
   state.bands.insert(id, band)
-  access.check_allowance(state.bands, state.rounds, tx.user_id)
+  access.check_allowance(state.bands, state.rounds, state.cutovers, tx.user_id)
   summary(id, band)
 }
 
@@ -110,7 +110,7 @@ pub fn replace_band(
   }
 
   state.bands.put(id, revised)
-  access.check_allowance(state.bands, state.rounds, tx.user_id)
+  access.check_allowance(state.bands, state.rounds, state.cutovers, tx.user_id)
   summary(id, revised)
 }
 

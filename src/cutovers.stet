@@ -46,6 +46,7 @@ pub fn start_cutover(edit state: State, tx: Tx, band: Str, round: Str) -> Cutove
 
   cutover = Cutover(seat.band.moves(settlements.value))
   state.cutovers.insert((band, round), cutover)
+  access.check_allowance(state.bands, state.rounds, state.cutovers, tx.user_id)
   cutover_views.in_full(seat, settlements.value, cutover)
 }
 
@@ -69,13 +70,13 @@ fn report(
   form: ReportForm,
 ) -> Response {
   database.write(request, caller, (state, tx) => {
-    http.json_of(200, add_report(edit state, tx, (band, round), link, form.did))
+    http.json_of(200, add_report(edit state, edit tx, (band, round), link, form.did))
   })
 }
 
 pub fn add_report(
   edit state: State,
-  tx: Tx,
+  edit tx: Tx,
   key: RoundKey,
   name: Str,
   did: Report,
@@ -91,6 +92,7 @@ pub fn add_report(
       fail error.conflict("that isn't this link's next step", code: "out_of_turn")
     }
 
+    tx.allow_when_full()  // A link may be off the air until this is saved.
     state.cutovers.put(key, cutover)
   }
 
@@ -99,11 +101,11 @@ pub fn add_report(
 
 fn cancel(caller: SignedIn<Text>, request: Request, band: Str, round: Str) -> Response {
   database.write(request, caller, (state, tx) => {
-    http.json_of(200, cancel_cutover(edit state, tx, band, round))
+    http.json_of(200, cancel_cutover(edit state, edit tx, band, round))
   })
 }
 
-pub fn cancel_cutover(edit state: State, tx: Tx, band: Str, round: Str) -> CutoverView {
+pub fn cancel_cutover(edit state: State, edit tx: Tx, band: Str, round: Str) -> CutoverView {
   _ = access.coordinator_seat(state, tx.user_id, band)
   (seat, settlements, found) = access.cutover(state, tx.user_id, band, round)
   if not found.is_running() {
@@ -111,6 +113,7 @@ pub fn cancel_cutover(edit state: State, tx: Tx, band: Str, round: Str) -> Cutov
   }
 
   canceled = Cutover { ..found, is_canceled: true }
+  tx.allow_when_full()
   state.cutovers.put((band, round), canceled)
   cutover_views.in_full(seat, settlements.value, canceled)
 }

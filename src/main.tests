@@ -1404,6 +1404,54 @@ test "a cutover gives away no sealed price" {
   })
 }
 
+// ## What a cutover needs
+
+test "with nobody approved, no cutover starts, but one that's running goes on" {
+  with_server(() => {
+    cast = register_valley()
+    Cast { cora, ann, bo, band } = cast
+    round = cast.start_swap()
+    start([nobody_approved])
+    expect_refusal(cora.start_cutover(round), 403, "not_approved")
+    expect_refusal(ann.start_cutover(round), 403, "not_coordinator")
+    expect cora.start_cutover("{band}/rounds/unknown").status() == 404
+
+    expect cora.cutover(round).status == "running"
+    expect cora.report(round, "D", "shut_down").status() == 200
+    expect bo.report(round, "B", "pause").status() == 200
+    expect cora.cancel_cutover(round).status() == 200
+  })
+}
+
+test "a cutover counts each of the band's links against the allowance, even those that don't move" {
+  set_time_limit(2m)
+  with_server(() => {
+    cast = register_valley()
+    Cast { cora, ann, band, .. } = cast
+    links = List.filled_by(2_000, at => ann.link("L{at}", if at < 2 { 2 } else { 1 }, [1, 2]))
+    round = cast.open_in(links, [], [1])
+    wait(until_closed)
+
+    // The band takes 1.065 MB, and each round or cutover about 1 MB.
+    has_room = each(true, false)
+    for _ in 0..if has_room { 196 } else { 197 } {
+      expect cora.client.post("{cast.open_round()}/cancel", "").status() == 200
+    }
+
+    if not has_room {
+      expect_refusal(cora.start_cutover(round), 409, "too_much_stored")
+      expect cora.client.get("{round}/cutover").status() == 404
+      return
+    }
+
+    expect cora.start_cutover(round).int_at("links.size") == 2
+    expect cora.report(round, "L0", "retune").status() == 200
+    expect cora.cancel_cutover(round).status() == 200
+    start([])
+    expect_refusal(cora.client.post("{band}/rounds", round_json()), 409, "too_much_stored")
+  })
+}
+
 // ## Every route
 
 // A customer is a band's coordinator along with its operators.

@@ -62,7 +62,7 @@ pub fn add_round(edit state: State, edit tx: Tx, band: Str, form: RoundForm) -> 
   if form.closes_at <= tx.now { fail bad_field("closes_at", "has already passed") }
   check_band_is_idle(state, band)
   opened = insert_round(edit state.rounds, edit tx, seat, band, form)
-  access.check_allowance(state.bands, state.rounds, tx.user_id)
+  access.check_allowance(state.bands, state.rounds, state.cutovers, tx.user_id)
   opened
 }
 

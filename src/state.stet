@@ -83,10 +83,11 @@ pub RoundIndexes is store.Indexes<RoundKey, Round> {
   }
 }
 
-pub data CutoverIndexes { running_in_band: store.Index<Text> }
+pub data CutoverIndexes { band: store.Index<Text>, running_in_band: store.Index<Text> }
 
 pub CutoverIndexes is store.Indexes<RoundKey, Cutover> {
   fn add_keys(edit self, key: RoundKey, cutover: Cutover) {
+    @band.add_amount(key.0, cutover_size(cutover))
     if cutover.is_running() { @running_in_band.add_unique(key.0) }
   }
 }
@@ -269,13 +270,13 @@ pub State is saved_state.Stored {
     proved require kept_alone
 
     allowed =
-      not adds_band_or_round(before, after) or is_within_allowance(bands, rounds, tx.user_id)
+      not adds_to_storage(before, after) or is_within_allowance(bands, rounds, cutovers, tx.user_id)
     kept_allowed = tx.keeps_rule("a coordinator stays within its allowance of storage", allowed)
     proved require kept_allowed
 
-    approved = not adds_band_or_round(before, after) or approval.is_approved(tx.user_id)
+    approved = not adds_to_storage(before, after) or approval.is_approved(tx.user_id)
     kept_approved =
-      tx.keeps_rule("only an approved account registers, revises or opens a round", approved)
+      tx.keeps_rule("only an approved account adds a band, revision, round or cutover", approved)
     proved require kept_approved
   }
 }

@@ -440,3 +440,14 @@ test "a cutover can't start along with a revision or a round" {
     it.rounds.put(("b", "s"), round_at(:open))
   })
 }
+
+test "starting a cutover needs approval and room, and canceling it needs neither" {
+  nobody = Approved.listed([])
+  expect not allows(cleared_swap(), "cora", start_swap, approved: nobody)
+
+  var state = cleared_swap()
+  for id in 0..20 { state.bands.put("{id}", largest_band("cora")) }
+  expect not allows(state, "cora", start_swap)
+  start_swap(edit state)
+  expect allows(state, "cora", cancel_swap, approved: nobody)
+}

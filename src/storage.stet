@@ -9,7 +9,7 @@ const row_size = 1_000
 const channel_size = 16
 const conflict_size = 50
 
-// For a link in a band, or for its offer and its settlement in a round.
+// For a link in a band or a cutover, or for its offer and its settlement in a round.
 const link_size = 500
 
 fn Band.stored_size(self) -> Size {
@@ -24,14 +24,25 @@ fn Round.stored_size(self) -> Size {
   row_size + @terms.kept.size * channel_size + @link_count * link_size
 }
 
-pub fn is_within_allowance(bands: Bands, rounds: Rounds, coordinator: Str) -> Bool {
+// So is a cutover when it starts, and no report makes it larger.
+fn cutover_size(cutover: Cutover) -> Size { cutover.links.size * link_size }
+
+pub fn is_within_allowance(
+  bands: Bands,
+  rounds: Rounds,
+  cutovers: Cutovers,
+  coordinator: Str,
+) -> Bool {
   band_ids = bands.all_with_key(it => it.coordinator, coordinator).keys()
   in_rounds = band_ids.sum(id => rounds.sum_by(it => it.band, id))
-  bands.sum_by(it => it.coordinator, coordinator) + in_rounds <= allowance_mb * 1_000_000
+  in_cutovers = band_ids.sum(id => cutovers.sum_by(it => it.band, id))
+  bands.sum_by(it => it.coordinator, coordinator) + in_rounds + in_cutovers
+    <= allowance_mb * 1_000_000
 }
 
-// Whether the change registers or revises a band, or opens a round.
-inline fn adds_band_or_round(before: State, after: State) -> Bool {
+// Whether the change registers or revises a band, opens a round or starts a cutover.
+inline fn adds_to_storage(before: State, after: State) -> Bool {
   not after.bands.all_changes(before.bands, (id, _, _) => before.running_round(id) is not none)
     or not after.rounds.all_changes(before.rounds, (_, old_round, _) => old_round is not none)
+    or not after.cutovers.all_changes(before.cutovers, (_, earlier, _) => earlier is not none)
 }
