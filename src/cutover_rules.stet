@@ -9,6 +9,50 @@ fn may_start_cutover(state: State, key: RoundKey, user_id: Str) -> Bool {
     and state.running_round(key.0) is none
 }
 
+// A link never goes back, and whether it must pause is fixed at the start.
+fn may_change_cutover(
+  state: State,
+  key: RoundKey,
+  earlier: Cutover,
+  cutover: Cutover,
+  user_id: Str,
+) -> Bool {
+  (some(band), some(round)) = (state.bands.get(key.0), state.rounds.get(key)) else return false
+  :cleared(settlements) = round.stage else return false
+  is_coordinator = band.coordinator == user_id
+  earlier.is_running()
+    and (is_coordinator or not cutover.is_canceled)
+    and cutover.links.size == earlier.links.size
+    and every at, link in cutover.links {
+      link == earlier.links[at]
+        or (link.must_pause == earlier.links[at].must_pause
+          and (earlier.links[at].state, link.state) is (:old_channel, _) | (:paused, :done)
+          and (is_coordinator or settlements.value.get(at)?.operator == user_id))
+    }
+}
+
+fn retunes_are_quiet(state: State, key: RoundKey, cutover: Cutover) -> Bool {
+  (band, round) = state.round_in_band(key)
+  :cleared(settlements) = round.stage else return false
+  band.network.conflicts.all(conflict => {
+    (a, a_has_retuned) =
+      whereabouts(settlements.value[conflict.first], cutover.links[conflict.first].state)
+    (b, b_has_retuned) =
+      whereabouts(settlements.value[conflict.second], cutover.links[conflict.second].state)
+    not (a_has_retuned or b_has_retuned) or not interfere(conflict.reach, a, b)
+  })
+}
+
+// Where the reports have left a link, and whether it has retuned.
+fn whereabouts(settled: Settlement, state: LinkState) -> (Fate, Bool) {
+  former = settled.old_channel else return (:off_air, false)
+  match state {
+    :old_channel => (:kept(former), false)
+    :paused => (:off_air, false)
+    :done => (settled.fate, settled.fate is :kept(channel) and channel != former)
+  }
+}
+
 // Whether the change leaves each band that has a running cutover as it is, and opens no round in
 // it. Only a round that was already running could still change its band, and then no cutover has
 // started.

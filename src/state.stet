@@ -6,7 +6,7 @@ import server/saved_state { Tx }
 import server/store
 import ./approval
 import ./auction { Failure, Fate }
-import ./cutover { Cutover }
+import ./cutover { Cutover, LinkState }
 import ./moves { Move, Moves }
 import ./network { Channel, Link, LinkName, Network, Reach }
 import ./terms { Cents, Terms }
@@ -260,6 +260,24 @@ pub State is saved_state.Stored {
       started_in_turn,
     )
     proved require kept_started_in_turn
+
+    reported = cutovers.all_changes(before.cutovers, (key, old_cutover, new_cutover) => {
+      earlier = old_cutover else return true
+      new_cutover is some(cutover) and may_change_cutover(before, key, earlier, cutover, tx.user_id)
+    })
+
+    kept_reported = tx.keeps_rule(
+      "a running cutover is changed only by its coordinator, or for a link by its operator",
+      reported,
+    )
+    proved require kept_reported
+
+    // cutover.stet proves this of any series of reports. Here it's checked against what's stored.
+    quiet = cutovers.all_changes(before.cutovers, (key, _, new_cutover) => {
+      new_cutover is some(cutover) and retunes_are_quiet(before, key, cutover)
+    })
+
+    tx.guard_rule("no link that has retuned interferes with a link on the air", quiet)
 
     held = holds_bands_for_cutovers(before, after)
     kept_held = tx.keeps_rule("while a cutover runs, its band has no revision or round", held)

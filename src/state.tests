@@ -451,3 +451,42 @@ test "starting a cutover needs approval and room, and canceling it needs neither
   start_swap(edit state)
   expect allows(state, "cora", cancel_swap, approved: nobody)
 }
+
+fn set_states(edit state: State, first: LinkState, second: LinkState) {
+  _ = state.cutovers.update(key, cutover => {
+    cutover.links[0].state = first
+    cutover.links[1].state = second
+  })
+}
+
+test "a link's state is changed by its operator or the coordinator, who alone can cancel" {
+  for user_id in ["cora", "bo", "ann", ""] {
+    expect allows(running_swap(), user_id, it => set_states(edit it, :old_channel, :paused))
+      == (user_id is "cora" | "bo")
+    expect allows(running_swap(), user_id, cancel_swap) == (user_id == "cora")
+  }
+}
+
+test "a cutover never goes back, and is final once it's over" {
+  var state = running_swap()
+  set_states(edit state, :old_channel, :paused)
+  expect allows(state, "cora", it => set_states(edit it, :done, :paused))
+  expect not allows(state, "cora", start_swap)
+  expect not allows(state, "cora", it => it.cutovers.remove(key))
+  expect not allows(state, "cora", it => {
+    _ = it.cutovers.update(key, cutover => { cutover.links[0].must_pause = true })
+  })
+
+  cancel_swap(edit state)
+  expect not allows(state, "cora", it => set_states(edit it, :done, :paused))
+
+  state = running_swap()
+  set_states(edit state, :done, :done)
+  expect not allows(state, "cora", cancel_swap)
+}
+
+test "a link can't retune while another's old channel is forbidden beside its new one" {
+  expect not allows(running_swap(), "cora", it => set_states(edit it, :done, :old_channel))
+  expect not allows(running_swap(), "cora", it => set_states(edit it, :old_channel, :done))
+  expect allows(running_swap(), "cora", it => set_states(edit it, :done, :done))
+}
