@@ -146,6 +146,27 @@ fn check_payments(round: Round, prices: [Int]) {
   )
 }
 
+data Progress is Json { name: Text, next: Text? }
+data Cutover is Json { status: Text, links: List<Progress> }
+
+// Reports every step that's due, until none is.
+fn cut_over(api: web.Client, opened: Opened) {
+  path: Url = "/bands/{opened.band}/rounds/{opened.round}/cutover"
+  var cutover = api.post_json<Cutover>(path, `{}`)
+  while cutover.status == "running" {
+    due = cutover.links.filter(link => link.next is some(next) and next != "wait")
+    ensure(not due.is_empty(), "some link has a step to take")
+    _ = tasks.map(due, max_tasks: 8, link => {
+      body = json.object().put("did", link.next else "").finish()
+      api.post_json<Progress>("{path}/links/{link.name}", body).next
+    })
+
+    cutover = api.get_json<Cutover>(path)
+  }
+
+  ensure(cutover.status == "done" and not cutover.links.is_empty(), "the cutover is done")
+}
+
 // The reply for the largest band has to fit in a request, null channels and all.
 fn send_back(api: web.Client, band: Str) {
   as_read = api.get_json<json.RawJson>("/bands/{band}")
@@ -190,6 +211,7 @@ fn main() {
   round = wait_while(api, opened, ["closing"])
   check_plan(api, opened, band, round)
   check_payments(round, prices)
+  cut_over(api, opened)
   send_back(api, opened.band)
   check_plan(api, opened, band, round)
   ensure(exec.stop(server, :term, 10s) is :exited(0), "the server stopped cleanly")

@@ -98,7 +98,45 @@ fn old_data_opens() {
   stop(server)
 }
 
+// The last release without cutovers wrote these files. It ran README.md's example in two bands, and
+// was stopped while the second one's round was open.
+const before_cutovers = embed "before_cutovers/"
+
+const cleared_round: Url =
+  "/bands/0664a3295899183e971f206313efc5f0/rounds/0664a329589d0037434c5c982b742e5c"
+
+const open_round: Url =
+  "/bands/0664a3297456a8b4fd39fab0dee879b3/rounds/0664a329745a90ccda6083d7e067c85c"
+
+data Round is Json { status: Text }
+data Refusal is Json { error: Text }
+
+fn only_new_results_get_a_cutover() {
+  io.make_folders("last")
+  for (name, bytes) in before_cutovers { io.save("last/{name}", bytes) }
+  server = start([exec.EnvVar { name: "DATA", value: "last" }])
+  api = sign_in_as_cora("/login").api
+  post = web.Request { method: "POST" }
+
+  refused = api.send("{cleared_round}/cutover", post)
+  ensure(refused.status() == 409, "an old result gets no cutover")
+  ensure(
+    refused is :response(reply) and json.decode<Refusal>(reply.body).error == "stale_band",
+    "its band counts as stale",
+  )
+
+  deadline = Clock.now() + 1m
+  while api.get_json<Round>(open_round).status != "cleared" {
+    ensure(Clock.now() < deadline, "the open round cleared")
+    _ = Timer.sleep(100ms)
+  }
+
+  ensure(api.send("{open_round}/cutover", post).status() == 201, "its result gets a cutover")
+  stop(server)
+}
+
 fn main() {
   empty_setting_approves_nobody()
   old_data_opens()
+  only_new_results_get_a_cutover()
 }

@@ -1,0 +1,2 @@
+
+2266786344 8269 16 2 4812
