@@ -25,6 +25,8 @@ pub Reach is Json
 // Two links that interfere, by their positions in the network.
 pub data Conflict { first: Size, second: Size, reach: Reach } where first != second
 
+pub fn Conflict.pair(self) -> (Size, Size) { (min(@first, @second), max(@first, @second)) }
+
 pub data Network { links: List<Link>, conflicts: List<Conflict> }
   where every conflict in conflicts { conflict.first < links.size and conflict.second < links.size }
 
@@ -42,9 +44,30 @@ pub fn Network.with_channels(self, channels: [Channel?]) -> Network {
 
 // Returns each pair once, where it's first listed, and as neighboring if any of its entries is.
 pub fn Network.distinct_conflicts(self) -> List<Conflict> {
+  claim every entry in @conflicts {
+    any merged in result {
+      merged.pair() == entry.pair()
+        and (merged.reach == entry.reach or merged.reach is :neighboring)
+    }
+  }
+
+  claim every merged in result {
+    any entry in @conflicts {
+      merged.pair() == entry.pair() and merged.reach == entry.reach
+    }
+  }
+
   var reaches = Map<(Size, Size), Reach>()
-  for conflict in @conflicts {
-    pair = (min(conflict.first, conflict.second), max(conflict.first, conflict.second))
+  for at, conflict in @conflicts {
+    invariant every entry in @conflicts[..at] {
+      reaches.get(entry.pair()) is some(reach) and (reach == entry.reach or reach is :neighboring)
+    }
+
+    invariant every pair, reach in reaches {
+      any entry in @conflicts { entry.pair() == pair and entry.reach == reach }
+    }
+
+    pair = conflict.pair()
     if conflict.reach is :neighboring or not reaches.has(pair) { reaches[pair] = conflict.reach }
   }
 

@@ -31,11 +31,15 @@ pub type Puzzle {
         == (@network.links[link].usable_channels.has(channel) and @kept.has(channel))
     }
   }
-  claim every conflict in @network.conflicts { is_listed(@rivals, conflict) }
+  claim every conflict in @network.conflicts { is_covered(@rivals, conflict) }
   claim are_real(@rivals, @network.conflicts)
 
-spec fn is_listed(rivals: [List<Rival>], conflict: Conflict) -> Bool {
-  spread = spread_of(conflict.reach)
+// The pair is listed with its own spread, or with the wider one from another of its entries.
+spec fn is_covered(rivals: [List<Rival>], conflict: Conflict) -> Bool {
+  is_listed(rivals, conflict, spread_of(conflict.reach)) or is_listed(rivals, conflict, 1)
+}
+
+spec fn is_listed(rivals: [List<Rival>], conflict: Conflict, spread: Spread) -> Bool {
   conflict.first < rivals.size
     and conflict.second < rivals.size
     and rivals[conflict.first].has(Rival { link: conflict.second, spread })
@@ -68,7 +72,7 @@ pub fn Puzzle.new(network: Network, kept: [Channel]) -> Puzzle {
   var rivals = List.filled(network.links.size, List<Rival>())
   for at, conflict in conflicts {
     // Each pair so far is listed under both of its links.
-    invariant every done in conflicts[..at] { is_listed(rivals, done) }
+    invariant every done in conflicts[..at] { is_listed(rivals, done, spread_of(done.reach)) }
 
     spread = spread_of(conflict.reach)
     rivals[conflict.first].push(Rival { link: conflict.second, spread })
