@@ -1,6 +1,9 @@
 // How far each link has got on its way from the old plan to the new one, and what it may do next.
+part cutover_proofs
+
 import ./moves { Move, Moves }
-import ./rings
+import ./network { Channel, are_far_enough }
+import ./rings { completes_ring, has_no_ring, is_ring_for, is_stuck, is_within }
 
 pub type LinkState = old_channel | paused | done
 pub data Progress { must_pause: Bool, state: LinkState }
@@ -21,13 +24,32 @@ pub table Report | step: Next | leaves: LinkState {
 pub data Turn { next: Next, waits_for: List<Size> }
 
 pub fn Cutover.new(moves: Moves) -> Cutover {
+  claim result.is_sound(moves) and not result.is_canceled
+  claim every link, move in moves.links {
+    result.links[link].state == if move.takes_part() { :old_channel } else { :done }
+  }
+
   must_pause = rings.choose_pauses(moves.waiters)
   links = List.filled_by(moves.links.size, link => Progress {
     must_pause: must_pause[link],
     state: if moves.links[link].takes_part() { :old_channel } else { :done },
   })
 
-  Cutover { links, is_canceled: false }
+  cutover = Cutover { links, is_canceled: false }
+  prove cutover.stayers() == rings.others(must_pause)
+  prove every link in 0..must_pause.size {
+    if must_pause[link] {
+      completes_ring(moves.waiters, cutover.unmoved_stayers(), link)
+    }
+  } by {
+    prove every group: List<Bool> {
+      if is_ring_for(moves.waiters, cutover.stayers(), link, group) {
+        is_ring_for(moves.waiters, cutover.unmoved_stayers(), link, group)
+      }
+    }
+  }
+
+  cutover
 }
 
 pub fn Cutover.is_running(self) -> Bool {
@@ -36,6 +58,13 @@ pub fn Cutover.is_running(self) -> Bool {
 
 // Returns each link's turn, which is none once it's done.
 pub fn Cutover.turns(self, moves: Moves) -> List<Turn?> {
+  require @links.size == moves.links.size
+  claim result.size == @links.size
+  claim every link, turn in result { turn?.next == @next(moves, link) }
+  claim every link, turn in result {
+    if turn is some(due) { @lists_in_way(moves, link, due.waits_for) }
+  }
+
   in_the_way = @links_in_the_way(moves)
   needs_only_pauses = in_the_way.map(links => links.all(link => @links[link].must_pause))
   List<Turn?>.filled_by(@links.size, link => {
@@ -57,10 +86,30 @@ pub fn Cutover.turns(self, moves: Moves) -> List<Turn?> {
 }
 
 fn Cutover.links_in_the_way(self, moves: Moves) -> List<List<Size>> {
+  require @links.size == moves.links.size
+  claim result.size == @links.size
+  claim every link, others in result { @lists_in_way(moves, link, others) }
+
   var in_the_way = List.filled(@links.size, List<Size>())
   for link, progress in @links {
+    invariant every others in in_the_way { others.strictly_sorted((a, b) => a < b) }
+    invariant every it, others in in_the_way {
+      every other: Size {
+        others.has(other) == (other < link and @is_in_way(moves, other, it))
+      }
+    }
+
     if progress.state is not :old_channel { continue }
-    for waiter in moves.waiters[link] {
+    for at, waiter in moves.waiters[link] {
+      invariant every others in in_the_way { others.strictly_sorted((a, b) => a < b) }
+      invariant every it, others in in_the_way {
+        every other: Size {
+          others.has(other)
+            == ((other < link and @is_in_way(moves, other, it))
+              or (other == link and moves.waiters[link][..at].has(it)))
+        }
+      }
+
       if in_the_way[waiter].last() != some(link) { in_the_way[waiter].push(link) }
     }
   }
@@ -70,6 +119,10 @@ fn Cutover.links_in_the_way(self, moves: Moves) -> List<List<Size>> {
 
 // Returns false, and changes nothing, unless that's the link's next step.
 pub fn Cutover.accept(edit self, moves: Moves, link: Size, report: Report) -> Bool {
+  require link < @links.size and @links.size == moves.links.size
+  claim result == (not (old self).is_canceled and (old self).next(moves, link) == some(report.step))
+  claim if result { @follows(old self, link, report) } else { self == old self }
+
   if @is_canceled or @turns(moves)[link]?.next != some(report.step) { return false }
   @links[link].state = report.leaves
   true
