@@ -57,6 +57,13 @@ pub fn cutover(
   band_id: Str,
   round_id: Str,
 ) -> (Seat, Frozen<List<Settlement>>, Cutover) {
+  claim if succeeds {
+    result.0.user_id == user_id
+      and state.bands.row(band_id) == some(result.0.band)
+      and state.rounds.row((band_id, round_id))?.stage == some(:cleared(result.1))
+      and state.cutovers.row((band_id, round_id)) == some(result.2)
+  }
+
   (found_seat, found_round) = round(state, user_id, band_id, round_id)
   found = error.found(state.cutovers.get((band_id, round_id)))
   :cleared(settlements) = found_round.stage else panic("only a round that cleared has a cutover")

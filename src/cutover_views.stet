@@ -21,6 +21,22 @@ pub data ProgressView is Json {
 }
 
 pub fn in_full(seat: Seat, settlements: [Settlement], cutover: Cutover) -> CutoverView {
+  // It shows each link that takes part and that the seat may see, and no other.
+  claim every link, settled in settlements {
+    if is_shown_to(seat, settled) {
+      result.links.any(view => shows(view, seat, settlements, cutover, link))
+    }
+  }
+
+  claim every view in result.links {
+    any link, settled in settlements {
+      is_shown_to(seat, settled) and shows(view, seat, settlements, cutover, link)
+    }
+  }
+
+  // An operator sees no link but its own, and not who's in the way.
+  claim every view in result.links { is_fit_for(view, seat.user_id, seat.band.coordinator) }
+
   status: Status = if cutover.is_canceled {
     :canceled
   } else if cutover.is_running() {
@@ -43,7 +59,43 @@ pub fn one_link(
   cutover: Cutover,
   link: Size,
 ) -> ProgressView {
+  claim shows(result, seat, settlements, cutover, link)
+
   progress_view(seat, settlements, cutover, link, present_turns(seat, settlements, cutover)[link])
+}
+
+pub spec fn is_fit_for(view: ProgressView, user_id: Str, coordinator: Str) -> Bool {
+  user_id == coordinator or (view.operator == user_id and view.waits_for is none)
+}
+
+spec fn is_shown_to(seat: Seat, settled: Settlement) -> Bool {
+  settled.old_channel is not none
+    and settled.fate.channel() != settled.old_channel
+    and (seat.user_id == seat.band.coordinator or seat.user_id == settled.operator)
+}
+
+pub spec fn shows(
+  view: ProgressView,
+  seat: Seat,
+  settlements: [Settlement],
+  cutover: Cutover,
+  link: Int,
+) -> Bool {
+  (some(settled), some(progress)) =
+    (settlements.get(link), cutover.links.get(link)) else return false
+  view.name == settled.link
+    and view.operator == settled.operator
+    and view.old_channel == settled.old_channel
+    and view.channel == settled.fate.channel()
+    and view.must_pause == progress.must_pause
+    and view.state == progress.state
+    and (seat.user_id == seat.band.coordinator or view.waits_for is none)
+    and if cutover.is_running() {
+      settlements.size == seat.band.network.links.size
+        and view.next == cutover.next(seat.band.moves(settlements), link)
+    } else {
+      view.next is none
+    }
 }
 
 // Once a cutover is over, no link has a turn, and the band may have been revised.

@@ -6,7 +6,8 @@ import server/saved_state { Tx }
 import server/verbs { Verbs }
 import ./access
 import ./cutover { Cutover, Report }
-import ./cutover_views { CutoverView, ProgressView }
+import ./cutover_views { CutoverView, ProgressView, is_fit_for }
+import ./moves { Moves }
 import ./rounds
 import ./state { RoundKey, State, database }
 
@@ -30,6 +31,12 @@ fn start(caller: SignedIn<Text>, request: Request, band: Str, round: Str) -> Res
 }
 
 pub fn start_cutover(edit state: State, tx: Tx, band: Str, round: Str) -> CutoverView {
+  claim if succeeds {
+    stored_moves(state, (band, round)) is some(moves)
+      and state.cutovers.row((band, round)) is some(started)
+      and started.is_sound(moves)
+  }
+
   seat = access.coordinator_seat(state, tx.user_id, band)
   found = error.found(state.rounds.get((band, round)))
   access.check_approved(tx.user_id)
@@ -50,11 +57,26 @@ pub fn start_cutover(edit state: State, tx: Tx, band: Str, round: Str) -> Cutove
   cutover_views.in_full(seat, settlements.value, cutover)
 }
 
+spec fn stored_moves(state: State, key: RoundKey) -> Moves? {
+  (some(band), some(round)) = (state.bands.row(key.0), state.rounds.row(key)) else return none
+  :cleared(settlements) = round.stage else return none
+  if settlements.value.size == band.network.links.size {
+    band.moves(settlements.value)
+  } else {
+    none
+  }
+}
+
 fn show(caller: SignedIn<Text>, request: Request, band: Str, round: Str) -> CutoverView {
   database.read(request, state => show_cutover(state, caller.id, band, round))
 }
 
 pub fn show_cutover(state: State, user_id: Str, band: Str, round: Str) -> CutoverView {
+  claim if succeeds {
+    state.bands.row(band) is some(stored)
+      and every view in result.links { is_fit_for(view, user_id, stored.coordinator) }
+  }
+
   (seat, settlements, cutover) = access.cutover(state, user_id, band, round)
   cutover_views.in_full(seat, settlements.value, cutover)
 }
@@ -81,6 +103,23 @@ pub fn add_report(
   name: Str,
   did: Report,
 ) -> ProgressView {
+  // All that it can save is this report, for the link of that name, if that was its next step.
+  claim state.cutovers.differs_only_at(old state.cutovers, key)
+  claim identical(state.cutovers, old state.cutovers)
+    or (stored_moves(state, key) is some(moves)
+      and (old state).cutovers.row(key) is some(earlier)
+      and state.cutovers.row(key) is some(later)
+      and state.rounds.row(key)?.stage is some(:cleared(saved))
+      and any at, settled in saved.value {
+        settled.link == name
+          and earlier.next(moves, at) == some(did.step)
+          and later.follows(earlier, at, did)
+      })
+
+  claim if succeeds {
+    state.bands.row(key.0) is some(band) and is_fit_for(result, tx.user_id, band.coordinator)
+  }
+
   (seat, settlements, found) = access.cutover(state, tx.user_id, key.0, key.1)
   link =
     error.found(settlements.value.find_where(it => it.link == name and seat.sees_in_cutover(it)))
@@ -106,6 +145,11 @@ fn cancel(caller: SignedIn<Text>, request: Request, band: Str, round: Str) -> Re
 }
 
 pub fn cancel_cutover(edit state: State, edit tx: Tx, band: Str, round: Str) -> CutoverView {
+  claim if succeeds {
+    (old state).cutovers.row((band, round)) is some(earlier)
+      and state.cutovers.row((band, round)) == some(Cutover { ..earlier, is_canceled: true })
+  }
+
   _ = access.coordinator_seat(state, tx.user_id, band)
   (seat, settlements, found) = access.cutover(state, tx.user_id, band, round)
   if not found.is_running() {

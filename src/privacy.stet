@@ -1,5 +1,5 @@
 // Proves that no reply gives away someone else's sealed offer, or that there is one. Nothing calls
-// this code. Add each new route that uses bands, rounds or offers to it.
+// this code. Add each new route that uses bands, rounds, offers or cutovers to it.
 //
 // It trusts each handler to pass the real caller, and to send just what these functions return. It
 // says nothing of the auction, whose result has to depend on the offers.
@@ -11,10 +11,12 @@ import server/saved_state { Tx }
 import ./approval { Approved }
 import ./band_forms { BandForm, RevisionForm }
 import ./bands
+import ./cutover { Report }
+import ./cutovers
 import ./offers { OfferForm }
 import ./paging { WantedPage }
 import ./rounds { RoundForm }
-import ./state { Offer, OfferKey, State }
+import ./state { Offer, OfferKey, RoundKey, State }
 
 // An offer that's placed or changed, or with none, withdrawn.
 pub data Secret { key: OfferKey, offer: Private<Offer>? }
@@ -43,6 +45,7 @@ pub type Get =
   | round_list(band: Text, wanted: WantedPage)
   | round(band: Text, id: Text)
   | offer_list(band: Text, round: Text)
+  | cutover(band: Text, round: Text)
 
 pub fn no_read_depends_on_anothers_offer(
   state: State,
@@ -61,6 +64,8 @@ pub fn no_read_depends_on_anothers_offer(
     :round_list(band, wanted) =>
       reads_alike(state, other, it => rounds.list_rounds(it, caller.id, band, wanted))
     :round(band, id) => reads_alike(state, other, it => rounds.show_round(it, caller.id, band, id))
+    :cutover(band, round) =>
+      reads_alike(state, other, it => cutovers.show_cutover(it, caller.id, band, round))
     :offer_list(band, round) => {
       // The two walks may pass different rows, but they keep the same ones in the same order.
       keys = offers.own_keys(state, caller.id, band, round)
@@ -130,6 +135,26 @@ pub fn Trial.withdraw(self, key: OfferKey) -> ProofOnly<Bool> fails nothing {
   claim result
 
   @writes_alike((state, tx) => offers.remove_offer(edit state, tx, key))
+}
+
+pub fn Trial.start_cutover(self, band: Str, round: Str) -> ProofOnly<Bool> fails nothing {
+  claim result
+
+  with settings.Given = settings.give(@approved) {
+    @writes_alike((state, tx) => cutovers.start_cutover(edit state, tx, band, round))
+  }
+}
+
+pub fn Trial.report(self, key: RoundKey, link: Str, did: Report) -> ProofOnly<Bool> fails nothing {
+  claim result
+
+  @writes_alike((state, tx) => cutovers.add_report(edit state, edit tx, key, link, did))
+}
+
+pub fn Trial.cancel_cutover(self, band: Str, round: Str) -> ProofOnly<Bool> fails nothing {
+  claim result
+
+  @writes_alike((state, tx) => cutovers.cancel_cutover(edit state, edit tx, band, round))
 }
 
 // The reply is the same, and afterward the two states still differ only in an offer that's someone

@@ -42,6 +42,10 @@ pub fn Settlement.move(self) -> Move {
 // The settlements have to be those of the round that gave the band its present version.
 pub fn Band.moves(self, settlements: [Settlement]) -> Moves {
   require settlements.size == @network.links.size
+  claim result.conflicts == @network.conflicts and result.links.size == settlements.size
+  claim every at, settled in settlements {
+    result.links[at] == Move { old_channel: settled.old_channel, channel: settled.fate.channel() }
+  }
 
   Moves(settlements.map(settled => settled.move()), @network.conflicts)
 }
@@ -124,7 +128,12 @@ pub fn State.running_round(self, band_id: Str) -> RoundKey? {
   key
 }
 
+// The same goes for this one.
 pub fn State.has_running_cutover(self, band_id: Str) -> Bool {
+  claim result == any key: RoundKey {
+    key.0 == band_id and @cutovers.row(key) is some(cutover) and cutover.is_running()
+  }
+
   @cutovers.find(it => it.running_in_band, band_id) is not none
 }
 
