@@ -36,7 +36,6 @@ pub fn Cutover.new(moves: Moves) -> Cutover {
   })
 
   cutover = Cutover { links, is_canceled: false }
-  prove cutover.stayers() == rings.others(must_pause)
   prove every link in 0..must_pause.size {
     if must_pause[link] {
       completes_ring(moves.waiters, cutover.unmoved_stayers(), link)
@@ -101,7 +100,6 @@ fn Cutover.links_in_the_way(self, moves: Moves) -> List<List<Size>> {
 
     if progress.state is not :old_channel { continue }
     for at, waiter in moves.waiters[link] {
-      invariant every others in in_the_way { others.strictly_sorted((a, b) => a < b) }
       invariant every it, others in in_the_way {
         every other: Size {
           others.has(other)

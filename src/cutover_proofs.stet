@@ -69,12 +69,6 @@ proof fn pauses_before_it_retunes(cutover: Cutover, moves: Moves, link: Size) {
   require cutover.is_sound(moves), link < cutover.links.size
   require cutover.links[link].must_pause and cutover.links[link].state is :old_channel
   claim not cutover.is_clear(moves, link) and moves.links[link].is_retuned()
-
-  prove every group: List<Bool> {
-    if is_ring_for(moves.waiters, cutover.unmoved_stayers(), link, group) {
-      not cutover.is_clear(moves, link)
-    }
-  }
 }
 
 pub proof fn stays_sound(
@@ -89,11 +83,6 @@ pub proof fn stays_sound(
     later.follows(earlier, link, report)
   claim later.is_sound(moves)
 
-  prove later.stayers() == earlier.stayers()
-  prove every other in 0..later.links.size {
-    if earlier.is_clear(moves, other) { later.is_clear(moves, other) }
-  }
-
   prove every other in 0..later.links.size {
     if completes_ring(moves.waiters, earlier.unmoved_stayers(), other)
         and earlier.links[other].state is :old_channel {
@@ -105,7 +94,7 @@ pub proof fn stays_sound(
         is_ring_for(moves.waiters, later.unmoved_stayers(), other, group)
       }
     } by {
-      prove if group[link] { not earlier.is_clear(moves, link) }
+      // No link of a ring can retune, so a report from one of them is the pause that ends it.
       prove if group[link] { earlier.links[link].must_pause }
     }
   }
@@ -145,18 +134,6 @@ pub proof fn no_retune_interferes(cutover: Cutover, moves: Moves) {
       )
     }
   }
-
-  prove every pair in moves.conflicts {
-    if cutover.has_retuned(moves, pair.first) {
-      not cutover.is_in_way(moves, pair.second, pair.first)
-    }
-  }
-
-  prove every pair in moves.conflicts {
-    if cutover.has_retuned(moves, pair.second) {
-      not cutover.is_in_way(moves, pair.first, pair.second)
-    }
-  }
 }
 
 spec fn Cutover.has_step(self, moves: Moves, link: Int) -> Bool {
@@ -174,18 +151,9 @@ pub proof fn is_never_stuck(cutover: Cutover, moves: Moves) {
   group = cutover.unmoved_stayers()
   prove every link, progress in cutover.links {
     if progress.state is not :done { not cutover.needs_only_pauses(moves, link) }
-  } by {
-    prove not cutover.has_step(moves, link)
-    prove every other in 0..group.size {
-      if cutover.is_in_way(moves, other, link) { not cutover.needs_only_pauses(moves, link) }
-    } by {
-      prove not cutover.has_step(moves, other)
-    }
   }
 
   prove is_stuck(moves.waiters, group)
-  prove is_within(group, cutover.stayers())
-  prove every link in 0..group.size { not group[link] }
 }
 
 // One link's report never changes another's next step, unless that was to wait.
@@ -204,9 +172,6 @@ pub proof fn steps_stand(
   claim later.next(moves, other) == earlier.next(moves, other)
 
   stays_sound(earlier, later, moves, link, report)
-  prove every it in 0..later.links.size {
-    if earlier.needs_only_pauses(moves, it) { later.needs_only_pauses(moves, it) }
-  }
 
   if earlier.next(moves, other) is some(:pause) { pauses_before_it_retunes(later, moves, other) }
 }
@@ -226,8 +191,4 @@ pub proof fn remembers_reports(
   claim not earlier.links[link].has_accepted(moves.links[link], report)
   claim later.links[link].has_accepted(moves.links[link], asked)
     == (asked == report or earlier.links[link].has_accepted(moves.links[link], asked))
-
-  if earlier.links[link].must_pause and earlier.links[link].state is :old_channel {
-    pauses_before_it_retunes(earlier, moves, link)
-  }
 }

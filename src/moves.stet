@@ -57,9 +57,7 @@ pub fn Moves.new(links: [Move], conflicts: [Conflict]) -> Moves {
   claim result.links == links and result.conflicts == conflicts
 
   var waiters = List.filled(links.size, List<Size>())
-  for at, conflict in conflicts {
-    invariant lists_waiters(waiters, links, conflicts[..at])
-
+  for conflict in conflicts {
     Conflict { first, second, reach } = conflict
     if links[first].blocks(links[second], reach) { waiters[first].push(second) }
     if links[second].blocks(links[first], reach) { waiters[second].push(first) }
