@@ -73,7 +73,8 @@
 - A round that cleared before there were cutovers can't have one. One that was still running then can.
 - Starting an earlier round's cutover while a later one's is running gets `stale_band`.
 - A `pause` that was accepted can be repeated even after the link has retuned, and by the coordinator or
-  the operator, whichever sent it first. A report that isn't one of the three words gets its 400 before any 404.
+  the operator, whoever sent it first. A report that isn't one of the three words gets its 400 before any 404.
+- A report or a cancel is also let through when the server is short of memory and refuses other writes.
 - Accounts, bands, rounds and cutovers can't be deleted.
 - An account may store 200 MB. A round uses up 500 bytes of that for each of the band's links, however
   it ends. Rounds from before that limit count only for their terms. A cutover uses up another 500 for

@@ -5,7 +5,8 @@ the rest. A coordinator registers a band and opens a round, and operators seal t
 which they'd shut each link down. At closing, the service lowers an imaginary offer step by step. A
 link whose owner refuses is retuned, and one that no longer fits is bought at the current offer,
 unless the finished plan has a channel free for it. If the total is within the budget, the band gets
-its new plan. The service records what's owed, and moves no money. NOTES.md has the finer rules.
+its new plan, and a cutover tells each link when it's safe to move. The service records what's owed,
+and moves no money. NOTES.md has the finer rules.
 
 **Operators: a coordinator can work out your sealed prices.** No route shows them to it, but payments
 give them away. With decoy links of its own and a step of one cent, it can read every price exactly,
@@ -20,10 +21,10 @@ It listens on `HOST` and `PORT` (127.0.0.1 and 8080), and keeps its data in the 
 
 **On a public server, set `COORDINATORS`** to the ids of the accounts that may coordinate, separated by
 commas. It's read at start. Any other account then gets 403 `not_approved` if it would register or
-revise a band, or open a round. Offers, reading and canceling need no approval, and running rounds
-still close. Set but empty, it approves nobody, so start that way until your coordinators have signed
-up and sent you their ids. Unset, it approves everybody, and strangers can fill the server's memory
-for good. It doesn't limit sign-ups.
+revise a band, open a round or start a cutover. Offers, reports, reading and canceling need no approval,
+and running rounds still close. Set but empty, it approves nobody, so start that way until your
+coordinators have signed up and sent you their ids. Unset, it approves everybody, and strangers can fill
+the server's memory for good. It doesn't limit sign-ups.
 
 Here two links have to share one channel. Ann's ridge is retuned when she refuses 600, so her mill
 is bought for 600, though she'd have taken 250.
@@ -53,6 +54,18 @@ sleep 12
 send "$cora" GET $round
 ```
 
+The ridge can't move to channel 1 while the mill is on it. So Cora starts a cutover, and Ann reports
+each step when it's her link's `next`.
+
+```sh
+send "$cora" POST $round/cutover                                    # the ridge waits for the mill
+send "$ann" POST $round/cutover/links/ridge '{"did": "retune"}'     # 409 out_of_turn
+send "$ann" POST $round/cutover/links/mill '{"did": "shut_down"}'   # the mill is done
+send "$ann" GET $round/cutover                                      # the ridge's next is retune
+send "$ann" POST $round/cutover/links/ridge '{"did": "retune"}'     # the ridge is done
+send "$cora" GET $round/cutover                                     # and so is the cutover
+```
+
 ## Routes
 
 | Route | Who | What it does |
@@ -61,18 +74,24 @@ send "$cora" GET $round
 | `POST /bands` | any approved account | Registers a band, and makes the caller its coordinator |
 | `GET /bands` | any account | Lists the bands that the caller coordinates or has links in |
 | `GET /bands/:band` | either | Shows the links and their current channels |
-| `PUT /bands/:band` | coordinator, if approved | Replaces the name, links and interference, between rounds. It needs the band's `version` |
+| `PUT /bands/:band` | coordinator, if approved | Replaces the name, links and interference, between rounds and cutovers. It needs the band's `version` |
 | `POST /bands/:band/rounds` | coordinator, if approved | Opens a round, which closes by itself at `closes_at` |
 | `GET /bands/:band/rounds` | either | Lists the rounds, newest first |
 | `GET …/rounds/:round` | either | Shows a round's terms, status and result |
 | `POST …/rounds/:round/cancel` | coordinator | Cancels a round that has no result yet |
 | `PUT`, `DELETE …/rounds/:round/offers/:link` | the link's operator | Seals, changes or withdraws an offer |
 | `GET …/rounds/:round/offers` | either | Lists the caller's own offers |
+| `POST …/rounds/:round/cutover` | coordinator, if approved | Starts a cleared round's cutover |
+| `GET …/rounds/:round/cutover` | either | Shows each link's state and next step |
+| `POST …/cutover/links/:link` | the link's operator, or the coordinator | Reports that the link `did` its next step |
+| `POST …/cutover/cancel` | coordinator | Cancels a cutover that's running |
 | `GET /healthz` | anyone | Says that the server is up |
 
-- A pair of links interferes `on` the `same` channel, or on `neighboring` ones as well.
+- A pair of links interferes `on` the `same` channel, or on `neighboring` ones as well. A pair that's
+  listed again counts once.
 - A band's `version` starts at 1, and rises by one with each revision and each round that clears. A
-  revision that gives another version gets 409 `stale_band`, or `round_running` during a round.
+  revision that gives another version gets 409 `stale_band`. Any revision or new round gets
+  `round_running` during a round, and `cutover_running` during a cutover.
 - A coordinator can send a band straight back as it read it. `id` and `coordinator` are ignored, and a
   link that's off the air may keep its null `channel`. Any other null channel gets 400.
 - A round is `open`, then `closing`, and then `cleared` or `failed`, unless it's `canceled`. A `failure`
@@ -86,8 +105,37 @@ send "$cora" GET $round
 - A band may have 2,000 links and 50,000 interfering pairs, on channels 1 to 256. Auctions of that
   size took up to a minute. An amount is whole cents, up to 10^12. An account may coordinate 100
   bands, and a band may have 1,000 rounds.
-- An account's bands and rounds may take about 200 MB of the server's memory in all, which is the
-  largest band and 187 of its rounds. Past that, it gets 409 `too_much_stored`.
+- An account's bands, rounds and cutovers may take about 200 MB of the server's memory in all, which is
+  the largest band and 187 of its rounds or cutovers. Past that, it gets 409 `too_much_stored`.
+
+## Cutovers
+
+A round's retuned and bought links take part. A link is *in the way* of a retuned one while it's still on
+its old channel, if that channel and the other's new one are forbidden to the pair. Links can wait for each
+other in a ring, so some `must_pause`: go off the air until they can retune. Taking the retuned links as
+listed, one must pause if it would complete a ring with earlier links that needn't.
+
+An unfinished link's `next` is the first of these that applies:
+
+| `next` | When | Its `state` once that's reported |
+|-|-|-|
+| `shut_down` | It was bought | `done` |
+| `retune` | Nothing is in its way | `done` |
+| `pause` | It's in some link's way, and all the links now in that one's way must pause | `paused` |
+| `wait` | Otherwise | It can't be reported, and gets 400 |
+
+- A round has one cutover, which has to start before its band changes again. A start's 409s are, in order,
+  `not_cleared`, `cutover_exists`, `round_running`, `stale_band` and `too_much_stored`.
+- A cutover's `status` is `running`, and then `done` or `canceled`. Canceling leaves each link's `state`
+  as it is, and gets 409 `cutover_over` unless the cutover is running.
+- Each of its `links` has `name`, `operator`, `old_channel`, `channel` if it's retuned, `must_pause` and
+  `state`, which starts as `old_channel`. While the cutover is running, an unfinished link has `next`, and
+  the coordinator also sees `waits_for`, the links in its way. An operator sees only its own links.
+- A report that isn't the link's `next` gets 409 `out_of_turn`. Repeating one that was accepted gives 200
+  and changes nothing, even after the end.
+- A cutover never changes its band, the band's version or a result. The band has the new plan from the
+  moment that its round clears, even if the cutover is canceled.
+- At the largest sizes, starting a cutover took about 50 ms, and a report about 5 ms.
 
 ## What's proved
 
@@ -100,6 +148,15 @@ give up, if it clears:
 - No link is bought that could join the new plan, on a kept and usable channel, with no other retuned.
 - The payments add up to no more than the budget.
 
+**A cutover** (src/cutover_proofs.stet). For any moves to a legal plan, from the start and after any series
+of accepted reports:
+- No link that has retuned interferes with any link on the air.
+- While it's running, some link's `next` isn't `wait`. No other link's report changes such a `next`.
+- Each link's `next`, and the links in its way, are as the rules above say. The links that needn't pause
+  form no ring, and each one that must would complete a ring with earlier ones that needn't.
+- A report is accepted just if it's the link's `next` and the cutover isn't canceled. From then on it's
+  known for a repeat, and no other report is.
+
 **What's saved** (src/state.stet), by any route or job. These are also checked at each change:
 - A result has a settlement for each of the band's links, with that link's name and operator. A link
   that was on the air is either kept or bought.
@@ -111,10 +168,14 @@ give up, if it clears:
 - Only a round takes a link off the air. A revision can leave it off, or drop it from the band.
 - A round's terms never change, it doesn't close early, and its result is final.
 - Only a link's operator can change its offer, and only while the round is open and before its closing time.
-- Where coordinators are listed, no other account registers or revises a band, or opens a round.
-  Reading the list from `COORDINATORS` is only tested.
-- No new band, revision or round takes its coordinator past its 200 MB. That's an estimate, and it's
-  only tested that real memory stays near it.
+- Only its coordinator starts a cutover, between rounds, and in a band at the version that its round gave it.
+  While it runs, the band isn't revised and no round opens. It changes no band or result.
+- Only the coordinator cancels a cutover, and only the coordinator or a link's operator changes that link's
+  state, which never goes back. A cutover that's over never changes.
+- Where coordinators are listed, no other account registers or revises a band, opens a round or starts
+  a cutover. Reading the list from `COORDINATORS` is only tested.
+- No new band, revision, round or cutover takes its coordinator past its 200 MB. That's an estimate, and
+  it's only tested, for bands and rounds, that real memory stays near it.
 
 **From a request to a result:**
 - A band is stored with just the links and pairs that were sent, each pair with its reach. No two of
@@ -124,11 +185,16 @@ give up, if it clears:
   stored offer for that round.
 - A result shows each link's outcome, and its channel or payment, as saved. The coordinator is shown
   the true total. An operator is shown all of its own links that were in the round, and no others.
+- A cutover starts from the stored band's pairs and the round's saved result. A report can save only that
+  step, for the link that it names, and only if that was the link's `next`.
+- A cutover shows each link's channels, `must_pause` and `state` as saved, and its true `next`. An operator is
+  shown all of its own links that take part, no others and no `waits_for`, and the reply to its report has
+  only a link of its own, with no `waits_for`.
 
 **Sealed offers** (src/privacy.stet):
 - Whether someone else has made an offer, and at what price, makes no difference to any reply or
-  refusal from the routes for bands, rounds and offers, or to what those routes save. The auction's
-  result does depend on the offers, and its payments can give sealed prices away (NOTES.md).
+  refusal from the routes for bands, rounds, offers and cutovers, or to what those routes save. The
+  auction's result does depend on the offers, and its payments can give sealed prices away (NOTES.md).
 - Only a request from its own operator, the auction and the checks on its result can open a stored offer.
 
 **Where the proofs stop.** They cover calls that return, and take the store's library on trust. The
@@ -137,9 +203,10 @@ before the JSON is written. The privacy proof covers the routes that it lists. I
 to pass the real caller and send just what it's given, and says nothing of timing.
 
 **Checked at run time,** since the proofs above rely on it: a round that's being closed is open and
-due, a new band's id has no round, and the band, terms and offers that an auction read are still the
+due, a new band's id has no round or cutover, and the band, terms and offers that an auction read are still the
 stored ones when its result is saved. The auction also checks that its searches lost no link, and
-revived none. If one of these fails, nothing is saved.
+revived none. Each change to a cutover is also checked against the stored pairs, for a link that has retuned
+and interferes. If one of these fails, nothing is saved.
 
 **Only tested:**
 - That a round clears when it should, and buys the right links at the right offers. On small bands,
@@ -148,8 +215,11 @@ revived none. If one of these fails, nothing is saved.
 - What's paid when a search gives up. That's compared with the same model, on bands whose only room is
   too hard to find, and on small ones with little effort allowed.
 - Which bought links are spared when they compete for a free channel, and which channel each gets.
-- That listing a channel again makes no difference to a result.
+- That listing a channel or a pair again makes no difference to a result.
+- That the server accepts a report that's due or repeated, which refusal it gives to one that isn't, and that
+  it never refuses one for approval or an account's storage. Also a cutover's `status`, the order of its
+  links, and the names in `waits_for`.
 - That no link is bought, and no round fails for room, if the links could stay on their channels.
-- That valid requests are accepted, reading and writing JSON, who may see a band or a round, and
+- That valid requests are accepted, reading and writing JSON, who may see a band, a round or a cutover, and
   what's shown of a band's links and a round's terms.
 - That the whole server's replies keep an offer secret, and closing on time through crashes and disk faults.
