@@ -51,7 +51,10 @@ pub fn Cutover.new(moves: Moves) -> Cutover {
   cutover
 }
 
+// The code and the claims both call this, so only its own claim would notice a slip.
 pub fn Cutover.is_running(self) -> Bool {
+  claim result == not (@is_canceled or every link in @links { link.state is :done })
+
   not @is_canceled and @links.any(link => link.state is not :done)
 }
 

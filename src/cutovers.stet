@@ -34,6 +34,7 @@ pub fn start_cutover(edit state: State, tx: Tx, band: Str, round: Str) -> Cutove
   claim if succeeds {
     stored_moves(state, (band, round)) is some(moves)
       and state.cutovers.row((band, round)) is some(started)
+      and started == Cutover(moves)
       and started.is_sound(moves)
   }
 

@@ -8,6 +8,13 @@ pub fn Move.takes_part(self) -> Bool { @old_channel is not none and @channel != 
 pub fn Move.is_bought(self) -> Bool { @takes_part() and @channel is none }
 pub fn Move.is_retuned(self) -> Bool { @takes_part() and @channel is not none }
 
+// The code and the claims both call those three, so only this would notice a slip.
+claim every move: Move {
+  move.is_bought() == ((move.old_channel, move.channel) is (some(_), none))
+    and move.is_retuned() == ((move.old_channel, move.channel) is (some(a), some(b)) and a != b)
+    and move.takes_part() == (move.is_bought() or move.is_retuned())
+}
+
 // Whether this link's old channel and the other's new one are forbidden to a pair of this reach.
 fn Move.blocks(self, other: Move, reach: Reach) -> Bool {
   (some(held), some(wanted)) = (@old_channel, other.channel) else return false

@@ -281,7 +281,8 @@ pub State is saved_state.Stored {
     )
     proved require kept_reported
 
-    // cutover_proofs.stet proves this of any series of reports. Here it's checked against what's stored.
+    // cutover_proofs.stet proves this of any series of reports. Here it's checked against what's
+    // stored.
     quiet = cutovers.all_changes(before.cutovers, (key, _, new_cutover) => {
       new_cutover is some(cutover) and retunes_are_quiet(before, key, cutover)
     })
