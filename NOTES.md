@@ -1,10 +1,12 @@
 # Notes
 
 ## Open questions
-- **What should follow a cutover that's canceled, or never started?** The band has the new plan from the
-  moment its round clears, and a later round and its cutover take those channels for the old ones. So
-  if some links never moved, that cutover can tell a link to retune onto one of them. Today the
-  coordinator has to finish the moves by hand, or revise the band to say where the links really are.
+- **Should an undo go through once another link relies on the report?** The ticket for undo would allow
+  it, but doesn't name rules 10 and 11, so they stand. An undo gets 409 `cannot_undo` if it would put a link
+  back in the way of one that has retuned, or change a `next` that isn't `wait`, which a crew may be acting
+  on. So a mistaken report that cleared another link's way can't be taken back, and that link is still told
+  to go ahead. The coordinator has to get the reported step done, or stop that crew and cancel. Loosening
+  rule 11 would allow more undos, but a crew could then make its move and have its report refused.
 
 ## Rules that must always hold
 1. The final plan never puts two interfering links on channels that are forbidden to them.
@@ -23,6 +25,8 @@
     reported or the cutover is canceled.
 12. A cutover never shows an operator another's link, or who is in its way.
 13. A cutover never changes its band or a result. While it runs, the band isn't revised and has no round.
+14. Only a link's operator or the coordinator can take back its report.
+15. Taking a report back changes no other link's `state`, no link's `must_pause`, and no band or result.
 
 ## Other rules
 - Coordinators are trusted, and there's no least step. A payment is the offer that some other owner
@@ -72,10 +76,17 @@
 - A cutover's links keep the names and operators that they had in its round, whatever is revised later.
 - A round that cleared before there were cutovers can't have one. One that was still running then can.
 - Starting an earlier round's cutover while a later one's is running gets `stale_band`.
-- A `pause` that was accepted can be repeated even after the link has retuned, and by the coordinator or
-  the operator, whoever sent it first. A report that isn't one of the three words gets its 400 before any 404.
-- A report or a cancel is also let through when the server is short of memory and refuses other writes.
+- A cutover that's canceled or never started stays as it is. Later rounds and cutovers trust the band's channels.
+- A `pause` that was accepted, and not taken back, can be repeated even after the link has retuned, and by the
+  coordinator or the operator, whoever sent it first. A report or an undo whose `did` isn't one of the three
+  words gets its 400 before any 404.
+- Only a link's latest accepted report can be taken back, and only while the cutover is running. So the
+  report that finishes a cutover can't be. One that's taken back is judged afresh if it's sent again, but a
+  request that repeats its `Idempotency-Key` gets its first reply, and changes nothing.
+- An undo that's refused because another link relies on the report doesn't say which link.
+- A report, an undo or a cancel is also let through when the server is short of memory and refuses other writes.
 - Accounts, bands, rounds and cutovers can't be deleted.
 - An account may store 200 MB. A round uses up 500 bytes of that for each of the band's links, however
   it ends. Rounds from before that limit count only for their terms. A cutover uses up another 500 for
-  each of the band's links, even those that take no part. An offer, a report or a cancel is never refused for it.
+  each of the band's links, even those that take no part. An offer, a report, an undo or a cancel is never
+  refused for it.
