@@ -138,3 +138,37 @@ pub fn Progress.has_accepted(self, move: Move, report: Report) -> Bool {
     :pause => @must_pause and @state is not :old_channel
   }
 }
+
+pub type Undo = undone | not_latest | relied_on
+
+// Takes back the link's latest report, unless another link relies on it. A refusal changes nothing.
+pub fn Cutover.take_back(edit self, moves: Moves, link: Size, report: Report) -> Undo {
+  require link < @links.size and @links.size == moves.links.size and @is_running()
+
+  progress = @links[link]
+  if progress.state != report.leaves or not progress.has_accepted(moves.links[link], report) {
+    return :not_latest
+  }
+
+  var undone = copy self
+  has_paused = report is :retune and progress.must_pause
+  undone.links[link].state = if has_paused { :paused } else { :old_channel }
+  if undone.is_in_way_of_retuned(moves, link) or undone.withdraws_a_step(self, moves) {
+    return :relied_on
+  }
+
+  self = undone
+  :undone
+}
+
+fn Cutover.is_in_way_of_retuned(self, moves: Moves, link: Size) -> Bool {
+  @links[link].state is :old_channel and moves.waiters[link].any(it => @links[it].state is :done)
+}
+
+// A crew may be acting on any step but `wait` that its link was given.
+fn Cutover.withdraws_a_step(self, earlier: Cutover, moves: Moves) -> Bool {
+  turns = @turns(moves)
+  any link, given in earlier.turns(moves) {
+    given is some(due) and due.next is not :wait and turns[link]?.next != some(due.next)
+  }
+}

@@ -111,3 +111,60 @@ test "a canceled cutover accepts nothing" {
   var cutover = Cutover { ..Cutover(moves), is_canceled: true }
   expect not cutover.is_running() and not cutover.accept(moves, 0, :retune)
 }
+
+// ## Taking a report back
+
+fn expected_undo(model: Model, link: Size, report: Report) -> Undo {
+  if model.latest(link) != "{report.name}" { return :not_latest }
+  undone = model.without(link, report.name)
+  if undone.has_quiet_retunes() and undone.keeps_steps_of(model) { :undone } else { :relied_on }
+}
+
+test "an undo is as if its report had never come, and is only refused if it must be" (seed: u32) {
+  var rng = random.new(seed)
+  var model = drawn_model(edit rng, 10)
+  moves = moves_in(model)
+  var cutover = Cutover(moves)
+  while cutover.is_running() {
+    // Every undo is tried, and now and then one of them is kept.
+    for link in model.all_links() {
+      for report in Report.all {
+        var tried = copy cutover
+        ending = tried.take_back(moves, link, report)
+        expect ending == expected_undo(model, link, report)
+        if ending is not :undone {
+          expect tried == cutover
+          continue
+        }
+
+        undone = model.without(link, report.name)
+        check_against(undone, tried, moves)
+        if rng.chance(0.1) { (model, cutover) = (undone, tried) }
+      }
+    }
+
+    (link, report) = rng.choice(due_reports(cutover, moves)) else panic("every link waits")
+    expect cutover.accept(moves, link, report)
+    model.accepted.push((link, report.name))
+  }
+
+  expect model.all_links().map(link => model.channel(link)) == model.plan
+}
+
+test "a link can't go back once another has been told to take its channel, or has taken it" {
+  links = [
+    Move { old_channel: 1, channel: each(none, some(3)) },
+    Move { old_channel: 2, channel: 1 },
+    Move { old_channel: 2, channel: 1 },
+  ]
+
+  moves = Moves(links, [Conflict { first: 0, second: 1, reach: :same }])
+  report: Report = if links[0].is_bought() { :shut_down } else { :retune }
+  var cutover = Cutover(moves)
+  expect cutover.accept(moves, 0, report)
+  expect cutover.take_back(moves, 0, report) is :relied_on
+  expect cutover.accept(moves, 1, :retune)
+  expect cutover.take_back(moves, 0, report) is :relied_on
+  expect cutover.take_back(moves, 1, :retune) is :undone
+  expect cutover.take_back(moves, 0, report) is :relied_on
+}

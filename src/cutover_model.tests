@@ -67,3 +67,27 @@ pub fn Model.next(self, link: Size) -> Text? {
 
   if clears_a_way { "pause" } else { "wait" }
 }
+
+pub fn Model.latest(self, link: Size) -> Text? {
+  @accepted.last_where(report => report.0 == link).map(report => copy report.1)
+}
+
+// The model as it would be if this report had never been accepted.
+pub fn Model.without(self, link: Size, word: Str) -> Model {
+  Model { ..self, accepted: @accepted.filter(report => report.0 != link or report.1 != word) }
+}
+
+// NOTES.md's rule 10.
+pub fn Model.has_quiet_retunes(self) -> Bool {
+  @all_links().filter(link => @did(link, "retune")).all(link => {
+    not @all_links().any(other => @is_forbidden(link, @channel(link), other, @channel(other)))
+  })
+}
+
+// NOTES.md's rule 11.
+pub fn Model.keeps_steps_of(self, earlier: Model) -> Bool {
+  @all_links().all(link => {
+    given = earlier.next(link) else return true
+    given == "wait" or @next(link) == given
+  })
+}
