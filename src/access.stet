@@ -74,9 +74,14 @@ pub fn Seat.is_coordinator(self) -> Bool { @band.coordinator == @user_id }
 
 pub fn Seat.sees_links_of(self, operator: Str) -> Bool { @is_coordinator() or operator == @user_id }
 
-// Whoever sees a link in a cutover can also report for it.
 pub fn Seat.sees_in_cutover(self, settled: Settlement) -> Bool {
   settled.move().takes_part() and @sees_links_of(settled.operator)
+}
+
+// Whoever sees a link in a cutover can also report for it, and take its reports back. Anyone else
+// gets 404.
+pub fn Seat.link_in_cutover(self, settlements: [Settlement], name: Str) -> Size {
+  error.found(settlements.find_where(it => it.link == name and @sees_in_cutover(it)))
 }
 
 // Fails with 404 unless the user operates a link of that name, even if it's the coordinator.

@@ -9,7 +9,7 @@ fn may_start_cutover(state: State, key: RoundKey, user_id: Str) -> Bool {
     and state.running_round(key.0) is none
 }
 
-// A link never goes back, and whether it must pause is fixed at the start.
+// A link goes back only one report at a time, and whether it must pause is fixed at the start.
 fn may_change_cutover(
   state: State,
   key: RoundKey,
@@ -26,7 +26,7 @@ fn may_change_cutover(
     and every at, link in cutover.links {
       link == earlier.links[at]
         or (link.must_pause == earlier.links[at].must_pause
-          and (earlier.links[at].state, link.state) is (:old_channel, _) | (:paused, :done)
+          and (earlier.links[at].state is not :done or (link.state is :paused) == link.must_pause)
           and (is_coordinator or settlements.value.get(at)?.operator == user_id))
     }
 }

@@ -21,6 +21,7 @@ pub fn add_routes(edit router: http.Router<Text>) {
   })
 
   router.write("POST /bands/:band/rounds/:round/cutover/links/:link", report)
+  router.write("POST /bands/:band/rounds/:round/cutover/links/:link/undo", undo)
   router.write("POST /bands/:band/rounds/:round/cutover/cancel", cancel)
 }
 
@@ -122,8 +123,7 @@ pub fn add_report(
   }
 
   (seat, settlements, found) = access.cutover(state, tx.user_id, key.0, key.1)
-  link =
-    error.found(settlements.value.find_where(it => it.link == name and seat.sees_in_cutover(it)))
+  link = seat.link_in_cutover(settlements.value, name)
 
   var cutover = found
   if not cutover.links[link].has_accepted(settlements.value[link].move(), did) {
@@ -137,6 +137,48 @@ pub fn add_report(
   }
 
   cutover_views.one_link(seat, settlements.value, cutover, link)
+}
+
+fn undo(
+  caller: SignedIn<Text>,
+  request: Request,
+  band: Str,
+  round: Str,
+  link: Str,
+  form: ReportForm,
+) -> Response {
+  database.write(request, caller, (state, tx) => {
+    http.json_of(200, undo_report(edit state, edit tx, (band, round), link, form.did))
+  })
+}
+
+pub fn undo_report(
+  edit state: State,
+  edit tx: Tx,
+  key: RoundKey,
+  name: Str,
+  did: Report,
+) -> ProgressView {
+  (seat, settlements, found) = access.cutover(state, tx.user_id, key.0, key.1)
+  link = seat.link_in_cutover(settlements.value, name)
+  check_running(found)
+
+  var cutover = found
+  match cutover.take_back(seat.band.moves(settlements.value), link, did) {
+    :undone => {}
+    :not_latest => fail error.conflict("that isn't this link's latest report", code: "cannot_undo")
+    :relied_on => fail error.conflict("another link relies on that report", code: "cannot_undo")
+  }
+
+  tx.allow_when_full()
+  state.cutovers.put(key, cutover)
+  cutover_views.one_link(seat, settlements.value, cutover, link)
+}
+
+fn check_running(cutover: Cutover) {
+  if not cutover.is_running() {
+    fail error.conflict("this cutover is already over", code: "cutover_over")
+  }
 }
 
 fn cancel(caller: SignedIn<Text>, request: Request, band: Str, round: Str) -> Response {
@@ -153,9 +195,7 @@ pub fn cancel_cutover(edit state: State, edit tx: Tx, band: Str, round: Str) -> 
 
   _ = access.coordinator_seat(state, tx.user_id, band)
   (seat, settlements, found) = access.cutover(state, tx.user_id, band, round)
-  if not found.is_running() {
-    fail error.conflict("this cutover is already over", code: "cutover_over")
-  }
+  check_running(found)
 
   canceled = Cutover { ..found, is_canceled: true }
   tx.allow_when_full()

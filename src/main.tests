@@ -331,6 +331,7 @@ test "a link's new operator can't read the offers of its last one" {
 const cutover_writes: [Str] = [
   "POST /bands/:band/rounds/:round/cutover",
   "POST /bands/:band/rounds/:round/cutover/links/:link",
+  "POST /bands/:band/rounds/:round/cutover/links/:link/undo",
   "POST /bands/:band/rounds/:round/cutover/cancel",
 ]
 
@@ -1400,7 +1401,102 @@ test "a cutover gives away no sealed price" {
     wait(until_closed)
     expect cora.start_cutover(round).status() == 201
     expect cora.report(round, "mill", "shut_down").status() == 200
+    expect_refusal(cora.undo(round, "mill", "shut_down"), 409, "cannot_undo")
     expect cora.cancel_cutover(round).status() == 200
+  })
+}
+
+// ## Taking a report back
+
+fn Person.undo(self, round: Str, link: Str, did: Str) -> Reply {
+  @client.post("{round}/cutover/links/{link}/undo", json.object().put("did", did).finish())
+}
+
+// Like `open_in`, but in a new band, and with a budget of 5,000.
+fn Cast.open_in_new_band(
+  edit self,
+  links: [LinkJson],
+  interference: [PairJson],
+  kept: [Channel],
+) -> Text {
+  made = @cora.client.post("/bands", json.encode(BandJson { name: "Hills", links, interference }))
+  @band = "/bands/{made.text_at("id")}"
+  body = round_json(5_000).replace("[1,2]", json.encode(copy kept))
+  "{@band}/rounds/{@cora.client.post("{@band}/rounds", body).text_at("id")}"
+}
+
+// Ann's E and Bo's F are retuned, and nothing is in their way. Ann's G takes no part.
+fn Cast.start_free_moves(edit self) -> Text {
+  links = [@ann.link("E", 3, [1, 3]), @ann.link("G", 1, [1]), @bo.link("F", 4, [2, 4])]
+  round = @open_in_new_band(links, [], [1, 2])
+  @close_and_start_cutover(round)
+  round
+}
+
+test "a link's latest report can be taken back once, and is then judged afresh" {
+  with_server(() => {
+    var cast = register_valley()
+    round = cast.start_free_moves()
+    Cast { cora, ann, bo, band } = cast
+    (band_before, result) = (cora.client.get(band).body, cora.client.get(round).body)
+    expect cast.version() == 2
+    expect_refusal(ann.undo(round, "E", "retune"), 409, "cannot_undo")
+    expect ann.report(round, "E", "retune").text_at("state") == "done"
+    expect_refusal(ann.undo(round, "E", "shut_down"), 409, "cannot_undo")
+
+    expected = `
+      {"name":"E","operator":"ANN","old_channel":3,"channel":1,"must_pause":false,
+      "state":"old_channel","next":"retune"}
+      `
+    undone = ann.undo(round, "E", "retune")
+    expect undone.status() == 200
+    expect undone.body == expected.replace("\n", "").replace("ANN", ann.id)
+    expect cora.client.get(band).body == band_before and cora.client.get(round).body == result
+    expect_refusal(ann.undo(round, "E", "retune"), 409, "cannot_undo")
+
+    expect ann.report(round, "E", "retune").text_at("state") == "done"
+    expect bo.report(round, "F", "retune").status() == 200
+    expect_refusal(bo.undo(round, "F", "retune"), 409, "cutover_over")
+    expect cora.cutover(round).status == "done" and cast.version() == 2
+  })
+}
+
+test "a report is taken back by its link's operator or the coordinator, whoever sent it" {
+  with_server(() => {
+    var cast = register_valley()
+    round = cast.start_free_moves()
+    Cast { cora, ann, bo, .. } = cast
+    expect cora.report(round, "E", "retune").status() == 200
+
+    unknown = bo.undo(round, "Z", "retune")
+    expect unknown.status() == 404 and bo.undo(round, "E", "retune").body == unknown.body
+    for person in [bo, sign_up("dee")] { expect person.undo(round, "E", "retune").status() == 404 }
+    expect anonymous().post("{round}/cutover/links/E/undo", `{"did":"retune"}`).status() == 401
+    expect ann.undo(round, "G", "retune").status() == 404
+    for link in ["E", "Z"] { expect_bad_field(ann.undo(round, link, "wait"), "did") }
+    expect ann.undo(round, "E", "retune").status() == 200
+
+    expect ann.report(round, "E", "retune").status() == 200
+    start([nobody_approved])
+    undone = cora.undo(round, "E", "retune")
+    expect undone.status() == 200 and undone.json_at("waits_for") == "[]"
+  })
+}
+
+test "nothing is taken back once a cutover is canceled, even after a revision" {
+  with_server(() => {
+    var cast = register_valley()
+    round = cast.start_free_moves()
+    Cast { cora, ann, bo, .. } = cast
+    expect ann.report(round, "E", "retune").status() == 200
+    expect cora.cancel_cutover(round).status() == 200
+    for _ in 0..2 {
+      expect_refusal(ann.undo(round, "E", "retune"), 409, "cutover_over")
+      expect_refusal(bo.undo(round, "F", "retune"), 409, "cutover_over")
+      expect bo.undo(round, "E", "retune").status() == 404
+      expect cora.progress(round) == ["E done", "F old_channel"]
+      expect cast.revise(cast.example_json()).status() == 200
+    }
   })
 }
 
@@ -1446,6 +1542,7 @@ test "a cutover counts each of the band's links against the allowance, even thos
 
     expect cora.start_cutover(round).int_at("links.size") == 2
     expect cora.report(round, "L0", "retune").status() == 200
+    expect cora.undo(round, "L0", "retune").status() == 200
     expect cora.cancel_cutover(round).status() == 200
     start([])
     expect_refusal(cora.client.post("{band}/rounds", round_json()), 409, "too_much_stored")
@@ -1496,6 +1593,8 @@ fn set_up_customer(name: Str) -> Customer {
     expect ann.report(round, harbor, "shut_down").status() == 200
     expect ann.report(round, "mill", "pause").status() == 200
     expect cora.report(round, ridge, "retune").status() == 200
+    expect ann.report(round, "mill", "retune").status() == 200
+    expect ann.undo(round, "mill", "retune").status() == 200
     expect cora.cancel_cutover(round).status() == 200
     expect cast.revise(revised).status() == 200
   }

@@ -467,11 +467,10 @@ test "a link's state is changed by its operator or the coordinator, who alone ca
   }
 }
 
-test "a cutover never goes back, and is final once it's over" {
+test "a cutover's links and pauses are fixed, and it's final once it's over" {
   var state = running_swap()
   set_states(edit state, :old_channel, :paused)
   expect allows(state, "cora", it => set_states(edit it, :done, :paused))
-  expect not allows(state, "cora", start_swap)
   expect not allows(state, "cora", it => it.cutovers.remove(key))
   expect not allows(state, "cora", it => {
     _ = it.cutovers.update(key, cutover => { cutover.links[0].must_pause = true })
@@ -479,10 +478,31 @@ test "a cutover never goes back, and is final once it's over" {
 
   cancel_swap(edit state)
   expect not allows(state, "cora", it => set_states(edit it, :done, :paused))
+  expect not allows(state, "cora", it => set_states(edit it, :old_channel, :old_channel))
 
   state = running_swap()
   set_states(edit state, :done, :done)
   expect not allows(state, "cora", cancel_swap)
+  expect not allows(state, "cora", it => set_states(edit it, :done, :paused))
+}
+
+test "a link goes back one report at a time, and only for its operator or the coordinator" {
+  var state = running_swap()
+  set_states(edit state, :old_channel, :paused)
+  for user_id in ["cora", "bo", "ann", ""] {
+    expect allows(state, user_id, it => set_states(edit it, :old_channel, :old_channel))
+      == (user_id is "cora" | "bo")
+  }
+
+  // The first link never paused.
+  set_states(edit state, :done, :paused)
+  expect allows(state, "ann", it => set_states(edit it, :old_channel, :paused))
+  expect not allows(state, "ann", it => set_states(edit it, :paused, :paused))
+
+  // The second one did.
+  set_states(edit state, :old_channel, :done)
+  expect allows(state, "bo", it => set_states(edit it, :old_channel, :paused))
+  expect not allows(state, "bo", it => set_states(edit it, :old_channel, :old_channel))
 }
 
 test "a link can't retune while another's old channel is forbidden beside its new one" {
