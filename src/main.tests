@@ -1500,6 +1500,150 @@ test "nothing is taken back once a cutover is canceled, even after a revision" {
   })
 }
 
+// Ann's ridge waits for Bo's M and N, which are both bought.
+fn Cast.start_two_purchases(edit self) -> Text {
+  links = [@ann.link("ridge", 2, [1, 2]), @bo.link("M", 1, [1]), @bo.link("N", 1, [1])]
+  pairs = ["M", "N"].map(name => PairJson { between: ["ridge", name], on: :same })
+  round = @open_in_new_band(links, pairs, [1])
+  for name in ["M", "N"] { expect @bo.offer(round, name, 100).status() == 200 }
+  @close_and_start_cutover(round)
+  round
+}
+
+test "a link whose shutdown is taken back is in the way again, and is still bought" {
+  with_server(() => {
+    var cast = register_valley()
+    round = cast.start_two_purchases()
+    Cast { cora, bo, .. } = cast
+    result = cora.client.get(round)
+    for at in [1, 2] { expect result.int_at("links.{at}.payment_cents") == 1_000 }
+    expect bo.report(round, "M", "shut_down").status() == 200
+    expect cora.progress(round)[0] == "ridge old_channel wait [N]"
+
+    undone = bo.undo(round, "M", "shut_down")
+    expect undone.status() == 200
+    expect undone.text_at("state") == "old_channel" and undone.text_at("next") == "shut_down"
+    expect cora.progress(round)[0] == "ridge old_channel wait [M N]"
+    expect cora.client.get(round).body == result.body
+  })
+}
+
+// Ann's A has to swap with both B and C, which must pause. Her D waits for A.
+fn Cast.start_two_pauses(edit self) -> Text {
+  links = [
+    @ann.link("A", 1, [1, 2]),
+    @ann.link("B", 2, [1, 2]),
+    @ann.link("C", 2, [1, 2]),
+    @ann.link("D", 3, [1, 3]),
+  ]
+
+  round = @open_in_new_band(links, on_same(["AB", "AC", "AD"]), [1, 2])
+  @close_and_start_cutover(round)
+  round
+}
+
+test "a pause can be taken back, and so can the retune after it, even through a restart" {
+  with_server(() => {
+    var cast = register_valley()
+    round = cast.start_two_pauses()
+    Cast { cora, ann, .. } = cast
+    expect cora.cutover(round).links.filter_map(link => link.channel) == [2, 1, 1, 1]
+    expect cora.pausers(round) == ["B", "C"]
+    expect ann.report(round, "B", "pause").status() == 200
+    expect cora.progress(round)[0] == "A old_channel wait [C]"
+
+    unpaused = ann.undo(round, "B", "pause")
+    expect unpaused.status() == 200 and unpaused.json_at("must_pause") == "true"
+    expect unpaused.text_at("state") == "old_channel" and unpaused.text_at("next") == "pause"
+    expect cora.progress(round)[0] == "A old_channel wait [B C]"
+    expect ann.report(round, "B", "pause").text_at("state") == "paused"
+
+    for (link, did) in [("C", "pause"), ("A", "retune"), ("B", "retune")] {
+      expect ann.report(round, link, did).status() == 200
+    }
+
+    expect_refusal(ann.undo(round, "B", "pause"), 409, "cannot_undo")
+    undone = ann.undo(round, "B", "retune")
+    expect undone.status() == 200
+    expect undone.text_at("state") == "paused" and undone.text_at("next") == "retune"
+
+    shown = cora.client.get("{round}/cutover").body
+    kill()
+    start([])
+    expect cora.client.get("{round}/cutover").body == shown
+    expect_refusal(ann.undo(round, "B", "retune"), 409, "cannot_undo")
+    expect_refusal(ann.undo(round, "B", "pause"), 409, "cannot_undo")  // A has taken its channel.
+    expect ann.report(round, "B", "pause").status() == 200
+    expect cora.client.get("{round}/cutover").body == shown
+
+    for link in ["B", "C", "D"] { expect ann.report(round, link, "retune").status() == 200 }
+    expect cora.cutover(round).status == "done"
+  })
+}
+
+test "a report that another link relies on stands, and the refusal doesn't name that link" {
+  with_server(() => {
+    cast = register_valley()
+    Cast { cora, ann, bo, .. } = cast
+    round = cast.start_swap()
+
+    // In turn, D's shutdown is relied on by B's step, by A's step, and by A's retune.
+    for (link, did) in [("D", "shut_down"), ("B", "pause"), ("A", "retune")] {
+      expect cora.report(round, link, did).status() == 200
+      shown = cora.client.get("{round}/cutover").body
+      for person in [bo, cora] {
+        refused = person.undo(round, "D", "shut_down")
+        expect_refusal(refused, 409, "cannot_undo")
+        expect refused.text_at("message") == "another link relies on that report"
+        expect not refused.contains(ann.id)
+      }
+
+      expect_refusal(cora.undo(round, link, did), 409, "cannot_undo")
+      expect cora.client.get("{round}/cutover").body == shown
+    }
+  })
+}
+
+test "of an undo and a report that would rely on what it takes back, one is seen to be first" {
+  with_server(() => {
+    var cast = register_valley()
+    round = cast.start_two_purchases()
+    Cast { cora, ann, bo, .. } = cast
+    expect bo.report(round, "M", "shut_down").status() == 200
+    replies = simulate(only: [], () => tasks.map_index(4, at => match at {
+      0 => bo.report(round, "N", "shut_down")
+      1 => ann.report(round, "ridge", "retune")
+      2 => bo.undo(round, "M", "shut_down")
+      else => cora.undo(round, "M", "shut_down")
+    }))
+
+    states = cora.cutover(round).links.map(link => copy link.state).join(" ")
+    expect states == match replies.map(reply => reply.status()) {
+      [200, 409, 200, 409] | [200, 409, 409, 200] => "old_channel old_channel done"
+      [200, 409, 409, 409] => "old_channel done done"
+      [200, 200, 409, 409] => "done done done"
+      else => panic("no order of the requests gives those replies")
+    }
+  })
+}
+
+test "whatever fails as an undo is sent twice at once, its link goes back no more than one step" {
+  with_server(() => {
+    var cast = register_valley()
+    round = cast.start_two_pauses()
+    Cast { cora, ann, .. } = cast
+    for (link, did) in [("B", "pause"), ("C", "pause"), ("A", "retune"), ("B", "retune")] {
+      expect ann.report(round, link, did).status() == 200
+    }
+
+    replies = simulate(() => tasks.map([ann, cora], person => person.undo(round, "B", "retune")))
+    acknowledged = replies.count(reply => reply.end is :status(200))
+    states = cora.cutover(round).links.map(link => copy link.state).join(" ")
+    expect (acknowledged, states[..]) is (0 | 1, "done paused paused old_channel")
+      | (0, "done done paused old_channel")
+  })
+}
+
 // ## What a cutover needs
 
 test "with nobody approved, no cutover starts, but one that's running goes on" {
