@@ -94,6 +94,22 @@ fn Cora.report_all(self, ids: Ids, did: Str, links: [Int]) {
   })
 }
 
+// Returns the reply's status.
+fn Cora.send(self, ids: Ids, link: Int, did: Str, is_undo: Bool) -> Int? {
+  report: Url = "/bands/{ids.band}/rounds/{ids.round}/cutover/links/{link_name(link)}"
+  request = web.Request { method: "POST", body: :json(json.object().put("did", did).finish()) }
+  @api.send(if is_undo { "{report}/undo" } else { report }, request).status()
+}
+
+// Like `report_all`, but the first link's report is also taken back before the others come, which
+// works, and after, when it's relied on.
+fn Cora.report_all_with_undos(self, ids: Ids, did: Str, links: [Int]) {
+  ensure(@send(ids, links[0], did, is_undo: false) == 200, "the first report is accepted")
+  ensure(@send(ids, links[0], did, is_undo: true) == 200, "it's taken back")
+  @report_all(ids, did, links)
+  ensure(@send(ids, links[0], did, is_undo: true) == 409, "a report that's relied on stands")
+}
+
 fn every_other(from: Int, count: Size) -> List<Int> { List.filled_by(count, at => from + 2 * at) }
 
 // The last link loses its channel, so each link of a chain has to swap with its neighbors.
@@ -121,7 +137,7 @@ fn widest_swap(cora: Cora) {
 
   waits = cora.cutover(ids).links.sum(link => link.waits_for.size)
   ensure(waits == 2 * pairs.size + 1, "every wait is shown")
-  cora.report_all(ids, "pause", odds)
+  cora.report_all_with_undos(ids, "pause", odds)
   cora.report_all(ids, "retune", evens)
   cora.report_all(ids, "retune", odds + [446])
   ensure(cora.cutover(ids).status == "done", "the swap's cutover is done")
@@ -139,7 +155,7 @@ fn deepest_queue(cora: Cora) {
   ids = cora.start_cutover(links, pairs, List.filled_by(80, at => at + 2))
   shown = cora.cutover(ids).links
   ensure(shown.size == 2_000 and not shown.any(link => link.must_pause), "a queue needs no pause")
-  cora.report_all(ids, "retune", List.filled_by(25, at => 1_975 + at))
+  cora.report_all_with_undos(ids, "retune", List.filled_by(25, at => 1_975 + at))
   canceled =
     cora.api.post_json<Cutover>("/bands/{ids.band}/rounds/{ids.round}/cutover/cancel", `{}`)
   ensure(canceled.status == "canceled", "the queue's cutover is canceled")

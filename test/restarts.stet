@@ -38,11 +38,10 @@ fn stop(server: exec.Child) {
 data Account { id: Text, api: web.Client }
 
 // `path` is /join or /login.
-fn sign_in_as_cora(path: Url) -> Account {
+fn sign_in(name: Str, path: Url) -> Account {
   url = settings.url("URL") else panic("URL isn't set")
   var api = web.Client { site: web.site(url) }
-  joined =
-    api.post_json<Joined>(path, json.encode(Login { name: "cora", password: "cora password" }))
+  joined = api.post_json<Joined>(path, json.encode(Login { name, password: "{name} password" }))
   api.auth = web.bearer_from_secret(copy joined.token, url)
   Account { id: joined.id, api }
 }
@@ -59,7 +58,7 @@ fn Account.register(self) -> Int? {
 
 fn empty_setting_approves_nobody() {
   var server = start([exec.EnvVar { name: "COORDINATORS", value: "" }])
-  cora = sign_in_as_cora("/join")
+  cora = sign_in("cora", "/join")
   ensure(cora.register() == 403, "an empty setting approves nobody")
   stop(server)
 
@@ -88,7 +87,7 @@ fn old_data_opens() {
   io.make_folders("old")
   for (name, bytes) in unversioned { io.save("old/{name}", bytes) }
   server = start([exec.EnvVar { name: "DATA", value: "old" }])
-  api = sign_in_as_cora("/login").api
+  api = sign_in("cora", "/login").api
 
   band = api.get_json<Band>("/bands/{old_band}")
   ensure(band.version == 1, "an old band is at version 1")
@@ -115,7 +114,7 @@ fn only_new_results_get_a_cutover() {
   io.make_folders("last")
   for (name, bytes) in before_cutovers { io.save("last/{name}", bytes) }
   server = start([exec.EnvVar { name: "DATA", value: "last" }])
-  api = sign_in_as_cora("/login").api
+  api = sign_in("cora", "/login").api
   post = web.Request { method: "POST" }
 
   refused = api.send("{cleared_round}/cutover", post)
@@ -135,8 +134,46 @@ fn only_new_results_get_a_cutover() {
   stop(server)
 }
 
+// The last release without undo wrote these files. In its running cutover, Ann has reported that E
+// has retuned, and Bob's F hasn't yet.
+const before_undo = embed "before_undo/"
+
+const running_cutover: Url =
+  "/bands/0664a3e3463d30594b26f6bf18ba77ed/rounds/0664a3e3464118b49ad25d3ea8896980/cutover"
+
+data Progress is Json { state: Text }
+data Cutover is Json { status: Text, links: List<Progress> }
+
+fn a_running_cutover_gets_undo() {
+  io.make_folders("running")
+  for (name, bytes) in before_undo { io.save("running/{name}", bytes) }
+  server = start([exec.EnvVar { name: "DATA", value: "running" }])
+  (cora, ann, bob) = (sign_in("cora", "/login"), sign_in("ann", "/login"), sign_in("bob", "/login"))
+  retune = `{"did": "retune"}`
+
+  undone = ann.api.post_json<Progress>("{running_cutover}/links/E/undo", retune)
+  ensure(undone.state == "old_channel", "an old report is taken back")
+  again = ann.api.post_json<Progress>("{running_cutover}/links/E", retune)
+  ensure(again.state == "done", "it's accepted again")
+  _ = cora.api.post_json<Cutover>("{running_cutover}/cancel", `{}`)
+
+  for (api, link) in [(ann.api, "E"), (bob.api, "F")] {
+    request = web.Request { method: "POST", body: :json(retune) }
+    refused = api.send("{running_cutover}/links/{link}/undo", request)
+    ensure(refused.status() == 409, "a canceled cutover has no undo")
+    ensure(
+      refused is :response(reply) and json.decode<Refusal>(reply.body).error == "cutover_over",
+      "that's because it's over",
+    )
+  }
+
+  ensure(cora.api.get_json<Cutover>(running_cutover).links[0].state == "done", "E stays done")
+  stop(server)
+}
+
 fn main() {
   empty_setting_approves_nobody()
   old_data_opens()
   only_new_results_get_a_cutover()
+  a_running_cutover_gets_undo()
 }

@@ -1,0 +1,2 @@
+
+940364055 9168 14 2 5085
