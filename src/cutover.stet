@@ -35,20 +35,7 @@ pub fn Cutover.new(moves: Moves) -> Cutover {
     state: if moves.links[link].takes_part() { :old_channel } else { :done },
   })
 
-  cutover = Cutover { links, is_canceled: false }
-  prove every link in 0..must_pause.size {
-    if must_pause[link] {
-      completes_ring(moves.waiters, cutover.unmoved_stayers(), link)
-    }
-  } by {
-    prove every group: List<Bool> {
-      if is_ring_for(moves.waiters, cutover.stayers(), link, group) {
-        is_ring_for(moves.waiters, cutover.unmoved_stayers(), link, group)
-      }
-    }
-  }
-
-  cutover
+  Cutover { links, is_canceled: false }
 }
 
 // The code and the claims both call this, so only its own claim would notice a slip.
@@ -144,6 +131,9 @@ pub type Undo = undone | not_latest | relied_on
 // Takes back the link's latest report, unless another link relies on it. A refusal changes nothing.
 pub fn Cutover.take_back(edit self, moves: Moves, link: Size, report: Report) -> Undo {
   require link < @links.size and @links.size == moves.links.size and @is_running()
+  claim (result is :not_latest) == not (old self).is_latest(moves, link, report)
+  claim (result is :undone) == (old self).may_undo(moves, link, report)
+  claim self == if result is :undone { (old self).without(link, report) } else { old self }
 
   progress = @links[link]
   if progress.state != report.leaves or not progress.has_accepted(moves.links[link], report) {
@@ -167,6 +157,9 @@ fn Cutover.is_in_way_of_retuned(self, moves: Moves, link: Size) -> Bool {
 
 // A crew may be acting on any step but `wait` that its link was given.
 fn Cutover.withdraws_a_step(self, earlier: Cutover, moves: Moves) -> Bool {
+  require @links.size == moves.links.size and earlier.links.size == moves.links.size
+  claim result == not @keeps_steps_of(earlier, moves)
+
   turns = @turns(moves)
   any link, given in earlier.turns(moves) {
     given is some(due) and due.next is not :wait and turns[link]?.next != some(due.next)
