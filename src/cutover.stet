@@ -133,7 +133,7 @@ pub fn Cutover.take_back(edit self, moves: Moves, link: Size, report: Report) ->
   require link < @links.size and @links.size == moves.links.size and @is_running()
   claim (result is :not_latest) == not (old self).is_latest(moves, link, report)
   claim (result is :undone) == (old self).may_undo(moves, link, report)
-  claim self == if result is :undone { (old self).without(link, report) } else { old self }
+  claim self == if result is :undone { (old self).without_latest(link) } else { old self }
 
   progress = @links[link]
   if progress.state != report.leaves or not progress.has_accepted(moves.links[link], report) {
@@ -141,7 +141,7 @@ pub fn Cutover.take_back(edit self, moves: Moves, link: Size, report: Report) ->
   }
 
   var undone = copy self
-  has_paused = report is :retune and progress.must_pause
+  has_paused = progress.state is :done and progress.must_pause
   undone.links[link].state = if has_paused { :paused } else { :old_channel }
   if undone.is_in_way_of_retuned(moves, link) or undone.withdraws_a_step(self, moves) {
     return :relied_on

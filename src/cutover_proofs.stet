@@ -48,9 +48,14 @@ spec fn Cutover.is_latest(self, moves: Moves, link: Int, report: Report) -> Bool
 }
 
 // The cutover with this link as it was before its latest report, and nothing else changed.
-pub spec fn Cutover.without(self, link: Int, report: Report) -> Cutover {
+pub spec fn Cutover.without_latest(self, link: Int) -> Cutover {
   progress = @links.get(link) else return self
-  state: LinkState = if report is :retune and progress.must_pause { :paused } else { :old_channel }
+  state: LinkState = if progress.state is :done and progress.must_pause {
+    :paused
+  } else {
+    :old_channel
+  }
+
   Cutover { ..self, links: @links.with_item_at(link, Progress { ..progress, state }) }
 }
 
@@ -61,7 +66,7 @@ spec fn Cutover.keeps_steps_of(self, earlier: Cutover, moves: Moves) -> Bool {
 }
 
 pub spec fn Cutover.may_undo(self, moves: Moves, link: Int, report: Report) -> Bool {
-  undone = @without(link, report)
+  undone = @without_latest(link)
   @is_latest(moves, link, report)
     and undone.keeps_steps_of(self, moves)
     and every other, progress in undone.links {
@@ -129,9 +134,9 @@ pub proof fn stays_sound(
 
 pub proof fn undo_stays_sound(cutover: Cutover, moves: Moves, link: Size, report: Report) {
   require cutover.is_sound(moves), cutover.may_undo(moves, link, report)
-  claim cutover.without(link, report).is_sound(moves)
+  claim cutover.without_latest(link).is_sound(moves)
 
-  prove cutover.without(link, report).stayers() == cutover.stayers()
+  prove cutover.without_latest(link).stayers() == cutover.stayers()
 }
 
 // ## What that guarantees
@@ -246,7 +251,7 @@ pub proof fn undo_reverses_report(
     earlier.next(moves, link) == some(report.step),
     later.follows(earlier, link, report)
   claim later.is_latest(moves, link, asked) == (asked == report)
-  claim later.without(link, report) == earlier
+  claim later.without_latest(link) == earlier
 
   if earlier.links[link].must_pause and earlier.links[link].state is :old_channel {
     pauses_before_it_retunes(earlier, moves, link)
@@ -262,9 +267,9 @@ pub proof fn undo_forgets_report(
   asked: Report,
 ) {
   require cutover.is_sound(moves), cutover.is_latest(moves, link, report)
-  claim cutover.without(link, report).links[link].has_accepted(moves.links[link], asked)
+  claim cutover.without_latest(link).links[link].has_accepted(moves.links[link], asked)
     == (asked != report and cutover.links[link].has_accepted(moves.links[link], asked))
-  claim not cutover.without(link, report).is_latest(moves, link, report)
+  claim not cutover.without_latest(link).is_latest(moves, link, report)
 }
 
 // If the new plan is legal, a link's latest report can be taken back just if that leaves no retuned
@@ -280,7 +285,7 @@ pub proof fn undo_is_refused_only_for_harm(
     are_far_enough(pair.reach, moves.links[pair.first].channel, moves.links[pair.second].channel)
   }
 
-  spec undone = cutover.without(link, report)
+  spec undone = cutover.without_latest(link)
   claim cutover.may_undo(moves, link, report)
     == (undone.has_quiet_retunes(moves) and undone.keeps_steps_of(cutover, moves))
 

@@ -159,6 +159,26 @@ pub fn undo_report(
   name: Str,
   did: Report,
 ) -> ProgressView {
+  // All that it can save is the link of that name going back, if that report may be taken back.
+  claim state.cutovers.differs_only_at(old state.cutovers, key)
+  claim if fails { identical(state.cutovers, old state.cutovers) }
+  claim if succeeds {
+    stored_moves(state, key) is some(moves)
+      and (old state).cutovers.row(key) is some(earlier)
+      and earlier.is_running()
+      and state.rounds.row(key)?.stage is some(:cleared(saved))
+      and any at, settled in saved.value {
+        settled.link == name
+          and (tx.user_id == settled.operator or tx.user_id == state.bands.row(key.0)?.coordinator)
+          and earlier.may_undo(moves, at, did)
+          and state.cutovers.row(key) == some(earlier.without_latest(at))
+      }
+  }
+
+  claim if succeeds {
+    state.bands.row(key.0) is some(band) and is_fit_for(result, tx.user_id, band.coordinator)
+  }
+
   (seat, settlements, found) = access.cutover(state, tx.user_id, key.0, key.1)
   link = seat.link_in_cutover(settlements.value, name)
   check_running(found)

@@ -151,6 +151,12 @@ pub fn Trial.report(self, key: RoundKey, link: Str, did: Report) -> ProofOnly<Bo
   @writes_alike((state, tx) => cutovers.add_report(edit state, edit tx, key, link, did))
 }
 
+pub fn Trial.undo(self, key: RoundKey, link: Str, did: Report) -> ProofOnly<Bool> fails nothing {
+  claim result
+
+  @writes_alike((state, tx) => cutovers.undo_report(edit state, edit tx, key, link, did))
+}
+
 pub fn Trial.cancel_cutover(self, band: Str, round: Str) -> ProofOnly<Bool> fails nothing {
   claim result
 
