@@ -128,15 +128,11 @@ pub proof fn stays_sound(
     earlier.next(moves, link) == some(report.step),
     later.follows(earlier, link, report)
   claim later.is_sound(moves)
-
-  prove later.stayers() == earlier.stayers()
 }
 
 pub proof fn undo_stays_sound(cutover: Cutover, moves: Moves, link: Size, report: Report) {
   require cutover.is_sound(moves), cutover.may_undo(moves, link, report)
   claim cutover.without_latest(link).is_sound(moves)
-
-  prove cutover.without_latest(link).stayers() == cutover.stayers()
 }
 
 // ## What that guarantees
@@ -209,8 +205,6 @@ pub proof fn steps_stand(
     later.follows(earlier, link, report)
   require other != link, earlier.has_step(moves, other)
   claim later.next(moves, other) == earlier.next(moves, other)
-
-  stays_sound(earlier, later, moves, link, report)
 
   if earlier.next(moves, other) is some(:pause) { pauses_before_it_retunes(later, moves, other) }
 }
@@ -289,8 +283,5 @@ pub proof fn undo_is_refused_only_for_harm(
   claim cutover.may_undo(moves, link, report)
     == (undone.has_quiet_retunes(moves) and undone.keeps_steps_of(cutover, moves))
 
-  if cutover.may_undo(moves, link, report) {
-    undo_stays_sound(cutover, moves, link, report)
-    no_retune_interferes(undone, moves)
-  }
+  if cutover.may_undo(moves, link, report) { undo_stays_sound(cutover, moves, link, report) }
 }
