@@ -21,7 +21,7 @@ It listens on `HOST` and `PORT` (127.0.0.1 and 8080), and keeps its data in the 
 
 **On a public server, set `COORDINATORS`** to the ids of the accounts that may coordinate, separated by
 commas. It's read at start. Any other account then gets 403 `not_approved` if it would register or
-revise a band, open a round or start a cutover. Offers, reports, reading and canceling need no approval,
+revise a band, open a round or start a cutover. Offers, reports, undos, reading and canceling need no approval,
 and running rounds still close. Set but empty, it approves nobody, so start that way until your
 coordinators have signed up and sent you their ids. Unset, it approves everybody, and strangers can fill
 the server's memory for good. It doesn't limit sign-ups.
@@ -66,6 +66,27 @@ send "$ann" POST $round/cutover/links/ridge '{"did": "retune"}'     # the ridge 
 send "$cora" GET $round/cutover                                     # and so is the cutover
 ```
 
+A mistaken report can be taken back. Here the dam and the farm both move to channel 1, and the farm's
+crew names the wrong link.
+
+```sh
+band=/bands/$(send "$cora" POST /bands '{"name": "Hills", "interference": [],
+  "links": [
+    {"name": "dam", "operator": "'$ann_id'", "channel": 2, "usable_channels": [1, 2]},
+    {"name": "farm", "operator": "'$ann_id'", "channel": 3, "usable_channels": [1, 3]}]}' | field id)
+
+round=$band/rounds/$(send "$cora" POST $band/rounds '{"keep_channels": [1],
+  "opening_offer_cents": 1000, "step_cents": 100, "budget_cents": 5000,
+  "closes_at": "'$(date -u -d '+3 seconds' +%FT%TZ)'"}' | field id)
+
+sleep 5
+send "$cora" POST $round/cutover
+send "$ann" POST $round/cutover/links/dam '{"did": "retune"}'        # the dam is done, by mistake
+send "$ann" POST $round/cutover/links/dam/undo '{"did": "retune"}'   # it's on its old channel again
+send "$ann" POST $round/cutover/links/dam/undo '{"did": "retune"}'   # 409 cannot_undo
+send "$ann" POST $round/cutover/links/farm '{"did": "retune"}'       # the farm is done
+```
+
 ## Routes
 
 | Route | Who | What it does |
@@ -84,6 +105,7 @@ send "$cora" GET $round/cutover                                     # and so is 
 | `POST …/rounds/:round/cutover` | coordinator, if approved | Starts a cleared round's cutover |
 | `GET …/rounds/:round/cutover` | either | Shows each link's state and next step |
 | `POST …/cutover/links/:link` | the link's operator, or the coordinator | Reports that the link `did` its next step |
+| `POST …/cutover/links/:link/undo` | the same | Takes back the link's latest report, which `did` names |
 | `POST …/cutover/cancel` | coordinator | Cancels a cutover that's running |
 | `GET /healthz` | anyone | Says that the server is up |
 
@@ -133,9 +155,20 @@ An unfinished link's `next` is the first of these that applies:
   the coordinator also sees `waits_for`, the links in its way. An operator sees only its own links.
 - A report that isn't the link's `next` gets 409 `out_of_turn`. Repeating one that was accepted gives 200
   and changes nothing, even after the end.
+- An undo puts a link back in the `state` that it had before its latest report, which is judged afresh if
+  it's sent again. A link that paused and then retuned goes back to `paused`. Its 409s are `cutover_over`
+  unless the cutover is running, and then `cannot_undo` if that isn't the link's latest accepted report.
+- **A report that another link relies on can't be taken back,** and gets `cannot_undo` too. That's when
+  the undo would put its link in the way of one that has retuned, or change a `next` that isn't `wait`. In
+  the first example, the mill's `shut_down` stands, since the ridge has been told to retune. If such a
+  report is mistaken, get its step done, or stop the other link's crew and cancel.
 - A cutover never changes its band, the band's version or a result. The band has the new plan from the
   moment that its round clears, even if the cutover is canceled.
-- At the largest sizes, starting a cutover took about 50 ms, and a report about 5 ms.
+- At the largest sizes, starting a cutover took about 50 ms, and a report or an undo about 5 ms.
+
+**Coordinators: later rounds and cutovers trust the band's channels.** A cutover that's canceled or never
+started stays as it is. So first finish the moves by hand, or revise the band to say where the links really
+are. Otherwise a later cutover may send a link onto one that never moved.
 
 ## What's proved
 
@@ -149,13 +182,17 @@ give up, if it clears:
 - The payments add up to no more than the budget.
 
 **A cutover** (src/cutover_proofs.stet). For any moves to a legal plan, from the start and after any series
-of accepted reports:
+of accepted reports and undos:
 - No link that has retuned interferes with any link on the air.
-- While it's running, some link's `next` isn't `wait`. No other link's report changes such a `next`.
+- While it's running, some link's `next` isn't `wait`. No other link's report, and no undo, changes such a `next`.
 - Each link's `next`, and the links in its way, are as the rules above say. The links that needn't pause
   form no ring, and each one that must would complete a ring with earlier ones that needn't.
-- A report is accepted just if it's the link's `next` and the cutover isn't canceled. From then on it's
-  known for a repeat, and no other report is.
+- A report is accepted just if it's the link's `next` and the cutover isn't canceled. From then until it's
+  taken back, it's known for a repeat, and no other report is.
+- An undo gives its link the state that it had before that report, and changes nothing else. The same undo
+  is then refused, unless the report has been accepted again.
+- In a running cutover, an undo is accepted just if it names the link's latest report, leaves no retuned link
+  with interference, and changes no `next` but `wait`.
 
 **What's saved** (src/state.stet), by any route or job. These are also checked at each change:
 - A result has a settlement for each of the band's links, with that link's name and operator. A link
@@ -171,7 +208,7 @@ of accepted reports:
 - Only its coordinator starts a cutover, between rounds, and in a band at the version that its round gave it.
   While it runs, the band isn't revised and no round opens. It changes no band or result.
 - Only the coordinator cancels a cutover, and only the coordinator or a link's operator changes that link's
-  state, which never goes back. A cutover that's over never changes.
+  state, which goes back only one report at a time. No `must_pause` changes. A cutover that's over never changes.
 - Where coordinators are listed, no other account registers or revises a band, opens a round or starts
   a cutover. Reading the list from `COORDINATORS` is only tested.
 - No new band, revision, round or cutover takes its coordinator past its 200 MB. That's an estimate, and
@@ -186,9 +223,10 @@ of accepted reports:
 - A result shows each link's outcome, and its channel or payment, as saved. The coordinator is shown
   the true total. An operator is shown all of its own links that were in the round, and no others.
 - A cutover starts from the stored band's pairs and the round's saved result. A report can save only that
-  step, for the link that it names, and only if that was the link's `next`.
+  step, for the link that it names, and only if that was the link's `next`. An undo can save only the step
+  back, for the link that it names, and only if the rules above accept it. A refused undo saves nothing.
 - A cutover shows each link's channels, `must_pause` and `state` as saved, and its true `next`. An operator is
-  shown all of its own links that take part, no others and no `waits_for`, and the reply to its report has
+  shown all of its own links that take part, no others and no `waits_for`, and the reply to its report or undo has
   only a link of its own, with no `waits_for`.
 
 **Sealed offers** (src/privacy.stet):
@@ -216,9 +254,9 @@ and interferes. If one of these fails, nothing is saved.
   too hard to find, and on small ones with little effort allowed.
 - Which bought links are spared when they compete for a free channel, and which channel each gets.
 - That listing a channel or a pair again makes no difference to a result.
-- That the server accepts a report that's due or repeated, which refusal it gives to one that isn't, and that
-  it never refuses one for approval or an account's storage. Also a cutover's `status`, the order of its
-  links, and the names in `waits_for`.
+- That the server accepts a report that's due or repeated, and an undo that's allowed, which refusal it gives
+  to the rest, and that it never refuses either for approval or an account's storage. Also which link their
+  replies show, a cutover's `status`, the order of its links, and the names in `waits_for`.
 - That no link is bought, and no round fails for room, if the links could stay on their channels.
 - That valid requests are accepted, reading and writing JSON, who may see a band, a round or a cutover, and
   what's shown of a band's links and a round's terms.
