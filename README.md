@@ -172,27 +172,27 @@ are. Otherwise a later cutover may send a link onto one that never moved.
 
 ## What's proved
 
-**The auction** (src/auction.stet). For any band, terms and prices, and whether or not its searches
-give up, if it clears:
+**The auction** (src/auction.stet). In any auction that clears, even if its searches gave up:
 - No two interfering links are on channels forbidden to them.
 - Each link that was on the air is either bought, or has a kept channel that its equipment can use.
 - A link is only bought if it has a sealed price. It's paid one of the falling offers, and at least
   that price.
-- No link is bought that could join the new plan, on a kept and usable channel, with no other retuned.
+- No link is bought if the new plan has a free channel for it, kept and usable. One may still be bought
+  though retuning others would have made room.
 - The payments add up to no more than the budget.
 
-**A cutover** (src/cutover_proofs.stet). For any moves to a legal plan, from the start and after any series
-of accepted reports and undos:
+**A cutover** (src/cutover_proofs.stet), after any series of reports and undos. These go by the band and the
+accepted reports, so they only hold in the field if those are true:
 - No link that has retuned interferes with any link on the air.
 - While it's running, some link's `next` isn't `wait`. No other link's report, and no undo, changes such a `next`.
 - Each link's `next`, and the links in its way, are as the rules above say. The links that needn't pause
   form no ring, and each one that must would complete a ring with earlier ones that needn't.
-- A report is accepted just if it's the link's `next` and the cutover isn't canceled. From then until it's
-  taken back, it's known for a repeat, and no other report is.
+- A new report is accepted if it's the link's `next` and the cutover isn't canceled, and otherwise refused.
+  A report counts as a repeat only if it was accepted and hasn't been taken back.
 - An undo gives its link the state that it had before that report, and changes nothing else. The same undo
   is then refused, unless the report has been accepted again.
-- In a running cutover, an undo is accepted just if it names the link's latest report, leaves no retuned link
-  with interference, and changes no `next` but `wait`.
+- In a running cutover, only a link's latest report can be taken back. That's refused if it would leave a
+  retuned link with interference, or change a `next` that isn't `wait`, and otherwise it's accepted.
 
 **What's saved** (src/state.stet), by any route or job. These are also checked at each change:
 - A result has a settlement for each of the band's links, with that link's name and operator. A link
@@ -211,8 +211,8 @@ of accepted reports and undos:
   state, which goes back only one report at a time. No `must_pause` changes. A cutover that's over never changes.
 - Where coordinators are listed, no other account registers or revises a band, opens a round or starts
   a cutover. Reading the list from `COORDINATORS` is only tested.
-- No new band, revision, round or cutover takes its coordinator past its 200 MB. That's an estimate, and
-  it's only tested, for bands and rounds, that real memory stays near it.
+- No new band, revision, round or cutover is saved if the server's count for its coordinator would pass 200 MB.
+  The counting itself is only tested. So is how near it comes to real memory, and just for bands and rounds.
 
 **From a request to a result:**
 - A band is stored with just the links and pairs that were sent, each pair with its reach. No two of
@@ -226,25 +226,25 @@ of accepted reports and undos:
   step, for the link that it names, and only if that was the link's `next`. An undo can save only the step
   back, for the link that it names, and only if the rules above accept it. A refused undo saves nothing.
 - A cutover shows each link's channels, `must_pause` and `state` as saved, and its true `next`. An operator is
-  shown all of its own links that take part, no others and no `waits_for`, and the reply to its report or undo has
-  only a link of its own, with no `waits_for`.
+  shown all of its own links that take part.
+- No view of a cutover, and no reply to a report or an undo, shows an operator another's link or a `waits_for`.
 
 **Sealed offers** (src/privacy.stet):
-- Whether someone else has made an offer, and at what price, makes no difference to any reply or
-  refusal from the routes for bands, rounds, offers and cutovers, or to what those routes save. The
-  auction's result does depend on the offers, and its payments can give sealed prices away (NOTES.md).
-- Only a request from its own operator, the auction and the checks on its result can open a stored offer.
+- The routes for bands, rounds, offers and cutovers give nothing away about someone else's offer, not even that
+  there is one, except through the auction's result. That result's payments can give sealed prices away (NOTES.md).
+- Within the server, an offer is only opened for its own operator, for the auction, and to check the result.
+  That doesn't hide it from whoever runs the server, or can read its data folder.
 
-**Where the proofs stop.** They cover calls that return, and take the store's library on trust. The
-proofs about requests and replies begin after the JSON is read and the caller is signed in, and end
-before the JSON is written. The privacy proof covers the routes that it lists. It trusts each handler
-to pass the real caller and send just what it's given, and says nothing of timing.
+**Where the proofs stop.** They don't show that a request or an auction finishes, and they take the store's
+library on trust. They also leave out the code around the proved steps, which signs the caller in, reads and
+writes JSON, passes on the caller and the request, and picks the round or cutover that a reply shows. That code
+is only tested. The proof about sealed offers says nothing of how long a reply takes.
 
-**Checked at run time,** since the proofs above rely on it: a round that's being closed is open and
-due, a new band's id has no round or cutover, and the band, terms and offers that an auction read are still the
-stored ones when its result is saved. The auction also checks that its searches lost no link, and
-revived none. Each change to a cutover is also checked against the stored pairs, for a link that has retuned
-and interferes. If one of these fails, nothing is saved.
+**Checked at run time.** If one of these checks fails, nothing is saved. The proofs rely on all but the last:
+- A round that's being closed is open and due, and a new band has no round or cutover yet.
+- The auction's searches dropped no link without buying it, and put none that was shut down back on the air.
+- The band, terms and offers that an auction read are still the stored ones when its result is saved.
+- After each change to a cutover, no link that has retuned interferes, going by the stored pairs.
 
 **Only tested:**
 - That a round clears when it should, and buys the right links at the right offers. On small bands,
@@ -254,9 +254,10 @@ and interferes. If one of these fails, nothing is saved.
   too hard to find, and on small ones with little effort allowed.
 - Which bought links are spared when they compete for a free channel, and which channel each gets.
 - That listing a channel or a pair again makes no difference to a result.
-- That the server accepts a report that's due or repeated, and an undo that's allowed, which refusal it gives
-  to the rest, and that it never refuses either for approval or an account's storage. Also which link their
-  replies show, a cutover's `status`, the order of its links, and the names in `waits_for`.
+- That the server accepts and saves each report or undo that the rules allow, with no need for approval or room
+  in an account's 200 MB. Also that a repeated report gets 200, and which error each refusal gets.
+- That the reply to a report or an undo shows the right link, as it now is. Also a cutover's `status`, the order
+  of its links, and the names in `waits_for`.
 - That no link is bought, and no round fails for room, if the links could stay on their channels.
 - That valid requests are accepted, reading and writing JSON, who may see a band, a round or a cutover, and
   what's shown of a band's links and a round's terms.
