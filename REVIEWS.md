@@ -61,3 +61,51 @@ All of it was through the built server.
   started in 54 ms, and ran to its end with undos along the way.
 
 I didn't try a full disk, a clock that jumps, or an older release's data.
+
+## 2027-01-09, second review, at 592d166
+
+One bug, a worse relative of the one above. I saw no wrong plan or payment, no lost data, no leak and no panic.
+The code hasn't changed since the first review, so its bug and its seven gaps stand.
+
+### Bug: a busy account's first reports and undos are refused when memory is short
+- **Input.** Run with `STET_MEMORY=200M`. Ann has L0 to L1999, each on channel 2 and able to use 1 and 2, and
+  nothing interferes. Keep 1, and start the cutover. Fill the memory from other accounts, as in the bug above.
+  Ann reports `{"did": "retune"}` for each link in turn, each time with a new `Idempotency-Key`.
+- **Right answer.** 200 and `done` for all 2,000, and 200 for an undo while the cutover runs. NOTES.md says that
+  a report or an undo is let through when memory is short, and the ticket that an undo is never refused for storage.
+- **What it did.** The first 1,000 got 200. L1000's got 507 `memory`, and so did its retry. Unlike the repeat
+  above, this report isn't saved: the link stays on `old_channel`. Her undo for L0, with a new key, got 507 too.
+  Both got 200 with no key, but nothing tells a crew to try that.
+- **Also.** It happens to a coordinator who has sent 1,000 reports with keys, though her cancel still gets 200.
+  After 1,000 offers with keys, Ann is refused within her first 150 reports, while new bands are still accepted.
+
+### For the owner to decide
+I saw each of these. They're numbered on from the list above.
+
+8. **Replies kept for `Idempotency-Key` aren't counted in an account's 200 MB.** In a band of 2,000 links with
+   64-character names, one link waited for 1,998 others. Its coordinator repeated its `pause` with 6,000 new keys.
+   In 14 s the server grew from 23 MB to 915 MB, with `STET_MEMORY=2G`, and that outlasted a restart. It then
+   stopped growing, and another account could still register a band.
+9. **Canceling a round doesn't stop its auction.** I canceled a crowded round of 2,000 links as it was closing.
+   That coordinator's next round, of one link, then took 40 s to clear. Two such auctions at once held up a third
+   coordinator's round for 42 s. Every result still arrived.
+10. **A full disk refuses reports and cancels,** with 507 `full`, though the ticket for cutovers says that they're
+    never refused for storage. That was on a simulated disk that refused every write, even a logout. A real one
+    may do better, since the store keeps a reserve. Nothing was lost.
+
+### What I tried
+I looked where the first review didn't. The disk and the clock were simulated, and the rest used the built server.
+- A disk that's full at the closing time, during the auction and during a cutover, for up to 100 hours. Each round
+  cleared once there was room, and no late offer got in. The clock jumping days forward and back, with restarts.
+- Data written by four older releases, killed with rounds open, closing, cleared and failed. All of it carried on.
+  Going back to a release from before cutovers is refused at start.
+- 600 rounds of 15 to 35 links, with 1,534 purchases, against an exact step-by-step model of my own. All matched.
+- 15 crowded bands of 300 or 2,000 links, in which up to 400 links had to move to a free channel. None was bought,
+  and no extra link was retuned. Eight more shapes of 2,000 links, built to be slow: the slowest took 52 s.
+- 14 kills and SIGTERMs in a row during two large auctions. A restart, a round's cancel and withdrawing an offer
+  with memory full. Keys on replies of several MB, and another account's key.
+- Two servers on one folder, a folder reached through a link, and data files replaced while in use, which gets 503.
+  Logging out, look-alike account names, and looking for a price in the log.
+- The largest band, indented by two spaces, is 17.7 MB and gets 413. Without the indents it's accepted.
+
+I didn't try a real full disk, or restoring a backup.
