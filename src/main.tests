@@ -1644,6 +1644,69 @@ test "whatever fails as an undo is sent twice at once, its link goes back no mor
   })
 }
 
+// ## Resending under a key
+
+// The same person, sending this Idempotency-Key.
+fn Person.keyed(self, key: Str) -> Person {
+  Person { id: @id, client: @client.with_header("idempotency-key", key) }
+}
+
+fn expect_state(reply: Reply, state: Str) {
+  expect reply.status() == 200 and reply.text_at("state") == state
+}
+
+test "a resent report or undo gets 200 only while what it asked for holds, even after the end" {
+  with_server(() => {
+    var cast = register_valley()
+    round = cast.start_free_moves()
+    Cast { cora, ann, bo, .. } = cast
+    (a, b, c) = (ann.keyed("a"), ann.keyed("b"), ann.keyed("c"))
+    for _ in 0..2 { expect_state(a.report(round, "E", "retune"), "done") }
+    for _ in 0..2 { expect_state(b.undo(round, "E", "retune"), "old_channel") }
+
+    resent = a.report(round, "E", "retune")
+    expect_refusal(resent, 409, "superseded")
+    expect resent.contains("read the link") and resent.contains("use a new key")
+    expect ann.progress(round) == ["E old_channel retune"]
+
+    expect_state(c.report(round, "E", "retune"), "done")
+    expect_refusal(b.undo(round, "E", "retune"), 409, "superseded")
+    expect ann.progress(round) == ["E done"]
+    expect_state(a.report(round, "E", "retune"), "done")
+    expect_refusal(a.undo(round, "E", "retune"), 409, "key_reused")
+
+    kill()
+    start([])
+    expect_state(bo.report(round, "F", "retune"), "done")
+    expect cora.cutover(round).status == "done"
+    expect_state(c.report(round, "E", "retune"), "done")
+    expect_refusal(b.undo(round, "E", "retune"), 409, "superseded")
+    expect_refusal(ann.keyed("d").undo(round, "E", "retune"), 409, "cutover_over")
+  })
+}
+
+test "a resent pause shows its link's present step" {
+  with_server(() => {
+    var cast = register_valley()
+    round = cast.start_two_pauses()
+    (ann, p) = (cast.ann, cast.ann.keyed("p"))
+    first = p.report(round, "B", "pause")
+    expect_state(first, "paused")
+    expect first.text_at("next") == "wait"
+
+    expect_state(ann.report(round, "C", "pause"), "paused")
+    expect_state(ann.report(round, "A", "retune"), "done")
+    freed = p.report(round, "B", "pause")
+    expect_state(freed, "paused")
+    expect freed.text_at("next") == "retune" and not freed.contains("waits_for")
+
+    expect_state(ann.report(round, "B", "retune"), "done")
+    retuned = p.report(round, "B", "pause")
+    expect_state(retuned, "done")
+    expect not retuned.contains("next")
+  })
+}
+
 // ## What a cutover needs
 
 test "with nobody approved, no cutover starts, but one that's running goes on" {
