@@ -1707,6 +1707,104 @@ test "a resent pause shows its link's present step" {
   })
 }
 
+// A report or an undo, from the person at this position in `Crews.people`.
+data Sent { by: Size, link: Text, did: Text, is_undo: Bool }
+
+// What the replies so far have told a cutover's crews: each link's accepted reports, and the
+// request that each person's key was used for.
+data Crews {
+  people: List<Person>,
+  round: Text,
+  accepted: Set<(Text, Text)> = Set(),
+  keys: Map<(Size, Text), Sent> = Map(),
+}
+
+// It's usually a link's next step, or the undo of an accepted report.
+fn Crews.draw(self, edit rng: random.Rng) -> Sent {
+  by = rng.below(@people.size)
+  if rng.chance(0.35) and rng.choice(@accepted.keys()) is some((link, did)) {
+    return Sent { by, link, did, is_undo: rng.chance(0.8) }
+  }
+
+  link = rng.choice(@people[0].cutover(@round).links) else panic("a cutover has links")
+  did = if link.next is some(next) and next != "wait" { next } else { "retune" }
+  Sent { by, link: link.name, did, is_undo: rng.chance(0.1) }
+}
+
+// Sends the request, and checks its reply against the cutover as it's then shown.
+fn Crews.send(edit self, sent: Sent, key: Str?) {
+  reader = @people[sent.by]
+  sender = if key is some(text) { reader.keyed(text) } else { reader }
+  before = reader.client.get("{@round}/cutover").body
+  reply = if sent.is_undo {
+    sender.undo(@round, sent.link, sent.did)
+  } else {
+    sender.report(@round, sent.link, sent.did)
+  }
+
+  after = reader.client.get("{@round}/cutover").body
+  if reply.status() == 200 {
+    expect reply.text_at("name") == sent.link and after.contains(reply.body)
+  }
+
+  step = (copy sent.link, copy sent.did)
+  if key is some(text) and @keys.get((sent.by, text)) is some(first) {
+    expect after == before
+    if first != sent {
+      expect_refusal(reply, 409, "key_reused")
+    } else if @accepted.has(step) == sent.is_undo {
+      expect_refusal(reply, 409, "superseded")
+    } else {
+      expect reply.status() == 200
+    }
+  } else if reply.status() == 200 {
+    if sent.is_undo { expect @accepted.swap_remove(step) } else { @accepted.add(step) }
+    if key is some(text) { @keys[(sent.by, text)] = sent }
+  } else {
+    expect reply.status() == 409 and after == before
+    expect reply.text_at("error") is "out_of_turn" | "cannot_undo" | "cutover_over"
+  }
+}
+
+test "in any series of requests, a 200 shows the link as it is, and a resend changes nothing" (
+  seed: u32,
+) {
+  set_time_limit(2m)
+  with_server(() => {
+    var cast = register_valley(), rng = random.new(seed)
+
+    // Ann's E is bought, and her other links are those of `start_two_pauses`.
+    ann = cast.ann
+    links = [
+      ann.link("A", 1, [1, 2]),
+      ann.link("B", 2, [1, 2]),
+      ann.link("C", 2, [1, 2]),
+      ann.link("D", 3, [1, 3]),
+      ann.link("E", 4, [4]),
+    ]
+
+    round = cast.open_in_new_band(links, on_same(["AB", "AC", "AD"]), [1, 2])
+    expect ann.offer(round, "E", 100).status() == 200
+    cast.close_and_start_cutover(round)
+
+    var crews = Crews { people: [cast.cora, ann], round }
+    for _ in 0..60 {
+      if rng.chance(0.4) and rng.choice(crews.keys.entry_list()) is some(used) {
+        crews.send(used.value, used.key.1)
+      } else {
+        (sent, key) = (crews.draw(edit rng), "key-{rng.below(60)}")
+        crews.send(sent, if rng.chance(0.8) { key } else { none })
+      }
+
+      if rng.chance(0.01) { _ = cast.cora.cancel_cutover(round) }
+      if rng.chance(0.02) {
+        kill()
+        start([])
+      }
+    }
+  })
+}
+
 // ## What a cutover needs
 
 test "with nobody approved, no cutover starts, but one that's running goes on" {
