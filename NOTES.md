@@ -27,6 +27,8 @@
 13. A cutover never changes its band or a result. While it runs, the band isn't revised and has no round.
 14. Only a link's operator or the coordinator can take back its report.
 15. Taking a report back changes no other link's `state`, no link's `must_pause`, and no band or result.
+16. A 200 for a report or an undo always shows the link as it now is.
+17. A request that's resent under a remembered `Idempotency-Key` never changes anything.
 
 ## Other rules
 - Coordinators are trusted, and there's no least step. A payment is the offer that some other owner
@@ -81,8 +83,8 @@
   coordinator or the operator, whoever sent it first. A report or an undo whose `did` isn't one of the three
   words gets its 400 before any 404.
 - Only a link's latest accepted report can be taken back, and only while the cutover is running. So the
-  report that finishes a cutover can't be. One that's taken back is judged afresh if it's sent again, but a
-  request that repeats its `Idempotency-Key` gets its first reply, and changes nothing.
+  report that finishes a cutover can't be. One that's taken back is judged afresh if it's sent again, unless
+  that's under a key that's remembered.
 - An undo that's refused because another link relies on the report doesn't say which link.
 - A report, an undo or a cancel is also let through when the server is short of memory and refuses other writes.
 - Accounts, bands, rounds and cutovers can't be deleted.

@@ -10,6 +10,7 @@ import ./cutover_views { CutoverView, ProgressView, is_fit_for }
 import ./moves { Moves }
 import ./rounds
 import ./state { RoundKey, State, database }
+import ./urgent
 
 // With every link's `waits_for`, the largest cutover is about 7 MB of JSON.
 const whole_cutover = http.Options { cpu: 5s }
@@ -93,9 +94,12 @@ fn report(
   link: Str,
   form: ReportForm,
 ) -> Response {
-  database.write(request, caller, (state, tx) => {
-    http.json_of(200, add_report(edit state, edit tx, (band, round), link, form.did))
-  })
+  urgent.write(
+    request,
+    caller,
+    (state, tx) => add_report(edit state, edit tx, (band, round), link, form.did),
+    resent: state => confirm(state, caller.id, (band, round), link, form.did, is_accepted: true),
+  )
 }
 
 pub fn add_report(
@@ -147,9 +151,12 @@ fn undo(
   link: Str,
   form: ReportForm,
 ) -> Response {
-  database.write(request, caller, (state, tx) => {
-    http.json_of(200, undo_report(edit state, edit tx, (band, round), link, form.did))
-  })
+  urgent.write(
+    request,
+    caller,
+    (state, tx) => undo_report(edit state, edit tx, (band, round), link, form.did),
+    resent: state => confirm(state, caller.id, (band, round), link, form.did, is_accepted: false),
+  )
 }
 
 pub fn undo_report(
@@ -192,6 +199,28 @@ pub fn undo_report(
 
   tx.allow_when_full()
   state.cutovers.put(key, cutover)
+  cutover_views.one_link(seat, settlements.value, cutover, link)
+}
+
+// Answers a resent report, which asked for `did` to be accepted, or a resent undo, which asked for
+// it not to be.
+pub fn confirm(
+  state: State,
+  user_id: Str,
+  key: RoundKey,
+  name: Str,
+  did: Report,
+  is_accepted: Bool,
+) -> ProgressView {
+  (seat, settlements, cutover) = access.cutover(state, user_id, key.0, key.1)
+  link = seat.link_in_cutover(settlements.value, name)
+  if cutover.links[link].has_accepted(settlements.value[link].move(), did) != is_accepted {
+    fail error.conflict(
+      "the link has changed since this was first sent, so read the link, and use a new key",
+      code: "superseded",
+    )
+  }
+
   cutover_views.one_link(seat, settlements.value, cutover, link)
 }
 

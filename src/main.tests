@@ -1707,6 +1707,46 @@ test "a resent pause shows its link's present step" {
   })
 }
 
+test "a key that was used on another route can't be used for a report, nor the other way round" {
+  with_server(() => {
+    var cast = register_valley()
+    round = cast.start_free_moves()
+    cora = cast.cora
+    expect cora.keyed("a").client.post("/bands", cast.example_json()).status() == 201
+    expect_refusal(cora.keyed("a").report(round, "E", "retune"), 409, "key_reused")
+
+    expect_state(cora.keyed("b").report(round, "E", "retune"), "done")
+    expect_refusal(cora.keyed("b").cancel_cutover(round), 409, "key_reused")
+    expect_refusal(cora.keyed("b").report(round, "E", "pause"), 409, "key_reused")
+  })
+}
+
+test "whatever fails as a report is resent at once and taken back, it's accepted at most once" {
+  with_server(() => {
+    var cast = register_valley()
+    round = cast.start_free_moves()
+    crew = cast.ann.keyed("a")
+    replies = simulate(() => tasks.map_index(3, at => {
+      if at == 1 { cast.cora.undo(round, "E", "retune") } else { crew.report(round, "E", "retune") }
+    }))
+
+    for reply in [replies[0], replies[2]] {
+      if reply.end is :status(200) { expect_state(reply, "done") }
+      if reply.end is :status(409) { expect_refusal(reply, 409, "superseded") }
+    }
+
+    // Only an undo that may have been saved can supersede the report.
+    if replies[1].end is :status(409) {
+      expect replies[0].end is not :status(409) and replies[2].end is not :status(409)
+    }
+
+    if replies[1].end is :status(200) {
+      expect_refusal(crew.report(round, "E", "retune"), 409, "superseded")
+      expect cast.ann.progress(round) == ["E old_channel retune"]
+    }
+  })
+}
+
 // A report or an undo, from the person at this position in `Crews.people`.
 data Sent { by: Size, link: Text, did: Text, is_undo: Bool }
 
