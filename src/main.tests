@@ -1,6 +1,7 @@
 // These tests run the real server on a simulated network, disk and clock.
 import json { Json }
 import random
+import runtime
 import sim
 import tasks
 import time
@@ -1757,6 +1758,7 @@ data Crews {
   round: Text,
   accepted: Set<(Text, Text)> = Set(),
   keys: Map<(Size, Text), Sent> = Map(),
+  is_memory_short: Bool = false,
 }
 
 // It's usually a link's next step, or the undo of an accepted report.
@@ -1799,7 +1801,7 @@ fn Crews.send(edit self, sent: Sent, key: Str?) {
     }
   } else if reply.status() == 200 {
     if sent.is_undo { expect @accepted.swap_remove(step) } else { @accepted.add(step) }
-    if key is some(text) { @keys[(sent.by, text)] = sent }
+    if key is some(text) and not @is_memory_short { @keys[(sent.by, text)] = sent }
   } else {
     expect reply.status() == 409 and after == before
     expect reply.text_at("error") is "out_of_turn" | "cannot_undo" | "cutover_over"
@@ -1828,12 +1830,18 @@ test "in any series of requests, a 200 shows the link as it is, and a resend cha
     cast.close_and_start_cutover(round)
 
     var crews = Crews { people: [cast.cora, ann], round }
-    for _ in 0..60 {
+    for at in 0..60 {
       if rng.chance(0.4) and rng.choice(crews.keys.entry_list()) is some(used) {
         crews.send(used.value, used.key.1)
       } else {
-        (sent, key) = (crews.draw(edit rng), "key-{rng.below(60)}")
-        crews.send(sent, if rng.chance(0.8) { key } else { none })
+        // A key that may not be remembered is never sent again.
+        key = if crews.is_memory_short { "once-{at}" } else { "key-{rng.below(60)}" }
+        crews.send(crews.draw(edit rng), if rng.chance(0.8) { key } else { none })
+      }
+
+      if rng.chance(0.1) {
+        crews.is_memory_short = not crews.is_memory_short
+        runtime.simulate_memory_shortage(crews.is_memory_short)
       }
 
       if rng.chance(0.01) { _ = cast.cora.cancel_cutover(round) }
@@ -1841,6 +1849,44 @@ test "in any series of requests, a 200 shows the link as it is, and a resend cha
         kill()
         start([])
       }
+    }
+  })
+}
+
+// ## Short memory
+
+test "short memory refuses no report, undo or cancel, whatever its key and however busy its sender" {
+  set_time_limit(2m)
+  with_server(() => {
+    var cast = register_valley()
+    cora = cast.cora
+    expect cast.revise(band_json(cora, cora)).status() == 200
+    open_round = cast.open_round(lasts: 9h)
+    round = cast.start_free_moves()
+    for at in 0..each(0, 1_000) {
+      expect cora.keyed("busy-{at}").offer(open_round, "ridge", at).status() == 200
+    }
+
+    (key, retune) = (each("none", "new", "remembered"), `{"did":"retune"}`)
+    for at, (path, body, field, value) in [
+      ("{round}/cutover/links/E", retune, "state", "done"),
+      ("{round}/cutover/links/E", retune, "state", "done"),
+      ("{round}/cutover/links/E/undo", retune, "state", "old_channel"),
+      ("{round}/cutover/cancel", "", "status", "canceled"),
+      ("{open_round}/cancel", "", "status", "canceled"),
+    ] {
+      sender = if key == "none" { cora.client } else { cora.keyed("key-{at}").client }
+      if key == "remembered" { expect sender.post(path, body).status() == 200 }
+
+      runtime.simulate_memory_shortage(true)
+      reply = sender.post(path, body)
+      expect reply.status() == 200 and reply.text_at(field) == value
+      expect_refusal(cora.client.post("/bands", cast.example_json()), 507, "memory")
+      runtime.simulate_memory_shortage(false)
+
+      kill()
+      start([])
+      expect ["{round}/cutover", open_round].any(it => cora.client.get(it).contains(reply.body))
     }
   })
 }

@@ -54,6 +54,7 @@ fn a_busy_account_reports() {
   }
 
   ensure(cora.post("{cutover}/cancel", `{}`, "c").0 == 200, "the cutover is canceled")
+  ensure(cora.post("{cutover}/cancel", `{}`, "c").0 == 200, "the cancel can be resent")
   stop(server)
 }
 
