@@ -29,6 +29,7 @@
 15. Taking a report back changes no other link's `state`, no link's `must_pause`, and no band or result.
 16. A 200 for a report or an undo always shows the link as it now is.
 17. A request that's resent under a remembered `Idempotency-Key` never changes anything.
+18. Short memory never refuses a report, an undo or a cancel.
 
 ## Other rules
 - Coordinators are trusted, and there's no least step. A payment is the offer that some other owner
@@ -86,7 +87,6 @@
   report that finishes a cutover can't be. One that's taken back is judged afresh if it's sent again, unless
   that's under a key that's remembered.
 - An undo that's refused because another link relies on the report doesn't say which link.
-- A report, an undo or a cancel is also let through when the server is short of memory and refuses other writes.
 - Accounts, bands, rounds and cutovers can't be deleted.
 - An account may store 200 MB. A round uses up 500 bytes of that for each of the band's links, however
   it ends. Rounds from before that limit count only for their terms. A cutover uses up another 500 for

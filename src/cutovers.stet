@@ -97,14 +97,14 @@ fn report(
   urgent.write(
     request,
     caller,
-    (state, tx) => add_report(edit state, edit tx, (band, round), link, form.did),
+    (state, tx) => add_report(edit state, tx, (band, round), link, form.did),
     resent: state => confirm(state, caller.id, (band, round), link, form.did, is_accepted: true),
   )
 }
 
 pub fn add_report(
   edit state: State,
-  edit tx: Tx,
+  tx: Tx,
   key: RoundKey,
   name: Str,
   did: Report,
@@ -136,7 +136,6 @@ pub fn add_report(
       fail error.conflict("that isn't this link's next step", code: "out_of_turn")
     }
 
-    tx.allow_when_full()  // A link may be off the air until this is saved.
     state.cutovers.put(key, cutover)
   }
 
@@ -154,14 +153,14 @@ fn undo(
   urgent.write(
     request,
     caller,
-    (state, tx) => undo_report(edit state, edit tx, (band, round), link, form.did),
+    (state, tx) => undo_report(edit state, tx, (band, round), link, form.did),
     resent: state => confirm(state, caller.id, (band, round), link, form.did, is_accepted: false),
   )
 }
 
 pub fn undo_report(
   edit state: State,
-  edit tx: Tx,
+  tx: Tx,
   key: RoundKey,
   name: Str,
   did: Report,
@@ -197,7 +196,6 @@ pub fn undo_report(
     :relied_on => fail error.conflict("another link relies on that report", code: "cannot_undo")
   }
 
-  tx.allow_when_full()
   state.cutovers.put(key, cutover)
   cutover_views.one_link(seat, settlements.value, cutover, link)
 }
@@ -231,12 +229,15 @@ fn check_running(cutover: Cutover) {
 }
 
 fn cancel(caller: SignedIn<Text>, request: Request, band: Str, round: Str) -> Response {
-  database.write(request, caller, (state, tx) => {
-    http.json_of(200, cancel_cutover(edit state, edit tx, band, round))
-  })
+  urgent.write(
+    request,
+    caller,
+    (state, tx) => cancel_cutover(edit state, tx, band, round),
+    resent: state => show_cutover(state, caller.id, band, round),
+  )
 }
 
-pub fn cancel_cutover(edit state: State, edit tx: Tx, band: Str, round: Str) -> CutoverView {
+pub fn cancel_cutover(edit state: State, tx: Tx, band: Str, round: Str) -> CutoverView {
   claim if succeeds {
     (old state).cutovers.row((band, round)) is some(earlier)
       and state.cutovers.row((band, round)) == some(Cutover { ..earlier, is_canceled: true })
@@ -247,7 +248,6 @@ pub fn cancel_cutover(edit state: State, edit tx: Tx, band: Str, round: Str) -> 
   check_running(found)
 
   canceled = Cutover { ..found, is_canceled: true }
-  tx.allow_when_full()
   state.cutovers.put((band, round), canceled)
   cutover_views.in_full(seat, settlements.value, canceled)
 }

@@ -148,19 +148,19 @@ pub fn Trial.start_cutover(self, band: Str, round: Str) -> ProofOnly<Bool> fails
 pub fn Trial.report(self, key: RoundKey, link: Str, did: Report) -> ProofOnly<Bool> fails nothing {
   claim result
 
-  @writes_alike((state, tx) => cutovers.add_report(edit state, edit tx, key, link, did))
+  @writes_alike((state, tx) => cutovers.add_report(edit state, tx, key, link, did))
 }
 
 pub fn Trial.undo(self, key: RoundKey, link: Str, did: Report) -> ProofOnly<Bool> fails nothing {
   claim result
 
-  @writes_alike((state, tx) => cutovers.undo_report(edit state, edit tx, key, link, did))
+  @writes_alike((state, tx) => cutovers.undo_report(edit state, tx, key, link, did))
 }
 
 pub fn Trial.cancel_cutover(self, band: Str, round: Str) -> ProofOnly<Bool> fails nothing {
   claim result
 
-  @writes_alike((state, tx) => cutovers.cancel_cutover(edit state, edit tx, band, round))
+  @writes_alike((state, tx) => cutovers.cancel_cutover(edit state, tx, band, round))
 }
 
 // The reply is the same, and afterward the two states still differ only in an offer that's someone

@@ -11,6 +11,7 @@ import ./paging { WantedPage }
 import ./round_views { RoundView }
 import ./state { Round, Rounds, State, database, max_rounds_per_band }
 import ./terms { Cents, Step, Terms }
+import ./urgent
 
 pub fn add_routes(edit router: http.Router<Text>) {
   router.write("POST /bands/:band/rounds", open)
@@ -93,9 +94,12 @@ fn insert_round(
 }
 
 fn cancel(caller: SignedIn<Text>, request: Request, band: Str, round: Str) -> Response {
-  database.write(request, caller, (state, tx) => {
-    http.json_of(200, cancel_round(edit state, tx, band, round))
-  })
+  urgent.write(
+    request,
+    caller,
+    (state, tx) => cancel_round(edit state, tx, band, round),
+    resent: state => show_round(state, caller.id, band, round),
+  )
 }
 
 pub fn cancel_round(edit state: State, tx: Tx, band: Str, round: Str) -> RoundView {

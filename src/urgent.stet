@@ -1,8 +1,9 @@
-// Saves the writes that crews in the field depend on: reports and undos.
+// Saves reports, undos and cancels. A link may be off the air until one of these goes through, so
+// short memory never refuses it.
 import error
 import json { Json }
 import server/http { Request, Response, SignedIn }
-import server/saved_state
+import server/saved_state { Tx }
 import ./state { State, database }
 
 // Replies with what `change` returns. A request that's resent under its Idempotency-Key changes
@@ -14,15 +15,29 @@ pub fn write<T: Json + Owned>(
   change: saved_state.Edit<State, T>,
   resent: fn(State) -> T fails error.Error,
 ) -> Response {
-  first_reply = database.write(request, caller, (state, tx) => {
-    http.json_of(200, change(edit state, edit tx))
+  response = database.write(request, caller, (state, tx) => {
+    let_through(edit state, edit tx, change)
   }) catch e {
-    // This is a resend too, but the store didn't keep its first reply.
-    if e.client_code() != "already_done" { fail e }
-    return answer_afresh(resent)
+    return match e.cause {
+      // This is a resend too, but the store didn't keep its first reply.
+      :already_done => answer_afresh(resent)
+
+      // There's no room for a new key, so the change is made without one.
+      :no_memory => database.change(caller, (state, tx) => let_through(edit state, edit tx, change))
+      else => fail e
+    }
   }
 
-  if first_reply.is_repeat { answer_afresh(resent) } else { first_reply }
+  if response.is_repeat { answer_afresh(resent) } else { response }
+}
+
+fn let_through<T: Json + Owned>(
+  edit state: State,
+  edit tx: Tx,
+  change: saved_state.Edit<State, T>,
+) -> Response {
+  tx.allow_when_full()
+  http.json_of(200, change(edit state, edit tx))
 }
 
 fn answer_afresh<T: Json + Owned>(resent: fn(State) -> T fails error.Error) -> Response {
