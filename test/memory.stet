@@ -1,9 +1,12 @@
-// Reports, undos and cancels in the built server, once other accounts have filled its memory.
+// Reports, undos and cancels in the built server: whether they go through once other accounts have
+// filled its memory, and how much of it their keys take.
 import exec
 import json
-import ./harness { Account, Band, Shown, channels_up_to, ensure, join, start, stop }
+import unix
+import ./harness { Account, Band, Conflict, Shown, channels_up_to, ensure, join, start, stop }
 
 const retune = `{"did": "retune"}`
+const pause = `{"did": "pause"}`
 
 fn wide_band(operator: Account, links: Size) -> Band {
   Band { links: List.filled_by(links, at => operator.link("L{at}", 1, channels_up_to(256))) }
@@ -72,7 +75,39 @@ fn a_report_is_repeated() {
   stop(server)
 }
 
+fn memory_of(server: exec.Child) -> Int {
+  :ok(process) = unix.Machine.process(Exec.pid(server)) else panic("the server is running")
+  process.memory else panic("this system doesn't report a process's memory")
+}
+
+// The last link waits for all the others, so each reply to its pause is about 130 KB.
+fn keys_take_little_room() {
+  var server = start("keys", "2G")
+  (cora, ann) = (join("cora"), join("ann"))
+  last = Int(1_999).zero_pad(64)
+  others = List.filled_by(1_999, at => ann.link(at.zero_pad(64), 3, [3, 5]))
+  interference = others.map(link => Conflict { between: [last, link.name], on: "neighboring" })
+  links = others + [ann.link(last, 4, [2, 4])]
+  cutover = cora.start_cutover(Band { links, interference }, [2, 5])
+  path: Url = "{cutover}/links/{last}"
+  ensure(shows(cora.post(path, pause), "paused"), "the last link pauses")
+
+  limit = memory_of(server) + 50_000_000
+  for at in 0..=6_000 {
+    key: Text = "key-{at % 6_000}"  // The last request resends the first.
+    reply = cora.post(path, pause, key)
+    ensure(shows(reply, "paused") and reply.1.waits_for.size == 1_999, "every wait is shown")
+  }
+
+  ensure(memory_of(server) < limit, "the server grew by less than 50 MB")
+  stop(server)
+  server = start("keys", "2G")
+  ensure(memory_of(server) < limit, "it's no larger after a restart")
+  stop(server)
+}
+
 fn main() {
   a_report_is_repeated()
   a_busy_account_reports()
+  keys_take_little_room()
 }
