@@ -7,7 +7,7 @@ import tasks
 import time
 import server/access_test { Customer }
 import server/request_search
-import server/scenarios { Reply, TestClient, anonymous, as_user, kill, start, wait }
+import server/scenarios { Reply, TestClient, anonymous, as_user, kill, start, stored_rows, wait }
 import server/two_worlds
 import ./model
 import ./network { Channel, Network, Reach }
@@ -1848,6 +1848,44 @@ test "in any series of requests, a 200 shows the link as it is, and a resend cha
       if rng.chance(0.02) {
         kill()
         start([])
+      }
+    }
+  })
+}
+
+fn stored_bytes() -> Int { stored_rows().sum(row => row.key.size + row.value.size) }
+
+test "under 500 bytes are kept for a report or an undo, whatever its band, names and key" (
+  seed: u32,
+) {
+  set_time_limit(2m)
+  with_server(() => {
+    var cast = register_valley(), rng = random.new(seed)
+    Cast { cora, ann, .. } = copy cast
+
+    // Two links must pause, and each of them waits for all the others.
+    (width, count) = (rng.between(3, 64), rng.between(1, 100))
+    names = List.filled_by(count + 2, at => at.zero_pad(width))
+    (others, pausers) = (names[..count], names[count..])
+    links = others.map(it => ann.link(it, 3, [3, 5])) + pausers.map(it => ann.link(it, 4, [2, 4]))
+    pairs = pausers.flat_map(pauser => {
+      others.map(other => PairJson { between: [pauser, other], on: :neighboring })
+    })
+
+    round = cast.open_in_new_band(links, pairs, [2, 5])
+    cast.close_and_start_cutover(round)
+
+    for at, is_undo in [false, false, true] {
+      (crew, before) = (cora.keyed(at.zero_pad(rng.between(1, 2_000))), stored_bytes())
+      for _ in 0..2 {
+        reply = if is_undo {
+          crew.undo(round, pausers[0], "pause")
+        } else {
+          crew.report(round, pausers[0], "pause")
+        }
+
+        expect reply.status() == 200 and reply.json_at("waits_for") == json.encode(copy others)
+        expect stored_bytes() - before < 500
       }
     }
   })
