@@ -7,7 +7,9 @@ import tasks
 import time
 import server/access_test { Customer }
 import server/request_search
-import server/scenarios { Reply, TestClient, anonymous, as_user, kill, start, stored_rows, wait }
+import server/scenarios {
+  Reply, TestClient, anonymous, as_user, kill, move_clock, start, stored_rows, wait, write_file,
+}
 import server/two_worlds
 import ./model
 import ./network { Channel, Network, Reach }
@@ -1888,6 +1890,27 @@ test "under 500 bytes are kept for a report or an undo, whatever its band, names
         expect stored_bytes() - before < 500
       }
     }
+  })
+}
+
+// The last release that kept replies wrote these files. Ann reported E's retune with key a, and
+// took it back with key b.
+const with_replies = embed "../test/with_replies/"
+
+test "a reply that an older release kept for a key isn't sent again" {
+  scenarios.run(main, autostart: false, () => {
+    for (name, bytes) in with_replies { write_file("data/{name}", bytes) }
+    written_at = time.parse("2027-01-09T16:40:46Z") else panic("that's a time")
+    move_clock(written_at - Clock.now())
+    start([])
+
+    round = "/bands/0664a5bbda1508719f0f439c0a4c16db/rounds/0664a5bbda1cd8e1801e80a889a3fe76"
+    token = "Bearer [REDACTED]"
+    ann = Person { id: "", client: as_user("ann").with_header("authorization", token) }
+    expect_refusal(ann.keyed("a").report(round, "E", "retune"), 409, "superseded")
+    expect_state(ann.keyed("b").undo(round, "E", "retune"), "old_channel")
+    expect_state(ann.report(round, "E", "retune"), "done")
+    expect_refusal(ann.keyed("b").undo(round, "E", "retune"), 409, "superseded")
   })
 }
 

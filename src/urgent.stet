@@ -16,10 +16,10 @@ pub fn write<T: Json + Owned>(
   resent: fn(State) -> T fails error.Error,
 ) -> Response {
   response = database.write(request, caller, (state, tx) => {
+    tx.mark_response_secret()  // The store then keeps just the key, and not a reply of any size.
     let_through(edit state, edit tx, change)
   }) catch e {
     return match e.cause {
-      // This is a resend too, but the store didn't keep its first reply.
       :already_done => answer_afresh(resent)
 
       // There's no room for a new key, so the change is made without one.
@@ -28,6 +28,7 @@ pub fn write<T: Json + Owned>(
     }
   }
 
+  // An older release may have kept a reply for the key.
   if response.is_repeat { answer_afresh(resent) } else { response }
 }
 

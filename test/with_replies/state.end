@@ -1,0 +1,2 @@
+
+3378944899 8745 13 2 5084

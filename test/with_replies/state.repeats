@@ -1,0 +1,1 @@
+S[GγίΨυIAΙ§	+­w¶ϋ‰ό};ήμΤπHKΈx
