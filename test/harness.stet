@@ -54,6 +54,9 @@ pub data Terms is Json {
 pub data Shown is Json {
   error: Text?,
   status: Text?,
+  version: Int?,
+  total_cents: Int?,
+  outcome: Text?,
   state: Text?,
   waits_for: List<Text> = [],
   links: List<Shown> = [],

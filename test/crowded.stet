@@ -1,0 +1,73 @@
+// A band whose auction takes about half a minute, and a band whose auction takes no time.
+import json
+import tasks
+import web
+import ./harness { Account, Band, Conflict, Terms, channels_up_to, ensure }
+
+const link_count = 2_000
+
+fn draw_link(edit x: Int) -> Int {
+  x = x * 48_271 % 2_147_483_647
+  x % link_count
+}
+
+// Returns the new band's path.
+pub fn register(coordinator: Account) -> Url {
+  links = List.filled_by(link_count, at => {
+    coordinator.link("L{at}", 1 + at % 256, channels_up_to(256))
+  })
+
+  var x = 1, interference = List<Conflict>()
+  for _ in 0..50_000 {
+    first = draw_link(edit x)
+    second = draw_link(edit x)
+    if first == second { continue }
+    interference.push(Conflict { between: ["L{first}", "L{second}"], on: "neighboring" })
+  }
+
+  ensure(interference.size == 49_972, "the pairs are the ticket's")
+  coordinator.register(Band { links, interference })
+}
+
+// Returns the new round's path.
+pub fn open_round(coordinator: Account, band: Url, closes_at: Moment) -> Url {
+  coordinator.open_round(band, Terms {
+    keep_channels: channels_up_to(16),
+    opening_offer_cents: 2_000,
+    step_cents: 1,
+    budget_cents: 1_000_000,
+    closes_at,
+  })
+}
+
+pub fn make_offers(operator: Account, round: Url) {
+  _ = tasks.map_index(link_count, max_tasks: 32, at => {
+    body = json.object().put("price_cents", 2_000 - at).finish()
+    operator.api.request("{round}/offers/L{at}", web.Request { method: "PUT", body: :json(body) }).status
+  })
+}
+
+// Opens a round for each of two coordinators, with offers, to close at the same time.
+pub fn open_two_rounds(first: Account, second: Account) -> (Url, Url) {
+  bands = (register(first), register(second))
+  closes_at = Clock.now() + 20s
+  rounds = (open_round(first, bands.0, closes_at), open_round(second, bands.1, closes_at))
+  make_offers(first, rounds.0)
+  make_offers(second, rounds.1)
+  rounds
+}
+
+pub fn cancel_during_auction(coordinator: Account, round: Url, after: Duration = 1s) {
+  ensure(coordinator.wait_while(round, ["open"]).status == "closing", "the round is closing")
+  _ = Timer.sleep(after)
+  (status, reply) = coordinator.post("{round}/cancel", `{}`)
+  ensure(status == 200 and reply.status == "canceled", "the round is canceled")
+}
+
+pub fn check_small_round_is_prompt(coordinator: Account) {
+  band = coordinator.register(Band { links: [coordinator.link("A", 1, [1])] })
+  closes_at = Clock.now() + 1s
+  round = coordinator.open_round(band, Terms { keep_channels: [1], closes_at })
+  ensure(coordinator.wait_while(round, ["open", "closing"]).status == "cleared", "it cleared")
+  ensure(Clock.now() < closes_at + 5s, "a round of one link cleared within five seconds")
+}
