@@ -66,6 +66,7 @@
 - A pair that's listed again, in either order, is shown as it was sent. It counts once, where it's first
   listed, and as `neighboring` if any entry says so. Each entry still counts toward the band's limits.
 - The same band, terms and offers always give the same result.
+- Canceling a round that's `closing` stops its auction within a few seconds, and it then holds up no other.
 - A failed round shows only why it failed. Its total, or the link that didn't fit, would give away
   sealed prices.
 - A band's current channels may already interfere. Each has to be one of its link's usable channels.

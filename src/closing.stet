@@ -80,11 +80,31 @@ fn Inputs.outcome(self) -> Outcome {
 pub type Decision { inputs: Inputs, outcome: Outcome }
   claim @inputs.outcome() returns _ and @outcome == @inputs.outcome()
 
-// Returns none if the round has been canceled.
+// Returns none if the round has been canceled. That also stops an auction that has begun.
 pub fn run_auction(job: jobs.Job<Auction>) -> Decision? {
-  inputs = try read_inputs((job.value.band, job.value.round))
-  cores.compute(() => Decision { inputs, outcome: inputs.outcome() })
-    else fail error.unavailable("the auction was interrupted")
+  key = (job.value.band, job.value.round)
+  inputs = try read_inputs(key)
+  decision = tasks.cancel_when(
+    () => cores.compute(() => Decision { inputs, outcome: inputs.outcome() }),
+    () => wait_for_cancel(key),
+  )
+
+  if decision is none and not is_canceled(database.state().value, key) {
+    fail error.unavailable("the auction was interrupted")
+  }
+
+  decision
+}
+
+fn is_canceled(state: State, key: RoundKey) -> Bool {
+  state.rounds.get(key)?.stage is some(:canceled)
+}
+
+// It also returns if its own task is canceled.
+fn wait_for_cancel(key: RoundKey) {
+  while not is_canceled(database.state().value, key) {
+    if tasks.sleep(100ms) is not :woke { return }
+  }
 }
 
 // This is apart from `run_auction` so that the state isn't held while the auction runs.

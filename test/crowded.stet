@@ -1,4 +1,4 @@
-// A band whose auction takes about half a minute, and a band whose auction takes no time.
+// A band whose auction takes about a minute, and a band whose auction takes no time.
 import json
 import tasks
 import web
@@ -43,7 +43,10 @@ pub fn open_round(coordinator: Account, band: Url, closes_at: Moment) -> Url {
 pub fn make_offers(operator: Account, round: Url) {
   _ = tasks.map_index(link_count, max_tasks: 32, at => {
     body = json.object().put("price_cents", 2_000 - at).finish()
-    operator.api.request("{round}/offers/L{at}", web.Request { method: "PUT", body: :json(body) }).status
+    operator.api.request("{round}/offers/L{at}", web.Request {
+      method: "PUT",
+      body: :json(body),
+    }).status
   })
 }
 
