@@ -210,6 +210,33 @@ pub fn confirm(
   did: Report,
   is_accepted: Bool,
 ) -> ProgressView {
+  // It shows the link of that name as it's now stored, and only if what was asked for still holds.
+  claim if succeeds {
+    state.cutovers.row(key) is some(stored)
+      and state.rounds.row(key)?.stage is some(:cleared(saved))
+      and result.name == name
+      and any at, settled in saved.value {
+        settled.link == name
+          and stored.links.get(at) is some(progress)
+          and progress.has_accepted(settled.move(), did) == is_accepted
+          and result.state == progress.state
+          and if stored.is_running() {
+            stored_moves(state, key) is some(moves) and result.next == stored.next(moves, at)
+          } else {
+            result.next is none
+          }
+      }
+  }
+
+  // A crew is never told that its report stands while the link hasn't got that far.
+  claim if succeeds and is_accepted {
+    result.state is :done or (did is :pause and result.state is :paused)
+  }
+
+  claim if succeeds {
+    state.bands.row(key.0) is some(band) and is_fit_for(result, user_id, band.coordinator)
+  }
+
   (seat, settlements, cutover) = access.cutover(state, user_id, key.0, key.1)
   link = seat.link_in_cutover(settlements.value, name)
   if cutover.links[link].has_accepted(settlements.value[link].move(), did) != is_accepted {

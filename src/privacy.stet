@@ -46,6 +46,7 @@ pub type Get =
   | round(band: Text, id: Text)
   | offer_list(band: Text, round: Text)
   | cutover(band: Text, round: Text)
+  | resend(key: RoundKey, link: Text, did: Report, is_accepted: Bool)
 
 pub fn no_read_depends_on_anothers_offer(
   state: State,
@@ -66,6 +67,8 @@ pub fn no_read_depends_on_anothers_offer(
     :round(band, id) => reads_alike(state, other, it => rounds.show_round(it, caller.id, band, id))
     :cutover(band, round) =>
       reads_alike(state, other, it => cutovers.show_cutover(it, caller.id, band, round))
+    :resend(key, link, did, is_accepted) =>
+      reads_alike(state, other, it => cutovers.confirm(it, caller.id, key, link, did, is_accepted))
     :offer_list(band, round) => {
       // The two walks may pass different rows, but they keep the same ones in the same order.
       keys = offers.own_keys(state, caller.id, band, round)
