@@ -8,7 +8,8 @@ import time
 import server/access_test { Customer }
 import server/request_search
 import server/scenarios {
-  Reply, TestClient, anonymous, as_user, kill, move_clock, start, stored_rows, wait, write_file,
+  Reply, TestClient, anonymous, as_user, kill, move_clock, set_disk_fault, start, stored_rows, wait,
+  write_file,
 }
 import server/two_worlds
 import ./model
@@ -1747,6 +1748,33 @@ test "whatever fails as a report is resent at once and taken back, it's accepted
       expect_refusal(crew.report(round, "E", "retune"), 409, "superseded")
       expect cast.ann.progress(round) == ["E old_channel retune"]
     }
+  })
+}
+
+test "a key lasts for a day" {
+  with_server(() => {
+    var cast = register_valley()
+    round = cast.start_free_moves()
+    crew = cast.ann.keyed("a")
+    expect_state(crew.report(round, "E", "retune"), "done")
+    expect_state(cast.ann.undo(round, "E", "retune"), "old_channel")
+    wait(23h + 59m)
+    expect_refusal(crew.report(round, "E", "retune"), 409, "superseded")
+    wait(2m)
+    expect_state(crew.report(round, "E", "retune"), "done")
+  })
+}
+
+test "a report that a full disk refuses isn't saved, and can be sent again under its key" {
+  with_server(() => {
+    var cast = register_valley()
+    round = cast.start_free_moves()
+    crew = cast.ann.keyed("a")
+    set_disk_fault(:full)
+    expect_refusal(crew.report(round, "E", "retune"), 507, "full")
+    set_disk_fault(:ok)
+    expect cast.ann.progress(round) == ["E old_channel retune"]
+    expect_state(crew.report(round, "E", "retune"), "done")
   })
 }
 
