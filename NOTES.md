@@ -1,12 +1,10 @@
 # Notes
 
 ## Open questions
-- **Should an undo go through once another link relies on the report?** The ticket for undo would allow
-  it, but doesn't name rules 10 and 11, so they stand. An undo gets 409 `cannot_undo` if it would put a link
-  back in the way of one that has retuned, or change a `next` that isn't `wait`, which a crew may be acting
-  on. So a mistaken report that cleared another link's way can't be taken back, and that link is still told
-  to go ahead. The coordinator has to get the reported step done, or stop that crew and cancel. Loosening
-  rule 11 would allow more undos, but a crew could then make its move and have its report refused.
+- **Should a resent start of a cutover be answered as a resent report is?** The ticket names only reports
+  and undos, so it still gets its first reply, whose steps may be out of date. That reply is kept with its
+  key, outside the account's 200 MB, and can be 1 MB. So a coordinator who starts many cutovers with keys
+  can still take up to half of the server's memory for a day.
 
 ## Rules that must always hold
 1. The final plan never puts two interfering links on channels that are forbidden to them.
@@ -37,7 +35,7 @@
 - One operator's links may set each other's payments. In README.md's example, Ann would get 900 for
   her mill, and not 600, by asking 1,000 for her ridge.
 - Anyone may sign up. A coordinator names each operator by the account id that the operator gave it,
-  and the operator needn't agree. So an operator should check a band's `coordinator` before it bids.
+  and the operator needn't agree to be named.
 - `not_approved` comes after a malformed body's 400, a 404 and `not_coordinator`, and before any 409.
   An id in `COORDINATORS` that isn't an account's approves nobody, and isn't an error.
 - An owner accepts an offer that equals its sealed price. A link with no offer, or with a price over
@@ -87,7 +85,9 @@
 - Only a link's latest accepted report can be taken back, and only while the cutover is running. So the
   report that finishes a cutover can't be. One that's taken back is judged afresh if it's sent again, unless
   that's under a key that's remembered.
-- An undo that's refused because another link relies on the report doesn't say which link.
+- A report that another link relies on can't be taken back, since a crew may be acting on it. The refusal
+  doesn't say which link.
+- A disk that takes no writes may refuse a report, an undo or a cancel with 507 `full`.
 - Accounts, bands, rounds and cutovers can't be deleted.
 - An account may store 200 MB. A round uses up 500 bytes of that for each of the band's links, however
   it ends. Rounds from before that limit count only for their terms. A cutover uses up another 500 for

@@ -10,7 +10,8 @@ and moves no money. NOTES.md has the finer rules.
 
 **Operators: a coordinator can work out your sealed prices.** No route shows them to it, but payments
 give them away. With decoy links of its own and a step of one cent, it can read every price exactly,
-and you couldn't tell. So only make offers to a coordinator that you trust.
+and you couldn't tell. So only make offers to a coordinator that you trust, and check the band's
+`coordinator` first. A stranger can copy a band's name, and name you in it without asking.
 
 ## Running it
 
@@ -99,7 +100,7 @@ send "$ann" POST $round/cutover/links/farm '{"did": "retune"}'       # the farm 
 | `POST /bands/:band/rounds` | coordinator, if approved | Opens a round, which closes by itself at `closes_at` |
 | `GET /bands/:band/rounds` | either | Lists the rounds, newest first |
 | `GET …/rounds/:round` | either | Shows a round's terms, status and result |
-| `POST …/rounds/:round/cancel` | coordinator | Cancels a round that has no result yet |
+| `POST …/rounds/:round/cancel` | coordinator | Cancels a round that has no result yet, and stops its auction |
 | `PUT`, `DELETE …/rounds/:round/offers/:link` | the link's operator | Seals, changes or withdraws an offer |
 | `GET …/rounds/:round/offers` | either | Lists the caller's own offers |
 | `POST …/rounds/:round/cutover` | coordinator, if approved | Starts a cleared round's cutover |
@@ -122,11 +123,11 @@ send "$ann" POST $round/cutover/links/farm '{"did": "retune"}'       # the farm 
   `payment_cents`, and `search_gave_up` if the link might still have fitted at that offer. That's
   usual in a large, crowded band.
 - An operator sees only its own links, and not the interference list, the budget or the total.
-- Lists of bands and rounds take `limit`, and `from`, which is the last page's `next`. A write may
-  have an `Idempotency-Key`. An error has `error`, `message` and, for bad input, `field`.
+- Lists of bands and rounds take `limit`, and `from`, which is the last page's `next`. An error has
+  `error`, `message` and, for bad input, `field`.
 - A band may have 2,000 links and 50,000 interfering pairs, on channels 1 to 256. Auctions of that
-  size took up to a minute. An amount is whole cents, up to 10^12. An account may coordinate 100
-  bands, and a band may have 1,000 rounds.
+  size took up to a minute and a half. An amount is whole cents, up to 10^12. An account may
+  coordinate 100 bands, and a band may have 1,000 rounds.
 - An account's bands, rounds and cutovers may take about 200 MB of the server's memory in all, which is
   the largest band and 187 of its rounds or cutovers. Past that, it gets 409 `too_much_stored`.
 
@@ -169,6 +170,30 @@ An unfinished link's `next` is the first of these that applies:
 **Coordinators: later rounds and cutovers trust the band's channels.** A cutover that's canceled or never
 started stays as it is. So first finish the moves by hand, or revise the band to say where the links really
 are. Otherwise a later cutover may send a link onto one that never moved.
+
+## Resending a request
+
+A write under `/bands` may have an `Idempotency-Key`. Once it has succeeded, the same request under that key
+changes nothing, and any other gets 409 `key_reused`.
+
+- **A resent report or undo** gets 200 and the link as it now is, if what it asked for still holds: that
+  report is now accepted or, for an undo, isn't. Otherwise it gets 409 `superseded`, so read the link, and use
+  a new key. That's so after the cutover is over, too.
+- A resent cancel gets 200 and what it canceled. Any other write gets its first reply, or 409 `already_done`
+  if that was over 1 MiB, or over 2,000 bytes with memory half full.
+- A key lasts for 24 hours. An account may have 100,000 at a time, and then a new one gets 429 `too_many`.
+  A request with no key still goes through.
+- Keys are outside an account's 200 MB. One for a report, an undo or a cancel takes under 500 bytes, whatever
+  the band. Other writes' replies are kept with their keys.
+
+**Short memory doesn't refuse a report, an undo or a cancel,** though other writes get 507 `memory` once the
+server's limit (`STET_MEMORY`, or else the machine's) is 75% full. But if there's no room to remember a new key,
+the request is handled as one with no key, and its reply doesn't say so. If it's resent, it's then judged
+afresh, so a report that has been taken back may be accepted again. That happens from 70% for an account that
+has 1,000 keys, and from about 80% for any. A key that's already remembered still counts.
+
+**A disk that takes no writes may refuse a report, an undo or a cancel,** with 507 `full`. And don't restart the
+server with a limit that its data already fills by over 80%, or it may have no room to work on a large cutover.
 
 ## What's proved
 
@@ -227,6 +252,8 @@ accepted reports, so they only hold in the field if those are true:
   back, for the link that it names, and only if the rules above accept it. A refused undo saves nothing.
 - A cutover shows each link's channels, `must_pause` and `state` as saved, and its true `next`. An operator is
   shown all of its own links that take part.
+- A resent report or undo is shown its link only if what it asked for still holds, and then with the `state`
+  that's now saved and its true `next`.
 - No view of a cutover, and no reply to a report or an undo, shows an operator another's link or a `waits_for`.
 
 **Sealed offers** (src/privacy.stet):
@@ -256,8 +283,11 @@ is only tested. The proof about sealed offers says nothing of how long a reply t
 - That listing a channel or a pair again makes no difference to a result.
 - That the server accepts and saves each report or undo that the rules allow, with no need for approval or room
   in an account's 200 MB. Also that a repeated report gets 200, and which error each refusal gets.
-- That the reply to a report or an undo shows the right link, as it now is. Also a cutover's `status`, the order
-  of its links, and the names in `waits_for`.
+- That a resend is recognized by its key and changes nothing, that it gets 200 whenever what it asked for
+  holds, and how much is kept for a key.
+- That short memory refuses no report, undo or cancel, and that canceling a round stops its auction.
+- That the reply to a new report or undo shows the right link, as it now is. Also a cutover's `status`, the
+  order of its links, and the names in `waits_for`.
 - That no link is bought, and no round fails for room, if the links could stay on their channels.
 - That valid requests are accepted, reading and writing JSON, who may see a band, a round or a cutover, and
   what's shown of a band's links and a round's terms.
