@@ -181,6 +181,9 @@ changes nothing, and any other gets 409 `key_reused`.
   a new key. That's so after the cutover is over, too.
 - A resent cancel gets 200 and what it canceled. Any other write gets its first reply, or 409 `already_done`
   if that was over 1 MiB, or over 2,000 bytes with memory half full.
+- **A resent start of a cutover gets its first reply, which may be out of date,** so read the cutover. Such a reply
+  can be 1 MB, and isn't counted in the account's 200 MB, since coordinators are trusted. So a coordinator who starts
+  many cutovers with keys can take up to half of the server's memory for a day.
 - A key lasts for 24 hours. An account may have 100,000 at a time, and then a new one gets 429 `too_many`.
   A request with no key still goes through.
 - Keys are outside an account's 200 MB. One for a report, an undo or a cancel takes under 500 bytes, whatever

@@ -77,14 +77,14 @@ pub fn Model.without(self, link: Size, word: Str) -> Model {
   Model { ..self, accepted: @accepted.filter(report => report.0 != link or report.1 != word) }
 }
 
-// NOTES.md's rule 10.
+// Whether no link that has retuned interferes with any link on the air.
 pub fn Model.has_quiet_retunes(self) -> Bool {
   @all_links().filter(link => @did(link, "retune")).all(link => {
     not @all_links().any(other => @is_forbidden(link, @channel(link), other, @channel(other)))
   })
 }
 
-// NOTES.md's rule 11.
+// Whether each link that had a step other than `wait` in `earlier` still has that step.
 pub fn Model.keeps_steps_of(self, earlier: Model) -> Bool {
   @all_links().all(link => {
     given = earlier.next(link) else return true
