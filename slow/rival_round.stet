@@ -6,12 +6,12 @@ import ../test/crowded
 import ../test/harness { ensure, join, start, stop }
 
 fn main() {
-  server = start("data", "2G")
+  server = start(memory: "2G")
   (cora, dora) = (join("cora"), join("dora"))
   (coras, doras) = crowded.open_two_rounds(cora, dora)
   crowded.cancel_during_auction(cora, coras)
 
-  result = dora.wait_while(doras, ["open", "closing"])
+  result = dora.wait_for_result(doras)
   ensure(result.links.count(link => link.outcome == "bought") == 739, "739 links are bought")
   ensure(result.total_cents == 697_679, "they cost 697,679")
   stop(server)

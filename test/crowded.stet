@@ -1,8 +1,6 @@
 // A band whose auction takes about a minute, and a band whose auction takes no time.
-import json
-import tasks
-import web
-import ./harness { Account, Band, Conflict, Terms, channels_up_to, ensure }
+import ./harness { Account, ensure }
+import ./shapes { Band, Conflict, Terms, channels_up_to }
 
 const link_count = 2_000
 
@@ -41,13 +39,7 @@ pub fn open_round(coordinator: Account, band: Url, closes_at: Moment) -> Url {
 }
 
 pub fn make_offers(operator: Account, round: Url) {
-  _ = tasks.map_index(link_count, max_tasks: 32, at => {
-    body = json.object().put("price_cents", 2_000 - at).finish()
-    operator.api.request("{round}/offers/L{at}", web.Request {
-      method: "PUT",
-      body: :json(body),
-    }).status
-  })
+  operator.make_offers(round, List.filled_by(link_count, at => ("L{at}", 2_000 - at)))
 }
 
 // Opens a round for each of two coordinators, with offers, to close at the same time.
@@ -61,16 +53,15 @@ pub fn open_two_rounds(first: Account, second: Account) -> (Url, Url) {
 }
 
 pub fn cancel_during_auction(coordinator: Account, round: Url, after: Duration = 1s) {
-  ensure(coordinator.wait_while(round, ["open"]).status == "closing", "the round is closing")
+  ensure(coordinator.wait_for_closing(round).status == "closing", "the round is closing")
   _ = Timer.sleep(after)
-  (status, reply) = coordinator.post("{round}/cancel", `{}`)
-  ensure(status == 200 and reply.status == "canceled", "the round is canceled")
+  coordinator.cancel(round)
 }
 
 pub fn check_small_round_is_prompt(coordinator: Account) {
   band = coordinator.register(Band { links: [coordinator.link("A", 1, [1])] })
   closes_at = Clock.now() + 1s
   round = coordinator.open_round(band, Terms { keep_channels: [1], closes_at })
-  ensure(coordinator.wait_while(round, ["open", "closing"]).status == "cleared", "it cleared")
+  ensure(coordinator.wait_for_result(round).status == "cleared", "it cleared")
   ensure(Clock.now() < closes_at + 5s, "a round of one link cleared within five seconds")
 }

@@ -3,7 +3,7 @@
 import exec
 import io
 import ./crowded
-import ./harness { Account, ensure, join, start, stop }
+import ./harness { Account, ensure, join, kill, start, stop }
 
 // The CPU time that all of the server's threads have used, or none if this system doesn't say.
 fn cpu_time(server: exec.Child) -> Duration? {
@@ -27,7 +27,7 @@ fn check_nothing_is_left(server: exec.Child, coordinator: Account) {
 }
 
 fn main() {
-  var server = start("data", "2G")
+  var server = start(memory: "2G")
   cora = join("cora")
   (band, other_band) = (crowded.register(cora), crowded.register(cora))
 
@@ -42,9 +42,9 @@ fn main() {
   running = crowded.open_round(cora, band, closes_at)
   waiting = crowded.open_round(cora, other_band, closes_at + 1s)
   crowded.make_offers(cora, running)
-  _ = cora.wait_while(waiting, ["open"])
-  _ = exec.stop(server, :kill, 0s)
-  server = start("data", "2G")
+  _ = cora.wait_for_closing(waiting)
+  kill(server)
+  server = start(memory: "2G")
   crowded.cancel_during_auction(cora, waiting, 1ms * Random.below(2_000))
   crowded.cancel_during_auction(cora, running, 1ms * Random.below(2_000))
   check_nothing_is_left(server, cora)
