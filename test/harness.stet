@@ -104,7 +104,16 @@ pub fn Account.register(self, band: Band) -> Url {
 
 // Returns the new round's path.
 pub fn Account.open_round(self, band: Url, terms: Terms) -> Url {
-  "{band}/rounds/{@api.post_json<Created>("{band}/rounds", json.encode(terms)).id}"
+  @try_open_round(band, terms) else panic("the round got 409")
+}
+
+// The same, but returns none if the round gets 409.
+pub fn Account.try_open_round(self, band: Url, terms: Terms) -> Url? {
+  reply = @send("POST", "{band}/rounds", json.encode(terms))
+  if reply.status == 409 { return none }
+  ensure(reply.status == 201, "the round opened")
+  round: Url = "{band}/rounds/{json.decode<Created>(reply.body).id}"
+  round
 }
 
 // Each offer is a link's name and its price.
