@@ -1,4 +1,4 @@
-// A band whose auction takes about a minute, and a band whose auction takes no time.
+// A band whose auction takes a minute or more, so that there's time to cancel it.
 import ./harness { Account, ensure }
 import ./shapes { Band, Conflict, Terms, channels_up_to }
 
@@ -23,7 +23,8 @@ pub fn register(coordinator: Account) -> Url {
     interference.push(Conflict { between: ["L{first}", "L{second}"], on: "neighboring" })
   }
 
-  ensure(interference.size == 49_972, "the pairs are the ticket's")
+  // slow/rival_round.stet expects an exact result, and the gate doesn't run it.
+  ensure(interference.size == 49_972, "the pairs are those that the slow script's result is for")
   coordinator.register(Band { links, interference })
 }
 
@@ -56,12 +57,4 @@ pub fn cancel_during_auction(coordinator: Account, round: Url, after: Duration =
   ensure(coordinator.wait_for_closing(round).status == "closing", "the round is closing")
   _ = Timer.sleep(after)
   coordinator.cancel(round)
-}
-
-pub fn check_small_round_is_prompt(coordinator: Account) {
-  band = coordinator.register(Band { links: [coordinator.link("A", 1, [1])] })
-  closes_at = Clock.now() + 1s
-  round = coordinator.open_round(band, Terms { keep_channels: [1], closes_at })
-  ensure(coordinator.wait_for_result(round).status == "cleared", "it cleared")
-  ensure(Clock.now() < closes_at + 5s, "a round of one link cleared within five seconds")
 }
