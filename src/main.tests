@@ -15,52 +15,23 @@ import server/two_worlds
 import ./model
 import ./network { Channel, Network, Reach }
 import ./samples
+import ./scenes/set_up {
+  BandJson, Cast, LinkJson, PairJson, Person, RoundTerms, at_version, band_json, clear_example,
+  example_json, expect_bad_field, expect_refusal, nobody_approved, on_same, register_band,
+  register_example, register_valley, round_json, sign_up, start_free_moves, start_swap,
+  start_two_pauses, until_closed, valley_json, with_server,
+}
 import ./terms { Cents, Terms }
 
 with scenarios
 
-fn with_server(scene: fn()) { scenarios.run(main, scene) }
-
-data Person { id: Text, client: TestClient }
-
-fn sign_up(name: Str) -> Person {
-  joined = anonymous().post("/join", "name={name}&password={name}+password", :form)
-  Person { id: joined.text_at("id"), client: as_user(name).with_login(joined) }
-}
-
-fn expect_refusal(reply: Reply, status: Int, code: Str) {
-  expect reply.status() == status and reply.text_at("error") == code
-}
-
-fn expect_bad_field(reply: Reply, field: Str) {
-  expect reply.status() == 400 and reply.text_at("field") == field
-}
-
 // ## Bands
-
-// Three links that each need a channel of their own.
-const valley = `
-  {"name": "Valley",
-   "links": [
-     {"name": "ridge", "operator": "ANN", "channel": 1, "usable_channels": [1, 2, 3]},
-     {"name": "harbor", "operator": "BO", "channel": 2, "usable_channels": [1, 2, 3]},
-     {"name": "mill", "operator": "BO", "channel": 3, "usable_channels": [2, 3]}],
-   "interference": [
-     {"between": ["ridge", "harbor"], "on": "same"},
-     {"between": ["ridge", "mill"], "on": "same"},
-     {"between": ["harbor", "mill"], "on": "same"}]}
-  `
-
-// Ann runs ridge, and Bo runs the other two.
-fn band_json(ann: Person, bo: Person) -> Text {
-  valley.replace(`"ANN"`, json.quote(ann.id)).replace(`"BO"`, json.quote(bo.id))
-}
 
 test "whoever registers a band is its coordinator" {
   with_server(() => {
     (cora, ann) = (sign_up("cora"), sign_up("ann"))
-    expect anonymous().post("/bands", band_json(ann, ann)).status() == 401
-    made = cora.client.post("/bands", band_json(ann, ann))
+    expect anonymous().post("/bands", valley_json(ann, ann)).status() == 401
+    made = cora.client.post("/bands", valley_json(ann, ann))
     expect made.status() == 201 and made.text_at("coordinator") == cora.id
   })
 }
@@ -83,7 +54,7 @@ test "a band that makes no sense is refused, and the reply names the field" {
       (`"same"`, `"near"`, "interference[0].on"),
       (`"name": "Valley"`, `"name": "Valley", "title": "Hills"`, "title"),
     ] {
-      band = band_json(ann, ann).replace(right, wrong)
+      band = valley_json(ann, ann).replace(right, wrong)
       expect_bad_field(cora.client.post("/bands", band), field)
       expect_bad_field(cast.revise(band), field)
     }
@@ -93,31 +64,13 @@ test "a band that makes no sense is refused, and the reply names the field" {
 test "a coordinator has at most 100 bands, even after a restart" {
   with_server(() => {
     cora = sign_up("cora")
-    band = band_json(cora, cora)
+    band = valley_json(cora, cora)
     for _ in 0..100 { expect cora.client.post("/bands", band).status() == 201 }
     kill()
     start([])
     expect_refusal(cora.client.post("/bands", band), 409, "too_many_bands")
   })
 }
-
-// The valley band, and its parties. `band` is its path.
-data Cast { cora: Person, ann: Person, bo: Person, band: Text }
-
-fn register_valley(prefix: Str = "") -> Cast {
-  (cora, ann, bo) = (sign_up("{prefix}cora"), sign_up("{prefix}ann"), sign_up("{prefix}bo"))
-  made = cora.client.post("/bands", band_json(ann, bo).replace("Valley", "{prefix}Valley"))
-  Cast { cora, ann, bo, band: "/bands/{made.text_at("id")}" }
-}
-
-fn Cast.version(self) -> Int { @cora.client.get(@band).int_at("version") }
-
-fn at_version(version: Int, band: Str) -> Text {
-  `{"version": ` + "{version}, " + band.trim().trim_prefix(`{`)
-}
-
-// The coordinator sends this band as a revision of the present one.
-fn Cast.revise(self, band: Str) -> Reply { @cora.client.put(@band, at_version(@version(), band)) }
 
 test "the coordinator sees a whole band, an operator its own links, and a stranger nothing" {
   with_server(() => {
@@ -140,9 +93,9 @@ test "only the coordinator revises a band, and an operator who's left out loses 
   with_server(() => {
     cast = register_valley()
     Cast { ann, bo, band, .. } = cast
-    expect_refusal(bo.client.put(band, at_version(1, band_json(bo, bo))), 403, "not_coordinator")
-    expect cast.revise(band_json(bo, bo).replace(bo.id, "nobody")).status() == 400
-    expect cast.revise(band_json(bo, bo)).status() == 200
+    expect_refusal(bo.client.put(band, at_version(1, valley_json(bo, bo))), 403, "not_coordinator")
+    expect cast.revise(valley_json(bo, bo).replace(bo.id, "nobody")).status() == 400
+    expect cast.revise(valley_json(bo, bo)).status() == 200
     expect bo.client.get(band).int_at("links.size") == 3
     expect ann.client.get(band).status() == 404
       and ann.client.get("/bands").int_at("bands.size") == 0
@@ -151,32 +104,13 @@ test "only the coordinator revises a band, and an operator who's left out loses 
 
 // ## Rounds
 
-// Keeps channels 1 and 2, so one of the valley's links has to go. The offers are 1000, 900 and so
-// on.
-fn round_json(budget: Int = 987_654, lasts: Duration = 1h) -> Text {
-  json.object()
-    .put("keep_channels", [1, 2])
-    .put("opening_offer_cents", 1_000)
-    .put("step_cents", 100)
-    .put("budget_cents", budget)
-    .put("closes_at", Clock.now() + lasts)
-    .finish()
-}
-
-// Returns the new round's path.
-fn Cast.open_round(self, budget: Int = 987_654, lasts: Duration = 1h) -> Text {
-  opened = @cora.client.post("{@band}/rounds", round_json(budget, lasts))
-  expect opened.status() == 201
-  "{@band}/rounds/{opened.text_at("id")}"
-}
-
 test "operators see a round's terms but not its budget, and can't open or cancel one" {
   with_server(() => {
     cast = register_valley()
     Cast { cora, ann, band, .. } = cast
     expect_refusal(ann.client.post("{band}/rounds", round_json()), 403, "not_coordinator")
     round = cast.open_round()
-    expect_refusal(ann.client.post("{round}/cancel", ""), 403, "not_coordinator")
+    expect_refusal(ann.cancel_round(round), 403, "not_coordinator")
 
     expect cora.client.get(round).int_at("budget_cents") == 987_654
     seen = ann.client.get(round)
@@ -206,12 +140,12 @@ test "a running round holds its band until it's canceled" {
     cast = register_valley()
     Cast { cora, ann, bo, band } = cast
     round = cast.open_round()
-    expect_refusal(cast.revise(band_json(bo, ann)), 409, "round_running")
+    expect_refusal(cast.revise(valley_json(bo, ann)), 409, "round_running")
     expect_refusal(cora.client.post("{band}/rounds", round_json()), 409, "round_running")
 
-    expect cora.client.post("{round}/cancel", "").text_at("status") == "canceled"
-    expect_refusal(cora.client.post("{round}/cancel", ""), 409, "round_over")
-    expect cast.revise(band_json(bo, ann)).status() == 200
+    expect cora.cancel_round(round).text_at("status") == "canceled"
+    expect_refusal(cora.cancel_round(round), 409, "round_over")
+    expect cast.revise(valley_json(bo, ann)).status() == 200
     _ = cast.open_round()
     listed = ann.client.get("{band}/rounds")
     expect listed.text_at("rounds.0.status") == "open"
@@ -235,7 +169,7 @@ test "a band has at most 1,000 rounds" {
   set_time_limit(2m)
   with_server(() => {
     cast = register_valley()
-    for _ in 0..1_000 { _ = cast.cora.client.post("{cast.open_round()}/cancel", "") }
+    for _ in 0..1_000 { _ = cast.cora.cancel_round(cast.open_round()) }
     expect_refusal(
       cast.cora.client.post("{cast.band}/rounds", round_json()),
       409,
@@ -247,12 +181,10 @@ test "a band has at most 1,000 rounds" {
 test "a round that would take an account past its allowance isn't saved, even after a restart" {
   set_time_limit(2m)
   with_server(() => {
-    cast = register_valley()
+    cast =
+      register_band((ann, _) => band_json(List.filled_by(2_000, at => ann.link("L{at}", 1, [1]))))
     Cast { cora, ann, bo, band } = cast
-    var large = samples.network_of(List<List<Channel>>.filled(2_000, [1]), [])
-    for edit link in large.links { link.operator = ann.id }
-    expect cast.revise(json.encode(as_json(large))).status() == 200
-    for _ in 0..198 { _ = cora.client.post("{cast.open_round()}/cancel", "") }
+    for _ in 0..198 { _ = cora.cancel_round(cast.open_round()) }
     kill()
     start([])
 
@@ -260,16 +192,12 @@ test "a round that would take an account past its allowance isn't saved, even af
     expect cora.client.get("{band}/rounds?limit=200").int_at("rounds.size") == 198
 
     // A small band's round still fits.
-    expect cast.revise(band_json(ann, bo)).status() == 200
+    expect cast.revise(valley_json(ann, bo)).status() == 200
     _ = cast.open_round()
   })
 }
 
 // ## Offers
-
-fn Person.offer(self, round: Str, link: Str, price: Int) -> Reply {
-  @client.put("{round}/offers/{link}", json.object().put("price_cents", price).finish())
-}
 
 test "an operator seals, changes and withdraws offers for its own links" {
   with_server(() => {
@@ -325,8 +253,8 @@ test "a link's new operator can't read the offers of its last one" {
     Cast { cora, ann, bo, band } = cast
     round = cast.open_round()
     _ = ann.offer(round, "ridge", 400)
-    _ = cora.client.post("{round}/cancel", "")
-    expect cast.revise(band_json(bo, ann)).status() == 200
+    _ = cora.cancel_round(round)
+    expect cast.revise(valley_json(bo, ann)).status() == 200
     expect bo.client.get("{round}/offers").int_at("offers.size") == 0
   })
 }
@@ -351,27 +279,12 @@ test "while a round is open, nobody else can tell that Ann has made an offer" {
     )
 
     for outsider in [cast.cora.client, cast.bo.client, anonymous()] {
-      _ = outsider.put(cast.band, at_version(1, band_json(cast.bo, cast.ann)))
+      _ = outsider.put(cast.band, at_version(1, valley_json(cast.bo, cast.ann)))
     }
   })
 }
 
 // ## Closing
-
-// Ridge isn't for sale. Mill's owner refuses 600, and then there's no room for harbor.
-fn Cast.round_with_offers(self, budget: Int = 987_654, lasts: Duration = 1h) -> Text {
-  round = @open_round(budget, lasts)
-  expect @bo.offer(round, "mill", 650).status() == 200
-  expect @bo.offer(round, "harbor", 217).status() == 200
-  round
-}
-
-fn Cast.channels(self) -> List<Text> {
-  band = @cora.client.get(@band)
-  List.filled_by(band.int_at("links.size"), at => band.json_at("links.{at}.channel"))
-}
-
-const until_closed = 1h + 10s
 
 fn Cast.wait_for_last_second(self, round: Str) {
   closes_at = time.parse(@cora.client.get(round).text_at("closes_at")) else panic("that's a time")
@@ -381,13 +294,13 @@ fn Cast.wait_for_last_second(self, round: Str) {
 test "at closing, the band gets its new plan, and a link that was bought stays off the air" {
   with_server(() => {
     cast = register_valley()
-    round = cast.round_with_offers(budget: 600)
+    round = cast.valley_round_with_offers(RoundTerms { budget: 600 })
     wait(until_closed)
     expect cast.ann.client.get(round).text_at("status") == "cleared"
     expect cast.channels() == ["1", "null", "2"]
-    expect_refusal(cast.cora.client.post("{round}/cancel", ""), 409, "round_over")
+    expect_refusal(cast.cora.cancel_round(round), 409, "round_over")
 
-    second = cast.open_round(budget: 0)
+    second = cast.open_round(RoundTerms { budget: 0 })
     expect_refusal(cast.bo.offer(second, "harbor", 1), 409, "link_shut_down")
     wait(until_closed)
     expect cast.ann.client.get(second).text_at("status") == "cleared"
@@ -399,7 +312,7 @@ test "a round that fails changes nothing, and its offers don't carry over" {
   with_server(() => {
     cast = register_valley()
     band_before = cast.cora.client.get(cast.band).body
-    over_budget = cast.round_with_offers(budget: 599)
+    over_budget = cast.valley_round_with_offers(RoundTerms { budget: 599 })
     wait(until_closed)
     no_offers = cast.open_round()
     wait(until_closed)
@@ -416,7 +329,7 @@ test "a round that fails changes nothing, and its offers don't carry over" {
 test "a round that was due while the server was down closes when it's back" {
   with_server(() => {
     cast = register_valley()
-    _ = cast.round_with_offers()
+    _ = cast.valley_round_with_offers()
     kill()
     wait(3h)
     start([])
@@ -428,7 +341,7 @@ test "a round that was due while the server was down closes when it's back" {
 test "whatever fails as a round closes, it ends up cleared" {
   with_server(() => {
     cast = register_valley()
-    round = cast.round_with_offers(lasts: 3s)
+    round = cast.valley_round_with_offers(RoundTerms { lasts: 3s })
     cast.wait_for_last_second(round)
     simulate(() => wait(5s))
     wait(30m)
@@ -440,7 +353,7 @@ test "whatever fails as a round closes, it ends up cleared" {
 test "an offer that races with closing counts if it was accepted, and only then" {
   with_server(() => {
     cast = register_valley()
-    round = cast.open_round(lasts: 3s)
+    round = cast.open_round(RoundTerms { lasts: 3s })
     cast.wait_for_last_second(round)
     offered = simulate(only: [], () => {
       wait(990ms + 1ms * Sim.below(20))
@@ -456,11 +369,11 @@ test "an offer that races with closing counts if it was accepted, and only then"
 test "a cancel that races with closing either stops the whole round or is refused" {
   with_server(() => {
     cast = register_valley()
-    round = cast.round_with_offers(lasts: 3s)
+    round = cast.valley_round_with_offers(RoundTerms { lasts: 3s })
     cast.wait_for_last_second(round)
     canceled = simulate(only: [], () => {
       wait(995ms + 1ms * Sim.below(20))
-      cast.cora.client.post("{round}/cancel", "")
+      cast.cora.cancel_round(round)
     })
 
     wait(5s)
@@ -476,7 +389,7 @@ test "the coordinator sees the whole result, and an operator only its own links"
   with_server(() => {
     cast = register_valley()
     Cast { cora, ann, bo, .. } = cast
-    round = cast.round_with_offers()
+    round = cast.valley_round_with_offers()
     wait(until_closed)
 
     whole = cora.client.get(round)
@@ -506,9 +419,9 @@ test "an operator who's dropped from the band still sees what it was paid, but n
   with_server(() => {
     cast = register_valley()
     Cast { cora, ann, bo, band } = cast
-    round = cast.round_with_offers()
+    round = cast.valley_round_with_offers()
     wait(until_closed)
-    expect cast.revise(band_json(ann, ann)).status() == 200
+    expect cast.revise(valley_json(ann, ann)).status() == 200
 
     expect bo.client.get(round).int_at("links.0.payment_cents") == 600
     expect bo.client.get("{round}/offers").int_at("offers.size") == 2
@@ -534,47 +447,22 @@ test "a bought link's sealed price stays hidden after closing" {
     for outsider in [cast.cora.client, cast.ann.client] {
       _ = outsider.delete("{round}/offers/harbor")
       _ = outsider.post("{round}/cancel", "")
-      _ = outsider.put(cast.band, at_version(2, band_json(cast.ann, cast.bo)))
+      _ = outsider.put(cast.band, at_version(2, valley_json(cast.ann, cast.bo)))
     }
   })
 }
 
 // ## Versions
 
-// README.md's example, in which Ann's mill is bought for 600 and her ridge moves to channel 1.
-const example = `
-  {"name": "Valley",
-   "links": [
-     {"name": "ridge", "operator": "ANN", "channel": 2, "usable_channels": [1, 2]},
-     {"name": "mill", "operator": "ANN", "channel": 1, "usable_channels": [1, 2]}],
-   "interference": [{"between": ["ridge", "mill"], "on": "same"}]}
-  `
-
-fn Cast.example_json(self) -> Text { example.replace("ANN", @ann.id) }
-
-fn register_example() -> Cast {
-  var cast = register_valley()
-  cast.band = "/bands/{cast.cora.client.post("/bands", cast.example_json()).text_at("id")}"
-  cast
-}
-
-fn Cast.open_example_round(self, budget: Int = 5_000) -> Text {
-  opened = @cora.client.post("{@band}/rounds", round_json(budget).replace("[1,2]", "[1]"))
-  round = "{@band}/rounds/{opened.text_at("id")}"
-  expect @ann.offer(round, "ridge", 650).status() == 200
-  expect @ann.offer(round, "mill", 250).status() == 200
-  round
-}
-
 test "a band's version starts at 1 and rises with each revision, wherever it's shown" {
   with_server(() => {
     cast = register_valley()
     Cast { cora, ann, bo, band } = cast
-    expect cora.client.post("/bands", band_json(bo, bo)).int_at("version") == 1
+    expect cora.client.post("/bands", valley_json(bo, bo)).int_at("version") == 1
 
     // A revision counts even if it changes nothing else.
     for version in 2..=3 {
-      expect cast.revise(band_json(ann, bo)).int_at("version") == version
+      expect cast.revise(valley_json(ann, bo)).int_at("version") == version
       expect ann.client.get(band).int_at("version") == version
       expect ann.client.get("/bands").int_at("bands.0.version") == version
     }
@@ -584,10 +472,10 @@ test "a band's version starts at 1 and rises with each revision, wherever it's s
 test "a round raises its band's version only by clearing, even if it moves no link" {
   with_server(() => {
     cast = register_example()
-    over_budget = cast.open_example_round(budget: 599)
+    over_budget = cast.example_round_with_offers(budget: 599)
     wait(until_closed)
     expect cast.cora.client.get(over_budget).text_at("failure") == "over_budget"
-    expect cast.cora.client.post("{cast.open_round()}/cancel", "").status() == 200
+    expect cast.cora.cancel_round(cast.open_round()).status() == 200
     expect cast.version() == 1
     start([])
     expect cast.version() == 1
@@ -600,20 +488,12 @@ test "a round raises its band's version only by clearing, even if it moves no li
   })
 }
 
-// README.md's example, once its round has cleared.
-fn cleared_example() -> Cast {
-  cast = register_example()
-  _ = cast.open_example_round()
-  wait(until_closed)
-  cast
-}
-
 test "an old copy of a band can't undo a round" {
   with_server(() => {
-    cast = cleared_example()
+    (cast, _) = clear_example()
     Cast { cora, band, .. } = cast
-    expect_refusal(cora.client.put(band, at_version(1, cast.example_json())), 409, "stale_band")
-    expect_bad_field(cora.client.put(band, cast.example_json()), "version")
+    expect_refusal(cora.client.put(band, at_version(1, example_json(cast.ann))), 409, "stale_band")
+    expect_bad_field(cora.client.put(band, example_json(cast.ann)), "version")
     expect cast.channels() == ["1", "null"] and cast.version() == 2
   })
 }
@@ -622,20 +502,20 @@ test "a revision needs the band's present version, but hears of a running round 
   with_server(() => {
     cast = register_valley()
     Cast { cora, ann, bo, band } = cast
-    expect cast.revise(band_json(ann, bo)).status() == 200
+    expect cast.revise(valley_json(ann, bo)).status() == 200
     before = cora.client.get(band).body
     for version in [-1, 0, 1, 3, Int.max_value()] {
-      revision = at_version(version, band_json(bo, ann))
+      revision = at_version(version, valley_json(bo, ann))
       expect_refusal(cora.client.put(band, revision), 409, "stale_band")
     }
 
     for wrong in ["null", "2.5", `"2"`] {
-      revision = at_version(2, band_json(bo, ann)).replace(`"version": 2`, `"version": ` + wrong)
+      revision = at_version(2, valley_json(bo, ann)).replace(`"version": 2`, `"version": ` + wrong)
       expect_bad_field(cora.client.put(band, revision), "version")
     }
 
     _ = cast.open_round()
-    expect_refusal(cora.client.put(band, at_version(1, band_json(bo, ann))), 409, "round_running")
+    expect_refusal(cora.client.put(band, at_version(1, valley_json(bo, ann))), 409, "round_running")
     expect cora.client.get(band).body == before
   })
 }
@@ -646,7 +526,7 @@ test "of two revisions that are sent at once, the band gets one and the other is
     Cast { cora, ann, bo, band } = cast
     names = ["Hills", "Plains"]
     replies = simulate(only: [], () => tasks.map(names, name => {
-      cora.client.put(band, at_version(1, band_json(ann, bo).replace("Valley", name)))
+      cora.client.put(band, at_version(1, valley_json(ann, bo).replace("Valley", name)))
     }))
 
     winner = replies.find_where(reply => reply.status() == 200) else panic("both were refused")
@@ -657,7 +537,7 @@ test "of two revisions that are sent at once, the band gets one and the other is
 
 test "a band can be sent back as it was read, and a link that was bought stays off the air" {
   with_server(() => {
-    cast = cleared_example()
+    (cast, _) = clear_example()
     Cast { cora, band, .. } = cast
     as_read = cora.client.get(band).body
     expect cora.client.put(band, as_read).status() == 200
@@ -669,7 +549,7 @@ test "a band can be sent back as it was read, and a link that was bought stays o
 
 test "only a link that's off the air may have a null channel, and it can be revived" {
   with_server(() => {
-    cast = cleared_example()
+    (cast, _) = clear_example()
     Cast { cora, band, .. } = cast
     as_read = cora.client.get(band).body
     for (right, wrong, field) in [
@@ -690,7 +570,7 @@ test "only a link that's off the air may have a null channel, and it can be revi
 
 test "a link that's off the air is known by its name, and can be dropped" {
   with_server(() => {
-    cast = cleared_example()
+    (cast, _) = clear_example()
     var band = json.decode<BandJson>(cast.cora.client.get(cast.band).body)
     band.links.reverse()
     expect cast.revise(json.encode(band)).status() == 200
@@ -714,33 +594,29 @@ test "a revision's id and coordinator are ignored" {
 
 // ## Approved coordinators
 
-// A scene unsets a variable that's given no value, so test/restarts.stet tries the empty setting.
-const nobody_approved = "COORDINATORS=,"
-
 test "where coordinators are listed, no other account adds to what's stored, but its round goes on" {
   with_server(() => {
     coras = register_valley()
     Cast { cora, ann, bo, .. } = coras
-    (eve, valley_json) = (sign_up("eve"), band_json(ann, bo))
-    made = eve.client.post("/bands", valley_json)
-    eves = Cast { ..coras, cora: eve, band: "/bands/{made.text_at("id")}" }
+    (eve, valley) = (sign_up("eve"), valley_json(ann, bo))
+    eves = Cast { ..coras, cora: eve, band: eve.register(valley) }
     round = eves.open_round()
 
     start(["COORDINATORS={cora.id}"])
-    expect cora.client.post("/bands", valley_json).status() == 201
-    expect coras.revise(valley_json).status() == 200
+    expect cora.client.post("/bands", valley).status() == 201
+    expect coras.revise(valley).status() == 200
     _ = coras.open_round()
-    expect_refusal(eve.client.post("/bands", valley_json), 403, "not_approved")
+    expect_refusal(eve.client.post("/bands", valley), 403, "not_approved")
 
     expect ann.offer(round, "ridge", 400).status() == 200
     wait(until_closed)
     expect eve.client.get(round).int_at("total_cents") == 1_000
-    expect_refusal(eves.revise(valley_json), 403, "not_approved")
+    expect_refusal(eves.revise(valley), 403, "not_approved")
     expect_refusal(eve.client.post("{eves.band}/rounds", round_json()), 403, "not_approved")
-    expect eve.client.put(coras.band, at_version(coras.version(), valley_json)).status() == 404
+    expect eve.client.put(coras.band, at_version(coras.version(), valley)).status() == 404
 
     start([nobody_approved])
-    expect_refusal(cora.client.post("/bands", valley_json), 403, "not_approved")
+    expect_refusal(cora.client.post("/bands", valley), 403, "not_approved")
   })
 }
 
@@ -760,11 +636,11 @@ test "with nobody approved, people still sign up, read, make offers and cancel" 
 
     // An operator hears that it's not the coordinator, and the coordinator that it's not approved.
     for (person, code) in [(ann, "not_coordinator"), (cora, "not_approved")] {
-      expect_refusal(person.client.put(band, at_version(9, band_json(ann, bo))), 403, code)
+      expect_refusal(person.client.put(band, at_version(9, valley_json(ann, bo))), 403, code)
       expect_refusal(person.client.post("{band}/rounds", round_json()), 403, code)
     }
 
-    expect cora.client.post("{round}/cancel", "").status() == 200
+    expect cora.cancel_round(round).status() == 200
   })
 }
 
@@ -773,19 +649,12 @@ test "the setting lists whole ids, and may have spaces and spare commas" {
     Cast { cora, ann, bo, .. } = register_valley()
     start(["COORDINATORS= {cora.id} ,,{ann.id},{bo.id}x,{bo.id.first_bytes(9)},bo,"])
     for (person, status) in [(cora, 201), (ann, 201), (bo, 403)] {
-      expect person.client.post("/bands", band_json(ann, bo)).status() == status
+      expect person.client.post("/bands", valley_json(ann, bo)).status() == status
     }
   })
 }
 
 // ## Several rounds, against the model
-
-data LinkJson { name: Text, operator: Text, channel: Channel?, usable_channels: List<Channel> }
-
-LinkJson is Json { writes_null = true }
-
-data PairJson is Json { between: List<Text>, on: Reach }
-data BandJson is Json { name: Text, links: List<LinkJson>, interference: List<PairJson> }
 
 fn as_json(band: Network) -> BandJson {
   BandJson {
@@ -814,14 +683,6 @@ fn Cast.revise_at_random(self, edit rng: random.Rng) -> Network {
 
   expect @revise(json.encode(as_json(band))).status() == 200
   band
-}
-
-// Sends the band back as it's shown, which changes nothing but its version.
-fn Cast.send_back(self) {
-  (as_read, version) = (@cora.client.get(@band).body, @version())
-  expect @cora.client.put(@band, as_read).status() == 200
-  expect @cora.client.get(@band).body
-    == as_read.replace(`"version":` + "{version}", `"version":` + "{version + 1}")
 }
 
 // Places, changes and withdraws offers, and returns each link's price at the end.
@@ -904,8 +765,7 @@ test "through revisions and restarts, each round ends as the model says, and sta
         budget: rng.below(3_000),
       }
 
-      body = round_json(terms.budget).replace("[1,2]", json.encode(terms.kept))
-      round = "{cast.band}/rounds/{cora.post("{cast.band}/rounds", body).text_at("id")}"
+      round = cast.open_round(RoundTerms { kept: terms.kept, budget: terms.budget })
       prices = cast.offer_at_random(round, band, edit rng)
       if rng.chance(0.3) {
         kill()
@@ -913,7 +773,7 @@ test "through revisions and restarts, each round ends as the model says, and sta
       }
 
       is_canceled = rng.chance(0.15)
-      if is_canceled { expect cora.post("{round}/cancel", "").status() == 200 }
+      if is_canceled { expect cast.cora.cancel_round(round).status() == 200 }
       wait(until_closed)
       results[round] = cora.get(round).body
       if not is_canceled {
@@ -939,8 +799,7 @@ test "a crowded band that already fits in the kept channels loses no link, and c
     for edit link in crowded.links { link.operator = ann.id }
     expect cast.revise(json.encode(as_json(crowded))).status() == 200
 
-    body = round_json().replace("[1,2]", "[1,2,3,4,5,6]")
-    round = "{band}/rounds/{cora.client.post("{band}/rounds", body).text_at("id")}"
+    round = cast.open_round(RoundTerms { kept: samples.channels_up_to(6) })
     for link in crowded.links { expect ann.offer(round, link.name, 500).status() == 200 }
     wait(until_closed)
 
@@ -951,76 +810,10 @@ test "a crowded band that already fits in the kept channels loses no link, and c
 
 // ## Starting a cutover
 
-fn Person.start_cutover(self, round: Str) -> Reply { @client.post("{round}/cutover", "") }
-
-data ProgressJson is Json {
-  name: Text,
-  channel: Channel?,
-  must_pause: Bool,
-  state: Text,
-  next: Text?,
-  waits_for: List<Text>?,
-}
-
-data CutoverJson is Json { status: Text, links: List<ProgressJson> }
-
-fn Person.cutover(self, round: Str) -> CutoverJson {
-  json.decode<CutoverJson>(@client.get("{round}/cutover").body)
-}
-
-// Each link's name and state, and then any `next` and `waits_for`, as in "A old_channel wait [B
-// D]".
-fn Person.progress(self, round: Str) -> List<Text> {
-  @cutover(round).links.map(link => {
-    var line = "{link.name} {link.state}"
-    if link.next is some(next) { line += " {next}" }
-    if link.waits_for is some(names) { line += " [{names.join(" ")}]" }
-    line
-  })
-}
-
-fn Person.link(self, name: Str, channel: Channel, usable_channels: [Channel]) -> LinkJson {
-  LinkJson { name, operator: @id, channel, usable_channels }
-}
-
-// Each pair is two names of one letter.
-fn on_same(pairs: [Str]) -> List<PairJson> {
-  pairs.map(pair => PairJson { between: [pair[..1], pair[1..]], on: :same })
-}
-
-// Gives the band these links and pairs, and returns the path of a round that's open in it.
-fn Cast.open_in(self, links: [LinkJson], interference: [PairJson], kept: [Channel]) -> Text {
-  expect @revise(json.encode(BandJson { name: "Valley", links, interference })).status() == 200
-  body = round_json(1_000).replace("[1,2]", json.encode(copy kept))
-  "{@band}/rounds/{@cora.client.post("{@band}/rounds", body).text_at("id")}"
-}
-
-fn Cast.close_and_start_cutover(self, round: Str) {
-  wait(until_closed)
-  expect @cora.start_cutover(round).status() == 201
-}
-
-// Ann's A and Bo's B have to swap channels. Ann's C waits for A, and Bo's D is bought.
-fn Cast.start_swap(self) -> Text {
-  links = [
-    @ann.link("A", 1, [1, 2]),
-    @bo.link("B", 2, [1, 2]),
-    @ann.link("C", 3, [1, 3]),
-    @bo.link("D", 2, [2]),
-  ]
-
-  round = @open_in(links, on_same(["AB", "AC", "AD"]), [1, 2])
-  expect @bo.offer(round, "D", 100).status() == 200
-  @close_and_start_cutover(round)
-  round
-}
-
 test "the coordinator starts a cleared round's one cutover, which shows who waits for whom" {
   with_server(() => {
-    cast = register_example()
+    (cast, round) = clear_example()
     Cast { cora, ann, .. } = cast
-    round = cast.open_example_round()
-    wait(until_closed)
     expect cora.client.get("{round}/cutover").status() == 404
     expect_refusal(ann.start_cutover(round), 403, "not_coordinator")
     expect cast.bo.start_cutover(round).status() == 404
@@ -1043,8 +836,7 @@ test "the coordinator starts a cleared round's one cutover, which shows who wait
 
 test "an operator is shown only its own links in a cutover, and not who's in their way" {
   with_server(() => {
-    cast = register_valley()
-    round = cast.start_swap()
+    (cast, round) = start_swap()
     expect cast.ann.progress(round) == ["A old_channel wait", "C old_channel wait"]
     expect cast.bo.progress(round) == ["B old_channel wait", "D old_channel shut_down"]
     expect sign_up("dee").client.get("{round}/cutover").status() == 404
@@ -1055,7 +847,7 @@ test "a round that hasn't cleared has no cutover" {
   with_server(() => {
     cast = register_valley()
     canceled = cast.open_round()
-    expect cast.cora.client.post("{canceled}/cancel", "").status() == 200
+    expect cast.cora.cancel_round(canceled).status() == 200
     failed = cast.open_round()
     wait(until_closed)
     for round in [canceled, failed, cast.open_round()] {
@@ -1067,13 +859,11 @@ test "a round that hasn't cleared has no cutover" {
 
 test "a cutover can't start during a later round, or once the band has changed" {
   with_server(() => {
-    cast = register_example()
+    (cast, round) = clear_example()
     cora = cast.cora
-    round = cast.open_example_round()
-    wait(until_closed)
     later = cast.open_round()
     expect_refusal(cora.start_cutover(round), 409, "round_running")
-    expect cora.client.post("{later}/cancel", "").status() == 200
+    expect cora.cancel_round(later).status() == 200
     if each(true, false) {
       expect cora.start_cutover(round).status() == 201
       return
@@ -1088,7 +878,7 @@ test "a cutover can't start during a later round, or once the band has changed" 
 
 test "a round that moves no link has a cutover that's done at once" {
   with_server(() => {
-    cast = cleared_example()
+    (cast, _) = clear_example()
     round = cast.open_round()
     wait(until_closed)
     started = cast.cora.start_cutover(round)
@@ -1102,16 +892,10 @@ test "a round that moves no link has a cutover that's done at once" {
 
 // ## Reporting
 
-fn Person.report(self, round: Str, link: Str, did: Str) -> Reply {
-  @client.post("{round}/cutover/links/{link}", json.object().put("did", did).finish())
-}
-
 test "README.md's cutover runs from start to end, and leaves the band and the result alone" {
   with_server(() => {
-    cast = register_example()
+    (cast, round) = clear_example()
     Cast { cora, ann, band, .. } = cast
-    round = cast.open_example_round()
-    wait(until_closed)
     (band_before, result) = (cora.client.get(band).body, cora.client.get(round).body)
     expect ann.report(round, "mill", "shut_down").status() == 404
     expect cora.start_cutover(round).status() == 201
@@ -1141,15 +925,10 @@ test "README.md's cutover runs from start to end, and leaves the band and the re
   })
 }
 
-fn Person.pausers(self, round: Str) -> List<Text> {
-  @cutover(round).links.filter(link => link.must_pause).map(link => copy link.name)
-}
-
 test "a link pauses only once that clears another's way, and a restart loses no report" {
   with_server(() => {
-    cast = register_valley()
+    (cast, round) = start_swap()
     Cast { cora, ann, bo, .. } = cast
-    round = cast.start_swap()
     expect cora.client.get(round).int_at("total_cents") == 1_000
     expect cora.cutover(round).links.map(link => link.channel) == [some(2), some(1), some(1), none]
     expect cora.pausers(round) == ["B"]
@@ -1187,8 +966,7 @@ test "a link pauses only once that clears another's way, and a restart loses no 
 
 test "a report for another's link gets the same 404 as one for no link" {
   with_server(() => {
-    cast = register_valley()
-    round = cast.start_swap()
+    (cast, round) = start_swap()
     unknown = cast.ann.report(round, "Z", "shut_down")
     expect unknown.status() == 404
     for _ in 0..2 {
@@ -1206,17 +984,18 @@ test "a report for another's link gets the same 404 as one for no link" {
 
 test "a pair that's listed again as neighboring makes its links wait, and an unmoved link has no part" {
   with_server(() => {
-    cast = register_valley()
-    Cast { cora, ann, .. } = cast
-    links = [ann.link("E", 5, [2, 5]), ann.link("F", 3, [3, 4]), ann.link("G", 2, [2])]
     var pairs = on_same(["EF"])
     is_listed_again = each(false, true)
     if is_listed_again {
       pairs.push(PairJson { between: ["F", "E"], on: :neighboring })
     }
 
-    round = cast.open_in(links, pairs, [2, 4])
-    cast.close_and_start_cutover(round)
+    cast = register_band((ann, _) => {
+      band_json([ann.link("E", 5, [2, 5]), ann.link("F", 3, [3, 4]), ann.link("G", 2, [2])], pairs)
+    })
+
+    Cast { cora, ann, .. } = cast
+    round = cast.set_up_cutover(kept: [2, 4])
 
     expect json.decode<BandJson>(cora.client.get(cast.band).body).interference == pairs
     expect cora.cutover(round).links.map(link => link.channel) == [some(2), some(4)]
@@ -1233,17 +1012,19 @@ test "a pair that's listed again as neighboring makes its links wait, and an unm
 
 test "a ring of three is only accepted in one order" {
   with_server(() => {
-    cast = register_valley()
-    Cast { cora, ann, .. } = cast
-    links = [
-      ann.link("P", 1, [1, 2]),
-      ann.link("Q", 2, [2, 3]),
-      ann.link("R", 3, [1, 3]),
-      ann.link("S", 4, [1, 4]),
-    ]
+    cast = register_band((ann, _) => {
+      links = [
+        ann.link("P", 1, [1, 2]),
+        ann.link("Q", 2, [2, 3]),
+        ann.link("R", 3, [1, 3]),
+        ann.link("S", 4, [1, 4]),
+      ]
 
-    round = cast.open_in(links, on_same(["PQ", "PR", "QR", "PS"]), [1, 2, 3])
-    cast.close_and_start_cutover(round)
+      band_json(links, on_same(["PQ", "PR", "QR", "PS"]))
+    })
+
+    Cast { cora, ann, .. } = cast
+    round = cast.set_up_cutover(kept: [1, 2, 3])
     expect cora.cutover(round).links.filter_map(link => link.channel) == [2, 3, 1, 1]
     expect cora.pausers(round) == ["R"]
 
@@ -1273,9 +1054,8 @@ test "a ring of three is only accepted in one order" {
 
 test "whatever fails as crews report at once, each acknowledged report is kept, and in its turn" {
   with_server(() => {
-    cast = register_valley()
+    (cast, round) = start_swap()
     Cast { cora, ann, bo, .. } = cast
-    round = cast.start_swap()
     expect bo.report(round, "D", "shut_down").status() == 200
     sent = [(bo, "B", "pause"), (ann, "A", "retune"), (ann, "C", "retune"), (cora, "B", "pause")]
     replies =
@@ -1293,18 +1073,15 @@ test "whatever fails as crews report at once, each acknowledged report is kept, 
 
 // ## Canceling a cutover
 
-fn Person.cancel_cutover(self, round: Str) -> Reply { @client.post("{round}/cutover/cancel", "") }
-
 test "a cutover holds its band until it's canceled, and then outlasts a revision" {
   with_server(() => {
-    cast = register_valley()
+    (cast, round) = start_swap()
     Cast { cora, ann, bo, band } = cast
-    round = cast.start_swap()
     expect_refusal(ann.cancel_cutover(round), 403, "not_coordinator")
     expect sign_up("dee").cancel_cutover(round).status() == 404
     expect cora.report(round, "D", "shut_down").status() == 200
     for version in [1, cast.version(), 99] {
-      revision = at_version(version, band_json(ann, ann))
+      revision = at_version(version, valley_json(ann, ann))
       expect_refusal(cora.client.put(band, revision), 409, "cutover_running")
     }
 
@@ -1313,7 +1090,7 @@ test "a cutover holds its band until it's canceled, and then outlasts a revision
     canceled = cora.cancel_cutover(round)
     expect canceled.status() == 200 and canceled.text_at("status") == "canceled"
     expect cora.progress(round) == ["A old_channel", "B old_channel", "C old_channel", "D done"]
-    expect cast.version() == 3
+    expect cast.version() == 2
 
     for _ in 0..2 {
       expect cora.client.get("{round}/cutover").body == canceled.body
@@ -1322,7 +1099,7 @@ test "a cutover holds its band until it's canceled, and then outlasts a revision
       expect bo.report(round, "D", "shut_down").text_at("state") == "done"
       expect_refusal(cora.cancel_cutover(round), 409, "cutover_over")
       expect_refusal(cora.start_cutover(round), 409, "cutover_exists")
-      expect cast.revise(band_json(ann, ann)).status() == 200
+      expect cast.revise(valley_json(ann, ann)).status() == 200
     }
   })
 }
@@ -1333,8 +1110,9 @@ test "a later round's cutover makes an earlier round stale, and can't be cancele
     cora = cast.cora
     earlier = cast.open_round()
     wait(until_closed)
-    round = cast.open_example_round()
-    cast.close_and_start_cutover(round)
+    round = cast.example_round_with_offers()
+    wait(until_closed)
+    expect cora.start_cutover(round).status() == 201
     expect_refusal(cora.start_cutover(earlier), 409, "stale_band")
     expect cora.cancel_cutover(earlier).status() == 404
 
@@ -1347,10 +1125,8 @@ test "a later round's cutover makes an earlier round stale, and can't be cancele
 
 test "of a cutover, a revision and a round that are sent at once, only one goes ahead" {
   with_server(() => {
-    cast = register_example()
+    (cast, round) = clear_example()
     Cast { cora, band, .. } = cast
-    round = cast.open_example_round()
-    wait(until_closed)
     (revision, terms) = (cora.client.get(band).body, round_json())
     replies = simulate(only: [], () => tasks.map_index(3, at => match at {
       0 => cora.start_cutover(round)
@@ -1367,8 +1143,7 @@ test "of a cutover, a revision and a round that are sent at once, only one goes 
 
 test "a report that races with a cancel counts if it was accepted, and only then" {
   with_server(() => {
-    cast = register_valley()
-    round = cast.start_swap()
+    (cast, round) = start_swap()
     replies = simulate(only: [], () => tasks.map_index(2, at => {
       if at == 0 {
         cast.bo.report(round, "D", "shut_down")
@@ -1393,8 +1168,8 @@ test "a cutover gives away no sealed price" {
 
   two_worlds.run(with_server, except: tested_above, worlds => {
     (cora, ann) = (sign_up("cora"), sign_up("ann"))
-    made = cora.client.post("/bands", example.replace("ANN", ann.id))
-    round = Cast { cora, ann, bo: ann, band: "/bands/{made.text_at("id")}" }.open_example_round()
+    cast = Cast { cora, ann, bo: ann, band: cora.register(example_json(ann)) }
+    round = cast.example_round_with_offers()
     _ = worlds.secretly_either(
       owner: ann.client,
       outsiders: [cora.client],
@@ -1412,35 +1187,9 @@ test "a cutover gives away no sealed price" {
 
 // ## Taking a report back
 
-fn Person.undo(self, round: Str, link: Str, did: Str) -> Reply {
-  @client.post("{round}/cutover/links/{link}/undo", json.object().put("did", did).finish())
-}
-
-// Like `open_in`, but in a new band, and with a budget of 5,000.
-fn Cast.open_in_new_band(
-  edit self,
-  links: [LinkJson],
-  interference: [PairJson],
-  kept: [Channel],
-) -> Text {
-  made = @cora.client.post("/bands", json.encode(BandJson { name: "Hills", links, interference }))
-  @band = "/bands/{made.text_at("id")}"
-  body = round_json(5_000).replace("[1,2]", json.encode(copy kept))
-  "{@band}/rounds/{@cora.client.post("{@band}/rounds", body).text_at("id")}"
-}
-
-// Ann's E and Bo's F are retuned, and nothing is in their way. Ann's G takes no part.
-fn Cast.start_free_moves(edit self) -> Text {
-  links = [@ann.link("E", 3, [1, 3]), @ann.link("G", 1, [1]), @bo.link("F", 4, [2, 4])]
-  round = @open_in_new_band(links, [], [1, 2])
-  @close_and_start_cutover(round)
-  round
-}
-
 test "a link's latest report can be taken back once, and is then judged afresh" {
   with_server(() => {
-    var cast = register_valley()
-    round = cast.start_free_moves()
+    (cast, round) = start_free_moves()
     Cast { cora, ann, bo, band } = cast
     (band_before, result) = (cora.client.get(band).body, cora.client.get(round).body)
     expect cast.version() == 2
@@ -1467,8 +1216,7 @@ test "a link's latest report can be taken back once, and is then judged afresh" 
 
 test "a report is taken back by its link's operator or the coordinator, whoever sent it" {
   with_server(() => {
-    var cast = register_valley()
-    round = cast.start_free_moves()
+    (cast, round) = start_free_moves()
     Cast { cora, ann, bo, .. } = cast
     expect cora.report(round, "E", "retune").status() == 200
 
@@ -1489,8 +1237,7 @@ test "a report is taken back by its link's operator or the coordinator, whoever 
 
 test "nothing is taken back once a cutover is canceled, even after a revision" {
   with_server(() => {
-    var cast = register_valley()
-    round = cast.start_free_moves()
+    (cast, round) = start_free_moves()
     Cast { cora, ann, bo, .. } = cast
     expect ann.report(round, "E", "retune").status() == 200
     expect cora.cancel_cutover(round).status() == 200
@@ -1499,25 +1246,25 @@ test "nothing is taken back once a cutover is canceled, even after a revision" {
       expect_refusal(bo.undo(round, "F", "retune"), 409, "cutover_over")
       expect bo.undo(round, "E", "retune").status() == 404
       expect cora.progress(round) == ["E done", "F old_channel"]
-      expect cast.revise(cast.example_json()).status() == 200
+      expect cast.revise(example_json(cast.ann)).status() == 200
     }
   })
 }
 
 // Ann's ridge waits for Bo's M and N, which are both bought.
-fn Cast.start_two_purchases(edit self) -> Text {
-  links = [@ann.link("ridge", 2, [1, 2]), @bo.link("M", 1, [1]), @bo.link("N", 1, [1])]
-  pairs = ["M", "N"].map(name => PairJson { between: ["ridge", name], on: :same })
-  round = @open_in_new_band(links, pairs, [1])
-  for name in ["M", "N"] { expect @bo.offer(round, name, 100).status() == 200 }
-  @close_and_start_cutover(round)
-  round
+fn start_two_purchases() -> (Cast, Text) {
+  cast = register_band((ann, bo) => {
+    links = [ann.link("ridge", 2, [1, 2]), bo.link("M", 1, [1]), bo.link("N", 1, [1])]
+    band_json(links, ["M", "N"].map(name => PairJson { between: ["ridge", name], on: :same }))
+  })
+
+  round = cast.set_up_cutover(kept: [1], for_sale: [(cast.bo, "M"), (cast.bo, "N")])
+  (cast, round)
 }
 
 test "a link whose shutdown is taken back is in the way again, and is still bought" {
   with_server(() => {
-    var cast = register_valley()
-    round = cast.start_two_purchases()
+    (cast, round) = start_two_purchases()
     Cast { cora, bo, .. } = cast
     result = cora.client.get(round)
     for at in [1, 2] { expect result.int_at("links.{at}.payment_cents") == 1_000 }
@@ -1532,24 +1279,9 @@ test "a link whose shutdown is taken back is in the way again, and is still boug
   })
 }
 
-// Ann's A has to swap with both B and C, which must pause. Her D waits for A.
-fn Cast.start_two_pauses(edit self) -> Text {
-  links = [
-    @ann.link("A", 1, [1, 2]),
-    @ann.link("B", 2, [1, 2]),
-    @ann.link("C", 2, [1, 2]),
-    @ann.link("D", 3, [1, 3]),
-  ]
-
-  round = @open_in_new_band(links, on_same(["AB", "AC", "AD"]), [1, 2])
-  @close_and_start_cutover(round)
-  round
-}
-
 test "a pause can be taken back, and so can the retune after it, even through a restart" {
   with_server(() => {
-    var cast = register_valley()
-    round = cast.start_two_pauses()
+    (cast, round) = start_two_pauses()
     Cast { cora, ann, .. } = cast
     expect cora.cutover(round).links.filter_map(link => link.channel) == [2, 1, 1, 1]
     expect cora.pausers(round) == ["B", "C"]
@@ -1587,9 +1319,8 @@ test "a pause can be taken back, and so can the retune after it, even through a 
 
 test "a report that another link relies on stands, and the refusal doesn't name that link" {
   with_server(() => {
-    cast = register_valley()
+    (cast, round) = start_swap()
     Cast { cora, ann, bo, .. } = cast
-    round = cast.start_swap()
 
     // In turn, D's shutdown is relied on by B's step, by A's step, and by A's retune.
     for (link, did) in [("D", "shut_down"), ("B", "pause"), ("A", "retune")] {
@@ -1610,8 +1341,7 @@ test "a report that another link relies on stands, and the refusal doesn't name 
 
 test "of an undo and a report that would rely on what it takes back, one is seen to be first" {
   with_server(() => {
-    var cast = register_valley()
-    round = cast.start_two_purchases()
+    (cast, round) = start_two_purchases()
     Cast { cora, ann, bo, .. } = cast
     expect bo.report(round, "M", "shut_down").status() == 200
     replies = simulate(only: [], () => tasks.map_index(4, at => match at {
@@ -1633,8 +1363,7 @@ test "of an undo and a report that would rely on what it takes back, one is seen
 
 test "whatever fails as an undo is sent twice at once, its link goes back no more than one step" {
   with_server(() => {
-    var cast = register_valley()
-    round = cast.start_two_pauses()
+    (cast, round) = start_two_pauses()
     Cast { cora, ann, .. } = cast
     for (link, did) in [("B", "pause"), ("C", "pause"), ("A", "retune"), ("B", "retune")] {
       expect ann.report(round, link, did).status() == 200
@@ -1650,19 +1379,13 @@ test "whatever fails as an undo is sent twice at once, its link goes back no mor
 
 // ## Resending under a key
 
-// The same person, sending this Idempotency-Key.
-fn Person.keyed(self, key: Str) -> Person {
-  Person { id: @id, client: @client.with_header("idempotency-key", key) }
-}
-
 fn expect_state(reply: Reply, state: Str) {
   expect reply.status() == 200 and reply.text_at("state") == state
 }
 
 test "a resent report or undo gets 200 only while what it asked for holds, even after the end" {
   with_server(() => {
-    var cast = register_valley()
-    round = cast.start_free_moves()
+    (cast, round) = start_free_moves()
     Cast { cora, ann, bo, .. } = cast
     (a, b, c) = (ann.keyed("a"), ann.keyed("b"), ann.keyed("c"))
     for _ in 0..2 { expect_state(a.report(round, "E", "retune"), "done") }
@@ -1691,8 +1414,7 @@ test "a resent report or undo gets 200 only while what it asked for holds, even 
 
 test "a resent pause shows its link's present step" {
   with_server(() => {
-    var cast = register_valley()
-    round = cast.start_two_pauses()
+    (cast, round) = start_two_pauses()
     (ann, p) = (cast.ann, cast.ann.keyed("p"))
     first = p.report(round, "B", "pause")
     expect_state(first, "paused")
@@ -1713,10 +1435,9 @@ test "a resent pause shows its link's present step" {
 
 test "a key that was used on another route can't be used for a report, nor the other way round" {
   with_server(() => {
-    var cast = register_valley()
-    round = cast.start_free_moves()
+    (cast, round) = start_free_moves()
     cora = cast.cora
-    expect cora.keyed("a").client.post("/bands", cast.example_json()).status() == 201
+    expect cora.keyed("a").client.post("/bands", example_json(cast.ann)).status() == 201
     expect_refusal(cora.keyed("a").report(round, "E", "retune"), 409, "key_reused")
 
     expect_state(cora.keyed("b").report(round, "E", "retune"), "done")
@@ -1727,8 +1448,7 @@ test "a key that was used on another route can't be used for a report, nor the o
 
 test "whatever fails as a report is resent at once and taken back, it's accepted at most once" {
   with_server(() => {
-    var cast = register_valley()
-    round = cast.start_free_moves()
+    (cast, round) = start_free_moves()
     crew = cast.ann.keyed("a")
     replies = simulate(() => tasks.map_index(3, at => {
       if at == 1 { cast.cora.undo(round, "E", "retune") } else { crew.report(round, "E", "retune") }
@@ -1753,8 +1473,7 @@ test "whatever fails as a report is resent at once and taken back, it's accepted
 
 test "a key lasts for a day" {
   with_server(() => {
-    var cast = register_valley()
-    round = cast.start_free_moves()
+    (cast, round) = start_free_moves()
     crew = cast.ann.keyed("a")
     expect_state(crew.report(round, "E", "retune"), "done")
     expect_state(cast.ann.undo(round, "E", "retune"), "old_channel")
@@ -1767,8 +1486,7 @@ test "a key lasts for a day" {
 
 test "a report that a full disk refuses isn't saved, and can be sent again under its key" {
   with_server(() => {
-    var cast = register_valley()
-    round = cast.start_free_moves()
+    (cast, round) = start_free_moves()
     crew = cast.ann.keyed("a")
     set_disk_fault(:full)
     expect_refusal(crew.report(round, "E", "retune"), 507, "full")
@@ -1843,23 +1561,8 @@ test "in any series of requests, a 200 shows the link as it is, and a resend cha
 ) {
   set_time_limit(2m)
   with_server(() => {
-    var cast = register_valley(), rng = random.new(seed)
-
-    // Ann's E is bought, and her other links are those of `start_two_pauses`.
-    ann = cast.ann
-    links = [
-      ann.link("A", 1, [1, 2]),
-      ann.link("B", 2, [1, 2]),
-      ann.link("C", 2, [1, 2]),
-      ann.link("D", 3, [1, 3]),
-      ann.link("E", 4, [4]),
-    ]
-
-    round = cast.open_in_new_band(links, on_same(["AB", "AC", "AD"]), [1, 2])
-    expect ann.offer(round, "E", 100).status() == 200
-    cast.close_and_start_cutover(round)
-
-    var crews = Crews { people: [cast.cora, ann], round }
+    (cast, round) = start_two_pauses(bought: ["E"])
+    var crews = Crews { people: [cast.cora, cast.ann], round }, rng = random.new(seed)
     for at in 0..60 {
       if rng.chance(0.4) and rng.choice(crews.keys.entry_list()) is some(used) {
         crews.send(used.value, used.key.1)
@@ -1890,23 +1593,24 @@ test "under 500 bytes are kept for a report or an undo, whatever its band, names
 ) {
   set_time_limit(2m)
   with_server(() => {
-    var cast = register_valley(), rng = random.new(seed)
-    Cast { cora, ann, .. } = copy cast
+    var rng = random.new(seed)
 
     // Two links must pause, and each of them waits for all the others.
     (width, count) = (rng.between(3, 64), rng.between(1, 100))
     names = List.filled_by(count + 2, at => at.zero_pad(width))
     (others, pausers) = (names[..count], names[count..])
-    links = others.map(it => ann.link(it, 3, [3, 5])) + pausers.map(it => ann.link(it, 4, [2, 4]))
-    pairs = pausers.flat_map(pauser => {
-      others.map(other => PairJson { between: [pauser, other], on: :neighboring })
+    cast = register_band((ann, _) => {
+      links = others.map(it => ann.link(it, 3, [3, 5])) + pausers.map(it => ann.link(it, 4, [2, 4]))
+      pairs = pausers.flat_map(pauser => {
+        others.map(other => PairJson { between: [pauser, other], on: :neighboring })
+      })
+
+      band_json(links, pairs)
     })
 
-    round = cast.open_in_new_band(links, pairs, [2, 5])
-    cast.close_and_start_cutover(round)
-
+    round = cast.set_up_cutover(kept: [2, 5])
     for at, is_undo in [false, false, true] {
-      (crew, before) = (cora.keyed(at.zero_pad(rng.between(1, 2_000))), stored_bytes())
+      (crew, before) = (cast.cora.keyed(at.zero_pad(rng.between(1, 2_000))), stored_bytes())
       for _ in 0..2 {
         reply = if is_undo {
           crew.undo(round, pausers[0], "pause")
@@ -1947,11 +1651,9 @@ test "a reply that an older release kept for a key isn't sent again" {
 test "short memory refuses no report, undo or cancel, whatever its key and however busy its sender" {
   set_time_limit(2m)
   with_server(() => {
-    var cast = register_valley()
+    (cast, round) = start_free_moves()
     cora = cast.cora
-    expect cast.revise(band_json(cora, cora)).status() == 200
-    open_round = cast.open_round(lasts: 9h)
-    round = cast.start_free_moves()
+    open_round = Cast { ..cast, band: cora.register(valley_json(cora, cora)) }.open_round()
     for at in 0..each(0, 1_000) {
       expect cora.keyed("busy-{at}").offer(open_round, "ridge", at).status() == 200
     }
@@ -1970,7 +1672,7 @@ test "short memory refuses no report, undo or cancel, whatever its key and howev
       runtime.simulate_memory_shortage(true)
       reply = sender.post(path, body)
       expect reply.status() == 200 and reply.text_at(field) == value
-      expect_refusal(cora.client.post("/bands", cast.example_json()), 507, "memory")
+      expect_refusal(cora.client.post("/bands", example_json(cast.ann)), 507, "memory")
       runtime.simulate_memory_shortage(false)
 
       kill()
@@ -1984,9 +1686,8 @@ test "short memory refuses no report, undo or cancel, whatever its key and howev
 
 test "with nobody approved, no cutover starts, but one that's running goes on" {
   with_server(() => {
-    cast = register_valley()
+    (cast, round) = start_swap()
     Cast { cora, ann, bo, band } = cast
-    round = cast.start_swap()
     start([nobody_approved])
     expect_refusal(cora.start_cutover(round), 403, "not_approved")
     expect_refusal(ann.start_cutover(round), 403, "not_coordinator")
@@ -2002,16 +1703,18 @@ test "with nobody approved, no cutover starts, but one that's running goes on" {
 test "a cutover counts each of the band's links against the allowance, even those that don't move" {
   set_time_limit(2m)
   with_server(() => {
-    cast = register_valley()
-    Cast { cora, ann, band, .. } = cast
-    links = List.filled_by(2_000, at => ann.link("L{at}", if at < 2 { 2 } else { 1 }, [1, 2]))
-    round = cast.open_in(links, [], [1])
+    cast = register_band((ann, _) => {
+      band_json(List.filled_by(2_000, at => ann.link("L{at}", if at < 2 { 2 } else { 1 }, [1, 2])))
+    })
+
+    Cast { cora, band, .. } = cast
+    round = cast.open_round(RoundTerms { kept: [1] })
     wait(until_closed)
 
     // The band takes 1.065 MB, and each round or cutover about 1 MB.
     has_room = each(true, false)
     for _ in 0..if has_room { 196 } else { 197 } {
-      expect cora.client.post("{cast.open_round()}/cancel", "").status() == 200
+      expect cora.cancel_round(cast.open_round()).status() == 200
     }
 
     if not has_room {
@@ -2033,7 +1736,7 @@ test "a cutover counts each of the band's links against the allowance, even thos
 
 // A customer is a band's coordinator along with its operators.
 fn set_up_customer(name: Str) -> Customer {
-  cast = register_valley(name)
+  cast = register_band((ann, bo) => valley_json(ann, bo).replace("Valley", "{name}Valley"), name)
   Cast { cora, ann, band, .. } = cast
 
   // The coordinator gets a link too, so that each person has an offer to be shown. Harbor is
@@ -2056,7 +1759,7 @@ fn set_up_customer(name: Str) -> Customer {
 
   expect cora.client.post("/bands", revised).status() == 201
   expect cast.revise(revised).status() == 200
-  expect cora.client.post("{cast.open_round()}/cancel", "").status() == 200
+  expect cora.cancel_round(cast.open_round()).status() == 200
 
   // The first of these rounds clears, and the second stays open.
   for is_last in [false, true] {
