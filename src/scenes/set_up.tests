@@ -20,6 +20,11 @@ pub fn expect_bad_field(reply: Reply, field: Str) {
   expect reply.status() == 400 and reply.text_at("field") == field
 }
 
+// For a report or an undo.
+pub fn expect_state(reply: Reply, state: Str) {
+  expect reply.status() == 200 and reply.text_at("state") == state
+}
+
 // ## People
 
 pub data Person { id: Text, client: TestClient }
