@@ -1,4 +1,4 @@
-// Registering, reading and listing bands.
+// Registering and reading bands.
 import server/scenarios { anonymous }
 import ./set_up { Cast, expect_bad_field, register_valley, sign_up, valley_json, with_server }
 

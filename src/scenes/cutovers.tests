@@ -2,8 +2,9 @@
 import tasks
 import server/scenarios { wait }
 import ./set_up {
-  Cast, at_version, clear_example, expect_refusal, register_example, register_valley, round_json,
-  sign_up, start_swap, until_closed, valley_json, with_server,
+  Cast, at_version, band_json, clear_example, expect_refusal, expect_state, register_example,
+  register_valley, round_json, sign_up, start_free_moves, start_swap, until_closed, valley_json,
+  with_server,
 }
 
 with scenarios
@@ -174,5 +175,25 @@ test "a report that races with a cancel counts if it was accepted, and only then
     expect cast.cora.client.get("{round}/cutover").body == replies[1].body
     ending = (replies[0].status(), replies[1].text_at("links.3.state"))
     expect ending == (200, "done") or ending == (409, "old_channel")
+  })
+}
+
+// ## After a revision
+
+test "an operator who's dropped from the band can still read its cutover, and repeat its report" {
+  with_server(() => {
+    (cast, round) = start_free_moves()
+    Cast { ann, bo, band, .. } = cast
+    expect_state(ann.report(round, "E", "retune"), "done")
+    expect_state(bo.report(round, "F", "retune"), "done")
+    expect cast.revise(band_json([ann.link("E", 1, [1, 3])])).status() == 200
+
+    expect bo.progress(round) == ["F done"]
+    expect_state(bo.report(round, "F", "retune"), "done")
+    expect bo.client.get(band).status() == 404
+    for path in ["{round}/cutover", "{round}/cutover/cancel", "{round}/cancel"] {
+      expect bo.client.post(path, "").status() == 404
+      expect_refusal(ann.client.post(path, ""), 403, "not_coordinator")
+    }
   })
 }

@@ -6,11 +6,48 @@ import time
 import server/scenarios { as_user, kill, move_clock, start, wait, write_file }
 import ../main
 import ./set_up {
-  Cast, Person, example_json, expect_refusal, expect_state, start_free_moves, start_two_pauses,
-  with_server,
+  Cast, Person, example_json, expect_refusal, expect_state, register_free_moves, round_json,
+  start_free_moves, start_two_pauses, until_closed, with_server,
 }
 
 with scenarios
+
+test "a resent round or offer gets its first reply, and changes nothing" {
+  with_server(() => {
+    Cast { cora, ann, band, .. } = register_free_moves()
+    terms = round_json()
+    opened = cora.keyed("r").client.post("{band}/rounds", terms)
+    resent = cora.keyed("r").client.post("{band}/rounds", terms)
+    expect opened.status() == 201 and resent.status() == 201 and resent.body == opened.body
+    expect cora.client.get("{band}/rounds").int_at("rounds.size") == 1
+
+    round = "{band}/rounds/{opened.text_at("id")}"
+    expect ann.keyed("a").offer(round, "E", 650).status() == 200
+    expect ann.keyed("b").offer(round, "E", 700).status() == 200
+    first = ann.keyed("a").offer(round, "E", 650)
+    expect first.status() == 200 and first.int_at("price_cents") == 650
+    expect_refusal(ann.keyed("a").offer(round, "E", 600), 409, "key_reused")
+    expect ann.client.get("{round}/offers").body == `{"offers":[{"link":"E","price_cents":700}]}`
+  })
+}
+
+test "a resent start of a cutover gets its first reply, even if that's out of date" {
+  with_server(() => {
+    cast = register_free_moves()
+    Cast { cora, ann, .. } = cast
+    round = cast.open_round()
+    wait(until_closed)
+    started = cora.keyed("s").start_cutover(round)
+    expect started.status() == 201
+    expect_state(ann.report(round, "E", "retune"), "done")
+
+    resent = cora.keyed("s").start_cutover(round)
+    expect resent.status() == 201 and resent.body == started.body
+    expect resent.text_at("links.0.state") == "old_channel"
+    expect ann.progress(round) == ["E done"]
+    expect_refusal(cora.keyed("t").start_cutover(round), 409, "cutover_exists")
+  })
+}
 
 test "a resent report or undo gets 200 only while what it asked for holds, even after the end" {
   with_server(() => {

@@ -1,6 +1,9 @@
-// What each party is shown of a round's result.
+// A round's result, and what each party is shown of it.
 import server/scenarios { wait }
-import ./set_up { Cast, register_valley, until_closed, valley_json, with_server }
+import ./set_up {
+  Cast, RoundTerms, band_json, on_same, register_band, register_valley, until_closed, valley_json,
+  with_server,
+}
 
 with scenarios
 
@@ -46,5 +49,26 @@ test "an operator who's dropped from the band still sees what it was paid, but n
     expect bo.client.get("{round}/offers").int_at("offers.size") == 2
     expect ann.client.get(round).int_at("links.size") == 1
     expect bo.client.get(cast.open_round()).status() == 404
+  })
+}
+
+test "a link is paid the offer that its rival refused, or the one before if it refused that too" {
+  with_server(() => {
+    cast = register_band((ann, bo) => {
+      band_json([ann.link("A", 1, [1]), bo.link("B", 1, [1])], on_same(["AB"]))
+    })
+
+    // The offers are 1,000, 700, 400, 100 and 0.
+    round = cast.open_round(RoundTerms { kept: [1], step: 300, budget: 5_000 })
+    (anns_price, bos_price, payment) = each((150, 50, 100), (150, 120, 400), (50, 0, 0))
+    expect cast.ann.offer(round, "A", anns_price).status() == 200
+    expect cast.bo.offer(round, "B", bos_price).status() == 200
+    wait(until_closed)
+
+    result = cast.cora.client.get(round)
+    expect result.text_at("status") == "cleared"
+    expect result.text_at("links.0.outcome") == "unchanged"
+    expect result.text_at("links.1.outcome") == "bought"
+    expect result.int_at("links.1.payment_cents") == payment
   })
 }

@@ -4,7 +4,7 @@ import tasks
 import server/scenarios { start, wait }
 import ./set_up {
   BandJson, Cast, at_version, clear_example, example_json, expect_bad_field, expect_refusal,
-  register_example, register_valley, until_closed, valley_json, with_server,
+  register_example, register_valley, sign_up, until_closed, valley_json, with_server,
 }
 
 with scenarios
@@ -85,6 +85,22 @@ test "a revision needs the band's present version, but hears of a running round 
     _ = cast.open_round()
     expect_refusal(cora.client.put(band, at_version(1, valley_json(bo, ann))), 409, "round_running")
     expect cora.client.get(band).body == before
+  })
+}
+
+test "a revision with no version gets 400, whoever sends it and even while a round runs" {
+  with_server(() => {
+    cast = register_valley()
+    Cast { cora, ann, band, .. } = cast
+    (stranger, as_read) = (sign_up("dee"), cora.client.get(band).body)
+    _ = cast.open_round()
+    for person in [stranger, ann, cora] {
+      expect_bad_field(person.client.put(band, as_read.replace(`"version":1,`, "")), "version")
+    }
+
+    expect stranger.client.put(band, as_read).status() == 404
+    expect_refusal(ann.client.put(band, as_read), 403, "not_coordinator")
+    expect_refusal(cora.client.put(band, as_read), 409, "round_running")
   })
 }
 

@@ -108,6 +108,13 @@ pub fn register_band(write_band: fn(Person, Person) -> Text, prefix: Str = "") -
 pub fn register_valley() -> Cast { register_band(valley_json) }
 pub fn register_example() -> Cast { register_band((ann, _) => example_json(ann)) }
 
+// In the usual round, Ann's E and Bo's F are retuned, and nothing is in their way. Ann's G stays.
+pub fn register_free_moves() -> Cast {
+  register_band((ann, bo) => {
+    band_json([ann.link("E", 3, [1, 3]), ann.link("G", 1, [1]), bo.link("F", 4, [2, 4])])
+  })
+}
+
 pub fn Cast.version(self) -> Int { @cora.client.get(@band).int_at("version") }
 
 pub fn Cast.channels(self) -> List<Text> {
@@ -245,12 +252,9 @@ pub fn Cast.set_up_cutover(self, kept: [Channel] = [1, 2], for_sale: [(Person, S
   round
 }
 
-// Ann's E and Bo's F are retuned, and nothing is in their way. Ann's G takes no part.
+// Ann's E and Bo's F can both retune at once, and Ann's G takes no part.
 pub fn start_free_moves() -> (Cast, Text) {
-  cast = register_band((ann, bo) => {
-    band_json([ann.link("E", 3, [1, 3]), ann.link("G", 1, [1]), bo.link("F", 4, [2, 4])])
-  })
-
+  cast = register_free_moves()
   round = cast.set_up_cutover()
   (cast, round)
 }
