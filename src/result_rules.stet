@@ -9,10 +9,17 @@ inline fn all_results(
   after: State,
   rule: fn(RoundKey, Band, Terms, [Settlement]) -> Bool,
 ) -> Bool {
-  after.rounds.all_changes(before.rounds, (key, _, new_round) => {
+  after.rounds.all_changes(before.rounds, (round_key, _, new_round) => {
     round = new_round else return true
     :cleared(settlements) = round.stage else return true
-    before.bands.get(key.0) is some(band) and rule(key, band, round.terms, settlements.value)
+    before.bands.get(round_key.0) is some(band)
+      and rule(round_key, band, round.terms, settlements.value)
+  })
+}
+
+inline fn results_settle_each_link(before: State, after: State) -> Bool {
+  all_results(before, after, (_, band, _, settlements) => {
+    settles_each_link(band.network.value, settlements)
   })
 }
 
@@ -24,6 +31,12 @@ fn settles_each_link(network: Network, settlements: [Settlement]) -> Bool {
       and settled.old_channel == network.links[at].channel
       and (settled.fate is :off_air) == (network.links[at].channel is none)
   }
+}
+
+inline fn plans_are_legal(before: State, after: State) -> Bool {
+  all_results(before, after, (_, band, terms, settlements) => {
+    has_legal_plan(band.network.value, terms, settlements)
+  })
 }
 
 fn has_legal_plan(network: Network, terms: Terms, settlements: [Settlement]) -> Bool {
@@ -48,17 +61,33 @@ fn interfere(reach: Reach, first: Fate, second: Fate) -> Bool {
   a == b or (reach is :neighboring and (a - b).abs() == 1)
 }
 
-fn pays_sealed_prices(state: State, key: RoundKey, settlements: [Settlement]) -> Bool {
+inline fn sealed_prices_are_paid(before: State, after: State) -> Bool {
+  all_results(before, after, (round_key, _, _, settlements) => {
+    pays_sealed_prices(before, round_key, settlements)
+  })
+}
+
+fn pays_sealed_prices(state: State, round_key: RoundKey, settlements: [Settlement]) -> Bool {
   settlements.all(settled => {
     :bought(purchase) = settled.fate else return true
-    stored = state.offers.get((key.0, key.1, settled.link)) else return false
+    stored = state.offers.get((round_key.0, round_key.1, settled.link)) else return false
     stored.read(private_rows.read_as(settled.operator)) is some(offer)
       and purchase.payment >= offer.price
   })
 }
 
+inline fn results_are_within_budget(before: State, after: State) -> Bool {
+  all_results(before, after, (_, _, terms, settlements) => { is_within_budget(terms, settlements) })
+}
+
 fn is_within_budget(terms: Terms, settlements: [Settlement]) -> Bool {
   settlements.sum(settled => settled.fate.payment()) <= terms.budget
+}
+
+inline fn bands_get_new_plans(before: State, after: State) -> Bool {
+  all_results(before, after, (round_key, band, _, settlements) => {
+    is_new_plan(band, after.bands.get(round_key.0), settlements)
+  })
 }
 
 fn is_new_plan(band: Band, new_band: Band?, settlements: [Settlement]) -> Bool {

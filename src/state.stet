@@ -1,5 +1,5 @@
 // The stored data, and the rules that every change to it follows.
-part cutover_rules, result_rules, storage
+part band_rules, coordinator_rules, cutover_rules, offer_rules, result_rules, round_rules, storage
 
 import server/private_rows { Private }
 import server/saved_state { Tx }
@@ -149,190 +149,132 @@ pub State is saved_state.Stored {
   keeps_jobs = true
 
   // This runs after every change, whichever route or job made it. If a rule is broken, nothing is
-  // saved.
+  // saved. The headings are those in NOTES.md, and each one names the file that has its conditions.
   fn rules(before: State, after: State, edit tx: Tx) {
     // A new table won't compile until it's listed here.
-    State { bands, rounds, offers, cutovers } = after
+    State { bands: _, rounds: _, offers: _, cutovers: _ } = after
 
-    bands_ok = bands.all_changes(before.bands, (id, old_band, new_band) => {
-      match before.running_round(id) {
-        none => is_coordinators_edit(old_band, new_band, tx.user_id)
-        some(key) => rounds.get(key)?.stage is some(:cleared(_))
-      }
-    })
-
-    kept_bands_ok = tx.keeps_rule(
+    // Bands (band_rules.stet). `bands.replace_band` claims that it refuses an out-of-date revision.
+    var kept = tx.keeps_rule(
       "a band is changed only by a round that clears, or between rounds by its coordinator",
-      bands_ok,
+      bands_change_by_round_or_coordinator(before, after, tx.user_id),
     )
-    proved require kept_bands_ok
+    proved require kept
 
-    versioned = bands.all_changes(before.bands, (_, old_band, new_band) => {
-      new_band?.version == some((old_band?.version else 0) + 1)
-    })
+    kept = tx.keeps_rule(
+      "a band's version counts its changes, from 1",
+      versions_count_changes(before, after),
+    )
+    proved require kept
 
-    kept_versioned = tx.keeps_rule("a band's version counts its changes, from 1", versioned)
-    proved require kept_versioned
+    kept = tx.keeps_rule(
+      "only a round takes a link off the air",
+      only_rounds_take_links_off_air(before, after),
+    )
+    proved require kept
 
-    only_bought = bands.all_changes(before.bands, (id, old_band, new_band) => {
-      before.running_round(id) is not none or shuts_no_link_down(old_band, new_band)
-    })
+    // Rounds (round_rules.stet).
+    kept = tx.keeps_rule(
+      "a round goes through its stages in order, on the same terms",
+      stages_are_in_order(before, after, tx.user_id, tx.now),
+    )
+    proved require kept
 
-    kept_only_bought = tx.keeps_rule("only a round takes a link off the air", only_bought)
-    proved require kept_only_bought
+    kept = tx.keeps_rule(
+      "a round is counted with its band's links",
+      rounds_note_link_count(before, after),
+    )
+    proved require kept
 
-    rounds_ok = rounds.all_changes(before.rounds, ((band_id, _), old_round, new_round) => {
-      is_coordinator = before.bands.get(band_id) is some(band) and band.coordinator == tx.user_id
-      is_next_stage(old_round, new_round, is_coordinator, tx.now)
-    })
+    kept = tx.keeps_rule(
+      "a round that clears notes the version that it gave its band",
+      cleared_rounds_note_band_version(before, after),
+    )
+    proved require kept
 
-    kept_rounds_ok =
-      tx.keeps_rule("a round goes through its stages in order, on the same terms", rounds_ok)
-    proved require kept_rounds_ok
+    // Offers (offer_rules.stet). privacy.stet covers who can read one.
+    kept = tx.keeps_rule(
+      "only a link's operator can change its offer",
+      only_operators_change_offers(before, after, tx.user_id),
+    )
+    proved require kept
 
-    settled = all_results(before, after, (_, band, _, settlements) => {
-      settles_each_link(band.network.value, settlements)
-    })
+    kept = tx.keeps_rule(
+      "offers can't change once a round has closed",
+      offers_change_only_while_open(before, after, tx.now),
+    )
+    proved require kept
 
-    kept_settled = tx.keeps_rule("a result settles each of its band's links", settled)
-    proved require kept_settled
+    // Results (result_rules.stet). `auction.clear` claims that no bought link has a free channel.
+    kept = tx.keeps_rule(
+      "a result settles each of its band's links",
+      results_settle_each_link(before, after),
+    )
+    proved require kept
 
-    legal = all_results(before, after, (_, band, terms, settlements) => {
-      has_legal_plan(band.network.value, terms, settlements)
-    })
+    kept = tx.keeps_rule(
+      "a result's plan is legal in its band and the kept channels",
+      plans_are_legal(before, after),
+    )
+    proved require kept
 
-    kept_legal = tx.keeps_rule("a result's plan is legal in its band and the kept channels", legal)
-    proved require kept_legal
+    kept = tx.keeps_rule(
+      "a result pays each link that it buys at least its sealed price",
+      sealed_prices_are_paid(before, after),
+    )
+    proved require kept
 
-    paid = all_results(before, after, (key, _, _, settlements) => {
-      pays_sealed_prices(before, key, settlements)
-    })
+    kept = tx.keeps_rule("a result is within its budget", results_are_within_budget(before, after))
+    proved require kept
 
-    kept_paid =
-      tx.keeps_rule("a result pays each link that it buys at least its sealed price", paid)
-    proved require kept_paid
+    kept = tx.keeps_rule("a band gets the plan in its result", bands_get_new_plans(before, after))
+    proved require kept
 
-    affordable = all_results(before, after, (_, _, terms, settlements) => {
-      is_within_budget(terms, settlements)
-    })
+    // Cutovers (cutover_rules.stet). cutover_proofs.stet covers each link's `next`, and
+    // cutover_views.stet what an operator is shown.
+    kept = tx.keeps_rule(
+      "a cutover never changes a band or a round",
+      cutovers_change_nothing_else(before, after),
+    )
+    proved require kept
 
-    kept_affordable = tx.keeps_rule("a result is within its budget", affordable)
-    proved require kept_affordable
+    kept = tx.keeps_rule(
+      "while a cutover runs, its band has no revision or round",
+      bands_wait_for_cutovers(before, after),
+    )
+    proved require kept
 
-    installed = all_results(before, after, (key, band, _, settlements) => {
-      is_new_plan(band, bands.get(key.0), settlements)
-    })
-
-    kept_installed = tx.keeps_rule("a band gets the plan in its result", installed)
-    proved require kept_installed
-
-    dated = rounds.all_changes(before.rounds, ((band_id, _), _, new_round) => {
-      new_round?.stage is not some(:cleared(_))
-        or new_round?.band_version == bands.get(band_id)?.version
-    })
-
-    kept_dated = tx.keeps_rule("a round that clears notes the version that it gave its band", dated)
-    proved require kept_dated
-
-    by_operator = offers.all_changes(before.offers, ((band_id, _, name), _, offer) => {
-      before.bands.get(band_id) is some(band)
-        and band.network.links.any(link => link.name == name and link.operator == tx.user_id)
-        and (offer is none or offer?.owner == some(tx.user_id))
-    })
-
-    kept_by_operator = tx.keeps_rule("only a link's operator can change its offer", by_operator)
-    proved require kept_by_operator
-
-    in_time = offers.all_changes(before.offers, ((band_id, round_id, _), _, _) => {
-      before.rounds.get((band_id, round_id)) is some(round)
-        and round.stage is :open
-        and tx.now < round.closes_at
-    })
-
-    kept_in_time = tx.keeps_rule("offers can't change once a round has closed", in_time)
-    proved require kept_in_time
-
-    counted = rounds.all_changes(before.rounds, ((band_id, _), old_round, new_round) => {
-      new_round?.link_count
-        == (old_round?.link_count else before.bands.get(band_id)?.network.links.size)
-    })
-
-    kept_counted = tx.keeps_rule("a round is counted with its band's links", counted)
-    proved require kept_counted
-
-    started_in_turn = cutovers.all_changes(before.cutovers, (key, old_cutover, _) => {
-      old_cutover is not none or may_start_cutover(before, key, tx.user_id)
-    })
-
-    kept_started_in_turn = tx.keeps_rule(
+    kept = tx.keeps_rule(
       "a coordinator starts a cutover between rounds, in the band as its round left it",
-      started_in_turn,
+      cutovers_start_in_unchanged_bands(before, after, tx.user_id),
     )
-    proved require kept_started_in_turn
+    proved require kept
 
-    reported = cutovers.all_changes(before.cutovers, (key, old_cutover, new_cutover) => {
-      earlier = old_cutover else return true
-      new_cutover is some(cutover) and may_change_cutover(before, key, earlier, cutover, tx.user_id)
-    })
-
-    kept_reported = tx.keeps_rule(
+    kept = tx.keeps_rule(
       "a running cutover is changed only by its coordinator, or for a link by its operator",
-      reported,
+      cutovers_change_by_their_parties(before, after, tx.user_id),
     )
-    proved require kept_reported
+    proved require kept
 
-    // cutover_proofs.stet proves this of any series of reports. Here it's checked against what's
-    // stored.
-    quiet = cutovers.all_changes(before.cutovers, (key, _, new_cutover) => {
-      new_cutover is some(cutover) and retunes_are_quiet(before, key, cutover)
-    })
+    // cutover_proofs.stet proves this one of any series of reports. Here it's only checked.
+    tx.guard_rule(
+      "no link that has retuned interferes with a link on the air",
+      no_retuned_link_interferes(before, after),
+    )
 
-    tx.guard_rule("no link that has retuned interferes with a link on the air", quiet)
+    // Coordinators (coordinator_rules.stet).
+    kept = tx.keeps_rule(
+      "only an approved account adds a band, revision, round or cutover",
+      is_approved_if_needed(before, after, tx.user_id),
+    )
+    proved require kept
 
-    held = holds_bands_for_cutovers(before, after)
-    kept_held = tx.keeps_rule("while a cutover runs, its band has no revision or round", held)
-    proved require kept_held
+    kept = tx.keeps_rule(
+      "a coordinator stays within its allowance of storage",
+      has_room_if_needed(before, after, tx.user_id),
+    )
+    proved require kept
 
-    alone = changes_cutover_alone(before, after)
-    kept_alone = tx.keeps_rule("a cutover never changes a band or a round", alone)
-    proved require kept_alone
-
-    allowed =
-      not adds_to_storage(before, after) or is_within_allowance(bands, rounds, cutovers, tx.user_id)
-    kept_allowed = tx.keeps_rule("a coordinator stays within its allowance of storage", allowed)
-    proved require kept_allowed
-
-    approved = not adds_to_storage(before, after) or approval.is_approved(tx.user_id)
-    kept_approved =
-      tx.keeps_rule("only an approved account adds a band, revision, round or cutover", approved)
-    proved require kept_approved
-  }
-}
-
-fn is_coordinators_edit(old_band: Band?, new_band: Band?, user_id: Str) -> Bool {
-  band = new_band else return false
-  band.coordinator == user_id
-    and (old_band is none or old_band?.coordinator == some(band.coordinator))
-}
-
-fn shuts_no_link_down(old_band: Band?, new_band: Band?) -> Bool {
-  band = new_band else return false
-  band.network.links.all(link => {
-    link.channel is not none
-      or (old_band is some(earlier)
-        and earlier.network.links.any(it => it.channel is none and it.name == link.name))
-  })
-}
-
-fn is_next_stage(old_round: Round?, new_round: Round?, is_coordinator: Bool, now: Moment) -> Bool {
-  round = new_round else return false
-  earlier = old_round else return is_coordinator and round.stage is :open
-  if round.terms != earlier.terms or round.closes_at != earlier.closes_at { return false }
-
-  match round.stage {
-    :open => false
-    :closing => earlier.stage is :open and now >= round.closes_at
-    :failed(_) | :cleared(_) => earlier.stage is :closing
-    :canceled => is_coordinator and earlier.is_running()
+    // Resends and short memory aren't about what's stored, and urgent.stet has their rules.
   }
 }

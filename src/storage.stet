@@ -39,10 +39,3 @@ pub fn is_within_allowance(
   bands.sum_by(it => it.coordinator, coordinator) + in_rounds + in_cutovers
     <= allowance_mb * 1_000_000
 }
-
-// Whether the change registers or revises a band, opens a round or starts a cutover.
-inline fn adds_to_storage(before: State, after: State) -> Bool {
-  not after.bands.all_changes(before.bands, (id, _, _) => before.running_round(id) is not none)
-    or not after.rounds.all_changes(before.rounds, (_, old_round, _) => old_round is not none)
-    or not after.cutovers.all_changes(before.cutovers, (_, earlier, _) => earlier is not none)
-}
