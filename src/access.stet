@@ -6,10 +6,12 @@ import error
 import server/http
 import server/private_rows { Private }
 import ./approval
-import ./cutover { Cutover }
+import ./cutover { Cutover, Report }
+import ./moves { Moves }
 import ./network { Link }
 import ./state {
-  Band, Bands, Cutovers, Offer, Round, Rounds, Settlement, State, allowance_mb, is_within_allowance,
+  Band, Bands, Cutovers, Offer, Round, RoundKey, Rounds, Settlement, State, allowance_mb,
+  is_within_allowance,
 }
 
 // A band as one of its parties may use it.
@@ -50,25 +52,36 @@ pub fn round(state: State, user_id: Str, band_id: Str, round_id: Str) -> (Seat, 
   (seat(state, user_id, band_id), found)
 }
 
-// A cutover is for whoever can read its round. It comes with that round's settlements.
-pub fn cutover(
-  state: State,
-  user_id: Str,
-  band_id: Str,
-  round_id: Str,
-) -> (Seat, Frozen<List<Settlement>>, Cutover) {
+// A round's cutover, with that round's settlements and the seat of whoever asked for it.
+pub data FoundCutover { seat: Seat, settlements: Frozen<List<Settlement>>, cutover: Cutover }
+
+// A cutover is for whoever can read its round.
+pub fn cutover(state: State, user_id: Str, round_key: RoundKey) -> FoundCutover {
   claim if succeeds {
-    result.0.user_id == user_id
-      and state.bands.row(band_id) == some(result.0.band)
-      and state.rounds.row((band_id, round_id))?.stage == some(:cleared(result.1))
-      and state.cutovers.row((band_id, round_id)) == some(result.2)
+    result.seat.user_id == user_id
+      and state.bands.row(round_key.0) == some(result.seat.band)
+      and state.rounds.row(round_key)?.stage == some(:cleared(result.settlements))
+      and state.cutovers.row(round_key) == some(result.cutover)
   }
 
-  (found_seat, found_round) = round(state, user_id, band_id, round_id)
-  found = error.found(state.cutovers.get((band_id, round_id)))
+  (found_seat, found_round) = round(state, user_id, round_key.0, round_key.1)
+  found = error.found(state.cutovers.get(round_key))
   :cleared(settlements) = found_round.stage else panic("only a round that cleared has a cutover")
-  (found_seat, settlements, found)
+  FoundCutover { seat: found_seat, settlements, cutover: found }
 }
+
+// Whoever sees a link in a cutover can also report for it, and take its reports back. Anyone else
+// gets 404.
+pub fn FoundCutover.link_named(self, name: Str) -> Size {
+  error.found(@settlements.value.find_where(it => it.link == name and @seat.sees_in_cutover(it)))
+}
+
+pub fn FoundCutover.has_accepted(self, link: Size, did: Report) -> Bool {
+  @cutover.links[link].has_accepted(@settlements.value[link].move(), did)
+}
+
+// Only call this while the cutover is running, since its band may be revised afterward.
+pub fn FoundCutover.moves(self) -> Moves { @seat.band.moves(@settlements.value) }
 
 pub fn Seat.is_coordinator(self) -> Bool { @band.coordinator == @user_id }
 
@@ -76,12 +89,6 @@ pub fn Seat.sees_links_of(self, operator: Str) -> Bool { @is_coordinator() or op
 
 pub fn Seat.sees_in_cutover(self, settled: Settlement) -> Bool {
   settled.move().takes_part() and @sees_links_of(settled.operator)
-}
-
-// Whoever sees a link in a cutover can also report for it, and take its reports back. Anyone else
-// gets 404.
-pub fn Seat.link_in_cutover(self, settlements: [Settlement], name: Str) -> Size {
-  error.found(settlements.find_where(it => it.link == name and @sees_in_cutover(it)))
 }
 
 // Fails with 404 unless the user operates a link of that name, even if it's the coordinator.

@@ -4,7 +4,7 @@ import json { Json }
 import server/http { Created, Reply, Request, Response, SignedIn }
 import server/saved_state { Tx }
 import server/verbs { Verbs }
-import ./access
+import ./access { FoundCutover }
 import ./cutover { Cutover, Report }
 import ./cutover_views { CutoverView, ProgressView, is_fit_for }
 import ./moves { Moves }
@@ -28,40 +28,41 @@ pub fn add_routes(edit router: http.Router<Text>) {
 
 fn start(caller: SignedIn<Text>, request: Request, band: Str, round: Str) -> Response {
   database.write(request, caller, (state, tx) => {
-    Created(start_cutover(edit state, tx, band, round)).respond()
+    Created(start_cutover(edit state, tx, (band, round))).respond()
   })
 }
 
-pub fn start_cutover(edit state: State, tx: Tx, band: Str, round: Str) -> CutoverView {
+pub fn start_cutover(edit state: State, tx: Tx, round_key: RoundKey) -> CutoverView {
   claim if succeeds {
-    stored_moves(state, (band, round)) is some(moves)
-      and state.cutovers.row((band, round)) is some(started)
+    stored_moves(state, round_key) is some(moves)
+      and state.cutovers.row(round_key) is some(started)
       and started == Cutover(moves)
       and started.is_sound(moves)
   }
 
-  seat = access.coordinator_seat(state, tx.user_id, band)
-  found = error.found(state.rounds.get((band, round)))
+  seat = access.coordinator_seat(state, tx.user_id, round_key.0)
+  round = error.found(state.rounds.get(round_key))
   access.check_approved(tx.user_id)
   :cleared(settlements) =
-    found.stage else fail error.conflict("this round hasn't cleared", code: "not_cleared")
-  if state.cutovers.has((band, round)) {
+    round.stage else fail error.conflict("this round hasn't cleared", code: "not_cleared")
+  if state.cutovers.has(round_key) {
     fail error.conflict("this round already has a cutover", code: "cutover_exists")
   }
 
-  rounds.check_none_running(state, band)
-  if found.band_version != some(seat.band.version) {
+  rounds.check_none_running(state, round_key.0)
+  if round.band_version != some(seat.band.version) {
     fail error.conflict("the band may have changed since this round cleared", code: "stale_band")
   }
 
   cutover = Cutover(seat.band.moves(settlements.value))
-  state.cutovers.insert((band, round), cutover)
+  state.cutovers.insert(round_key, cutover)
   access.check_allowance(state.bands, state.rounds, state.cutovers, tx.user_id)
-  cutover_views.in_full(seat, settlements.value, cutover)
+  cutover_views.in_full(FoundCutover { seat, settlements, cutover })
 }
 
-spec fn stored_moves(state: State, key: RoundKey) -> Moves? {
-  (some(band), some(round)) = (state.bands.row(key.0), state.rounds.row(key)) else return none
+spec fn stored_moves(state: State, round_key: RoundKey) -> Moves? {
+  (some(band), some(round)) =
+    (state.bands.row(round_key.0), state.rounds.row(round_key)) else return none
   :cleared(settlements) = round.stage else return none
   if settlements.value.size == band.network.links.size {
     band.moves(settlements.value)
@@ -71,17 +72,16 @@ spec fn stored_moves(state: State, key: RoundKey) -> Moves? {
 }
 
 fn show(caller: SignedIn<Text>, request: Request, band: Str, round: Str) -> CutoverView {
-  database.read(request, state => show_cutover(state, caller.id, band, round))
+  database.read(request, state => show_cutover(state, caller.id, (band, round)))
 }
 
-pub fn show_cutover(state: State, user_id: Str, band: Str, round: Str) -> CutoverView {
+pub fn show_cutover(state: State, user_id: Str, round_key: RoundKey) -> CutoverView {
   claim if succeeds {
-    state.bands.row(band) is some(stored)
+    state.bands.row(round_key.0) is some(stored)
       and every view in result.links { is_fit_for(view, user_id, stored.coordinator) }
   }
 
-  (seat, settlements, cutover) = access.cutover(state, user_id, band, round)
-  cutover_views.in_full(seat, settlements.value, cutover)
+  cutover_views.in_full(access.cutover(state, user_id, round_key))
 }
 
 pub data ReportForm is Json { did: Report }
@@ -105,17 +105,17 @@ fn report(
 pub fn add_report(
   edit state: State,
   tx: Tx,
-  key: RoundKey,
+  round_key: RoundKey,
   name: Str,
   did: Report,
 ) -> ProgressView {
   // All that it can save is this report, for the link of that name, if that was its next step.
-  claim state.cutovers.differs_only_at(old state.cutovers, key)
+  claim state.cutovers.differs_only_at(old state.cutovers, round_key)
   claim identical(state.cutovers, old state.cutovers)
-    or (stored_moves(state, key) is some(moves)
-      and (old state).cutovers.row(key) is some(earlier)
-      and state.cutovers.row(key) is some(later)
-      and state.rounds.row(key)?.stage is some(:cleared(saved))
+    or (stored_moves(state, round_key) is some(moves)
+      and (old state).cutovers.row(round_key) is some(earlier)
+      and state.cutovers.row(round_key) is some(later)
+      and state.rounds.row(round_key)?.stage is some(:cleared(saved))
       and any at, settled in saved.value {
         settled.link == name
           and earlier.next(moves, at) == some(did.step)
@@ -123,23 +123,20 @@ pub fn add_report(
       })
 
   claim if succeeds {
-    state.bands.row(key.0) is some(band) and is_fit_for(result, tx.user_id, band.coordinator)
+    state.bands.row(round_key.0) is some(band) and is_fit_for(result, tx.user_id, band.coordinator)
   }
 
-  (seat, settlements, found) = access.cutover(state, tx.user_id, key.0, key.1)
-  link = seat.link_in_cutover(settlements.value, name)
-
-  var cutover = found
-  if not cutover.links[link].has_accepted(settlements.value[link].move(), did) {
-    if not cutover.is_running()
-        or not cutover.accept(seat.band.moves(settlements.value), link, did) {
+  var found = access.cutover(state, tx.user_id, round_key)
+  link = found.link_named(name)
+  if not found.has_accepted(link, did) {
+    if not found.cutover.is_running() or not found.cutover.accept(found.moves(), link, did) {
       fail error.conflict("that isn't this link's next step", code: "out_of_turn")
     }
 
-    state.cutovers.put(key, cutover)
+    state.cutovers.put(round_key, found.cutover)
   }
 
-  cutover_views.one_link(seat, settlements.value, cutover, link)
+  cutover_views.one_link(found, link)
 }
 
 fn undo(
@@ -161,43 +158,42 @@ fn undo(
 pub fn undo_report(
   edit state: State,
   tx: Tx,
-  key: RoundKey,
+  round_key: RoundKey,
   name: Str,
   did: Report,
 ) -> ProgressView {
   // All that it can save is the link of that name going back, if that report may be taken back.
-  claim state.cutovers.differs_only_at(old state.cutovers, key)
+  claim state.cutovers.differs_only_at(old state.cutovers, round_key)
   claim if fails { identical(state.cutovers, old state.cutovers) }
   claim if succeeds {
-    stored_moves(state, key) is some(moves)
-      and (old state).cutovers.row(key) is some(earlier)
+    stored_moves(state, round_key) is some(moves)
+      and (old state).cutovers.row(round_key) is some(earlier)
       and earlier.is_running()
-      and state.rounds.row(key)?.stage is some(:cleared(saved))
+      and state.rounds.row(round_key)?.stage is some(:cleared(saved))
       and any at, settled in saved.value {
         settled.link == name
-          and (tx.user_id == settled.operator or tx.user_id == state.bands.row(key.0)?.coordinator)
+          and (tx.user_id == settled.operator
+            or tx.user_id == state.bands.row(round_key.0)?.coordinator)
           and earlier.may_undo(moves, at, did)
-          and state.cutovers.row(key) == some(earlier.without_latest(at))
+          and state.cutovers.row(round_key) == some(earlier.without_latest(at))
       }
   }
 
   claim if succeeds {
-    state.bands.row(key.0) is some(band) and is_fit_for(result, tx.user_id, band.coordinator)
+    state.bands.row(round_key.0) is some(band) and is_fit_for(result, tx.user_id, band.coordinator)
   }
 
-  (seat, settlements, found) = access.cutover(state, tx.user_id, key.0, key.1)
-  link = seat.link_in_cutover(settlements.value, name)
-  check_running(found)
-
-  var cutover = found
-  match cutover.take_back(seat.band.moves(settlements.value), link, did) {
+  var found = access.cutover(state, tx.user_id, round_key)
+  link = found.link_named(name)
+  check_running(found.cutover)
+  match found.cutover.take_back(found.moves(), link, did) {
     :undone => {}
     :not_latest => fail error.conflict("that isn't this link's latest report", code: "cannot_undo")
     :relied_on => fail error.conflict("another link relies on that report", code: "cannot_undo")
   }
 
-  state.cutovers.put(key, cutover)
-  cutover_views.one_link(seat, settlements.value, cutover, link)
+  state.cutovers.put(round_key, found.cutover)
+  cutover_views.one_link(found, link)
 }
 
 // Answers a resent report, which asked for `did` to be accepted, or a resent undo, which asked for
@@ -205,15 +201,15 @@ pub fn undo_report(
 pub fn confirm(
   state: State,
   user_id: Str,
-  key: RoundKey,
+  round_key: RoundKey,
   name: Str,
   did: Report,
   is_accepted: Bool,
 ) -> ProgressView {
   // It shows the link of that name as it's now stored, and only if what was asked for still holds.
   claim if succeeds {
-    state.cutovers.row(key) is some(stored)
-      and state.rounds.row(key)?.stage is some(:cleared(saved))
+    state.cutovers.row(round_key) is some(stored)
+      and state.rounds.row(round_key)?.stage is some(:cleared(saved))
       and result.name == name
       and any at, settled in saved.value {
         settled.link == name
@@ -221,7 +217,7 @@ pub fn confirm(
           and progress.has_accepted(settled.move(), did) == is_accepted
           and result.state == progress.state
           and if stored.is_running() {
-            stored_moves(state, key) is some(moves) and result.next == stored.next(moves, at)
+            stored_moves(state, round_key) is some(moves) and result.next == stored.next(moves, at)
           } else {
             result.next is none
           }
@@ -234,19 +230,19 @@ pub fn confirm(
   }
 
   claim if succeeds {
-    state.bands.row(key.0) is some(band) and is_fit_for(result, user_id, band.coordinator)
+    state.bands.row(round_key.0) is some(band) and is_fit_for(result, user_id, band.coordinator)
   }
 
-  (seat, settlements, cutover) = access.cutover(state, user_id, key.0, key.1)
-  link = seat.link_in_cutover(settlements.value, name)
-  if cutover.links[link].has_accepted(settlements.value[link].move(), did) != is_accepted {
+  found = access.cutover(state, user_id, round_key)
+  link = found.link_named(name)
+  if found.has_accepted(link, did) != is_accepted {
     fail error.conflict(
       "the link has changed since this was first sent, so read the link, and use a new key",
       code: "superseded",
     )
   }
 
-  cutover_views.one_link(seat, settlements.value, cutover, link)
+  cutover_views.one_link(found, link)
 }
 
 fn check_running(cutover: Cutover) {
@@ -259,22 +255,22 @@ fn cancel(caller: SignedIn<Text>, request: Request, band: Str, round: Str) -> Re
   urgent.write(
     request,
     caller,
-    (state, tx) => cancel_cutover(edit state, tx, band, round),
-    resent: state => show_cutover(state, caller.id, band, round),
+    (state, tx) => cancel_cutover(edit state, tx, (band, round)),
+    resent: state => show_cutover(state, caller.id, (band, round)),
   )
 }
 
-pub fn cancel_cutover(edit state: State, tx: Tx, band: Str, round: Str) -> CutoverView {
+pub fn cancel_cutover(edit state: State, tx: Tx, round_key: RoundKey) -> CutoverView {
   claim if succeeds {
-    (old state).cutovers.row((band, round)) is some(earlier)
-      and state.cutovers.row((band, round)) == some(Cutover { ..earlier, is_canceled: true })
+    (old state).cutovers.row(round_key) is some(earlier)
+      and state.cutovers.row(round_key) == some(Cutover { ..earlier, is_canceled: true })
   }
 
-  _ = access.coordinator_seat(state, tx.user_id, band)
-  (seat, settlements, found) = access.cutover(state, tx.user_id, band, round)
-  check_running(found)
+  _ = access.coordinator_seat(state, tx.user_id, round_key.0)
+  var found = access.cutover(state, tx.user_id, round_key)
+  check_running(found.cutover)
 
-  canceled = Cutover { ..found, is_canceled: true }
-  state.cutovers.put((band, round), canceled)
-  cutover_views.in_full(seat, settlements.value, canceled)
+  found.cutover.is_canceled = true
+  state.cutovers.put(round_key, found.cutover)
+  cutover_views.in_full(found)
 }

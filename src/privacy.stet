@@ -45,8 +45,8 @@ pub type Get =
   | round_list(band: Text, wanted: WantedPage)
   | round(band: Text, id: Text)
   | offer_list(band: Text, round: Text)
-  | cutover(band: Text, round: Text)
-  | resend(key: RoundKey, link: Text, did: Report, is_accepted: Bool)
+  | cutover(round_key: RoundKey)
+  | resend(round_key: RoundKey, link: Text, did: Report, is_accepted: Bool)
 
 pub fn no_read_depends_on_anothers_offer(
   state: State,
@@ -65,10 +65,13 @@ pub fn no_read_depends_on_anothers_offer(
     :round_list(band, wanted) =>
       reads_alike(state, other, it => rounds.list_rounds(it, caller.id, band, wanted))
     :round(band, id) => reads_alike(state, other, it => rounds.show_round(it, caller.id, band, id))
-    :cutover(band, round) =>
-      reads_alike(state, other, it => cutovers.show_cutover(it, caller.id, band, round))
-    :resend(key, link, did, is_accepted) =>
-      reads_alike(state, other, it => cutovers.confirm(it, caller.id, key, link, did, is_accepted))
+    :cutover(round_key) =>
+      reads_alike(state, other, it => cutovers.show_cutover(it, caller.id, round_key))
+    :resend(round_key, link, did, is_accepted) => reads_alike(
+      state,
+      other,
+      it => cutovers.confirm(it, caller.id, round_key, link, did, is_accepted),
+    )
     :offer_list(band, round) => {
       // The two walks may pass different rows, but they keep the same ones in the same order.
       keys = offers.own_keys(state, caller.id, band, round)
@@ -140,30 +143,32 @@ pub fn Trial.withdraw(self, key: OfferKey) -> ProofOnly<Bool> fails nothing {
   @writes_alike((state, tx) => offers.remove_offer(edit state, tx, key))
 }
 
-pub fn Trial.start_cutover(self, band: Str, round: Str) -> ProofOnly<Bool> fails nothing {
+pub fn Trial.start_cutover(self, round_key: RoundKey) -> ProofOnly<Bool> fails nothing {
   claim result
 
   with settings.Given = settings.give(@approved) {
-    @writes_alike((state, tx) => cutovers.start_cutover(edit state, tx, band, round))
+    @writes_alike((state, tx) => cutovers.start_cutover(edit state, tx, round_key))
   }
 }
 
-pub fn Trial.report(self, key: RoundKey, link: Str, did: Report) -> ProofOnly<Bool> fails nothing {
+pub fn Trial.report(self, round_key: RoundKey, link: Str, did: Report) -> ProofOnly<Bool>
+    fails nothing {
   claim result
 
-  @writes_alike((state, tx) => cutovers.add_report(edit state, tx, key, link, did))
+  @writes_alike((state, tx) => cutovers.add_report(edit state, tx, round_key, link, did))
 }
 
-pub fn Trial.undo(self, key: RoundKey, link: Str, did: Report) -> ProofOnly<Bool> fails nothing {
+pub fn Trial.undo(self, round_key: RoundKey, link: Str, did: Report) -> ProofOnly<Bool>
+    fails nothing {
   claim result
 
-  @writes_alike((state, tx) => cutovers.undo_report(edit state, tx, key, link, did))
+  @writes_alike((state, tx) => cutovers.undo_report(edit state, tx, round_key, link, did))
 }
 
-pub fn Trial.cancel_cutover(self, band: Str, round: Str) -> ProofOnly<Bool> fails nothing {
+pub fn Trial.cancel_cutover(self, round_key: RoundKey) -> ProofOnly<Bool> fails nothing {
   claim result
 
-  @writes_alike((state, tx) => cutovers.cancel_cutover(edit state, tx, band, round))
+  @writes_alike((state, tx) => cutovers.cancel_cutover(edit state, tx, round_key))
 }
 
 // The reply is the same, and afterward the two states still differ only in an offer that's someone
