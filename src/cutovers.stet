@@ -26,6 +26,8 @@ pub fn add_routes(edit router: http.Router<Text>) {
   router.write("POST /bands/:band/rounds/:round/cutover/cancel", cancel)
 }
 
+// ## Starting and reading
+
 fn start(caller: SignedIn<Text>, request: Request, band: Str, round: Str) -> Response {
   database.write(request, caller, (state, tx) => {
     Created(start_cutover(edit state, tx, (band, round))).respond()
@@ -84,7 +86,12 @@ pub fn show_cutover(state: State, user_id: Str, round_key: RoundKey) -> CutoverV
   cutover_views.in_full(access.cutover(state, user_id, round_key))
 }
 
+// ## Reports and undos
+
 pub data ReportForm is Json { did: Report }
+
+// What a request asks for: that the step in its `did` be accepted, or be taken back.
+pub type Asked = report | undo
 
 fn report(
   caller: SignedIn<Text>,
@@ -94,11 +101,36 @@ fn report(
   link: Str,
   form: ReportForm,
 ) -> Response {
+  change_link(caller, request, (band, round), link, form.did, :report)
+}
+
+fn undo(
+  caller: SignedIn<Text>,
+  request: Request,
+  band: Str,
+  round: Str,
+  link: Str,
+  form: ReportForm,
+) -> Response {
+  change_link(caller, request, (band, round), link, form.did, :undo)
+}
+
+fn change_link(
+  caller: SignedIn<Text>,
+  request: Request,
+  round_key: RoundKey,
+  name: Str,
+  did: Report,
+  asked: Asked,
+) -> Response {
   urgent.write(
     request,
     caller,
-    (state, tx) => add_report(edit state, tx, (band, round), link, form.did),
-    resent: state => confirm(state, caller.id, (band, round), link, form.did, is_accepted: true),
+    (state, tx) => match asked {
+      :report => add_report(edit state, tx, round_key, name, did)
+      :undo => undo_report(edit state, tx, round_key, name, did)
+    },
+    resent: state => answer_resend(state, caller.id, round_key, name, did, asked),
   )
 }
 
@@ -137,22 +169,6 @@ pub fn add_report(
   }
 
   cutover_views.one_link(found, link)
-}
-
-fn undo(
-  caller: SignedIn<Text>,
-  request: Request,
-  band: Str,
-  round: Str,
-  link: Str,
-  form: ReportForm,
-) -> Response {
-  urgent.write(
-    request,
-    caller,
-    (state, tx) => undo_report(edit state, tx, (band, round), link, form.did),
-    resent: state => confirm(state, caller.id, (band, round), link, form.did, is_accepted: false),
-  )
 }
 
 pub fn undo_report(
@@ -196,15 +212,14 @@ pub fn undo_report(
   cutover_views.one_link(found, link)
 }
 
-// Answers a resent report, which asked for `did` to be accepted, or a resent undo, which asked for
-// it not to be.
-pub fn confirm(
+// Answers a report or an undo that's resent under its Idempotency-Key, and changes nothing.
+pub fn answer_resend(
   state: State,
   user_id: Str,
   round_key: RoundKey,
   name: Str,
   did: Report,
-  is_accepted: Bool,
+  asked: Asked,
 ) -> ProgressView {
   // It shows the link of that name as it's now stored, and only if what was asked for still holds.
   claim if succeeds {
@@ -214,7 +229,7 @@ pub fn confirm(
       and any at, settled in saved.value {
         settled.link == name
           and stored.links.get(at) is some(progress)
-          and progress.has_accepted(settled.move(), did) == is_accepted
+          and progress.has_accepted(settled.move(), did) == (asked is :report)
           and result.state == progress.state
           and if stored.is_running() {
             stored_moves(state, round_key) is some(moves) and result.next == stored.next(moves, at)
@@ -225,7 +240,7 @@ pub fn confirm(
   }
 
   // A crew is never told that its report stands while the link hasn't got that far.
-  claim if succeeds and is_accepted {
+  claim if succeeds and asked is :report {
     result.state is :done or (did is :pause and result.state is :paused)
   }
 
@@ -235,7 +250,12 @@ pub fn confirm(
 
   found = access.cutover(state, user_id, round_key)
   link = found.link_named(name)
-  if found.has_accepted(link, did) != is_accepted {
+  still_holds = match asked {
+    :report => found.has_accepted(link, did)
+    :undo => not found.has_accepted(link, did)
+  }
+
+  if not still_holds {
     fail error.conflict(
       "the link has changed since this was first sent, so read the link, and use a new key",
       code: "superseded",
@@ -250,6 +270,8 @@ fn check_running(cutover: Cutover) {
     fail error.conflict("this cutover is already over", code: "cutover_over")
   }
 }
+
+// ## Canceling
 
 fn cancel(caller: SignedIn<Text>, request: Request, band: Str, round: Str) -> Response {
   urgent.write(

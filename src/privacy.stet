@@ -12,7 +12,7 @@ import ./approval { Approved }
 import ./band_forms { BandForm, RevisionForm }
 import ./bands
 import ./cutover { Report }
-import ./cutovers
+import ./cutovers { Asked }
 import ./offers { OfferForm }
 import ./paging { WantedPage }
 import ./rounds { RoundForm }
@@ -46,7 +46,7 @@ pub type Get =
   | round(band: Text, id: Text)
   | offer_list(band: Text, round: Text)
   | cutover(round_key: RoundKey)
-  | resend(round_key: RoundKey, link: Text, did: Report, is_accepted: Bool)
+  | resend(round_key: RoundKey, link: Text, did: Report, asked: Asked)
 
 pub fn no_read_depends_on_anothers_offer(
   state: State,
@@ -67,10 +67,10 @@ pub fn no_read_depends_on_anothers_offer(
     :round(band, id) => reads_alike(state, other, it => rounds.show_round(it, caller.id, band, id))
     :cutover(round_key) =>
       reads_alike(state, other, it => cutovers.show_cutover(it, caller.id, round_key))
-    :resend(round_key, link, did, is_accepted) => reads_alike(
+    :resend(round_key, link, did, asked) => reads_alike(
       state,
       other,
-      it => cutovers.confirm(it, caller.id, round_key, link, did, is_accepted),
+      it => cutovers.answer_resend(it, caller.id, round_key, link, did, asked),
     )
     :offer_list(band, round) => {
       // The two walks may pass different rows, but they keep the same ones in the same order.
