@@ -1,4 +1,4 @@
-// Who may see and do what. Handlers find rows only through these functions.
+// Who may see and do what, and when. Handlers find rows only through these functions.
 //
 // A band's coordinator sees all of it but the offers, and an operator sees only its own links.
 // Anyone else gets 404, as if the band didn't exist.
@@ -102,6 +102,20 @@ pub fn Seat.own_link(self, name: Str) -> Link {
 pub fn check_approved(user_id: Str) {
   if not approval.is_approved(user_id) {
     fail error.forbidden("your account isn't approved as a coordinator", code: "not_approved")
+  }
+}
+
+pub fn check_no_round_is_running(state: State, band_id: Str) {
+  if state.running_round(band_id) is not none {
+    fail error.conflict("a round is running in this band", code: "round_running")
+  }
+}
+
+// For revising a band or opening a round.
+pub fn check_band_is_idle(state: State, band_id: Str) {
+  check_no_round_is_running(state, band_id)
+  if state.has_running_cutover(band_id) {
+    fail error.conflict("a cutover is running in this band", code: "cutover_running")
   }
 }
 

@@ -1,7 +1,7 @@
 // A band as its coordinator writes it, with links named instead of numbered.
-import error
 import format
 import json { Json }
+import ./bad_input { bad_field }
 import ./network {
   Channel, Channels, Conflict, Link, LinkName, Network, Reach, max_conflicts, max_links,
 }
@@ -121,8 +121,4 @@ pub fn interference_in(network: Network) -> List<ConflictForm> {
     between: [network.links[conflict.first].name, network.links[conflict.second].name],
     on: conflict.reach,
   })
-}
-
-pub fn bad_field(field: Str, reason: error.Sentence) -> error.Error {
-  error.with_field(error.bad_request(reason), field)
 }

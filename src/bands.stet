@@ -5,10 +5,10 @@ import server/http { Created, Reply, Request, Response, SignedIn }
 import server/saved_state { Tx }
 import server/verbs { Verbs }
 import ./access { Seat }
-import ./band_forms { BandForm, ConflictForm, RevisionForm, bad_field }
+import ./bad_input { bad_field }
+import ./band_forms { BandForm, ConflictForm, RevisionForm }
 import ./network { Channel, Link, Network }
 import ./paging { WantedPage }
-import ./rounds
 import ./state { Band, State, database, max_bands_per_coordinator }
 
 // The largest band is about 12 MB of JSON.
@@ -95,7 +95,7 @@ pub fn replace_band(
 
   seat = access.coordinator_seat(state, tx.user_id, id)
   access.check_approved(tx.user_id)
-  rounds.check_band_is_idle(state, id)
+  access.check_band_is_idle(state, id)
   if form.version != seat.band.version {
     fail error.conflict("that isn't the band's present version", code: "stale_band")
   }

@@ -8,7 +8,6 @@ import ./access { FoundCutover }
 import ./cutover { Cutover, Report }
 import ./cutover_views { CutoverView, ProgressView, is_fit_for }
 import ./moves { Moves }
-import ./rounds
 import ./state { RoundKey, State, database }
 import ./urgent
 
@@ -51,7 +50,7 @@ pub fn start_cutover(edit state: State, tx: Tx, round_key: RoundKey) -> CutoverV
     fail error.conflict("this round already has a cutover", code: "cutover_exists")
   }
 
-  rounds.check_none_running(state, round_key.0)
+  access.check_no_round_is_running(state, round_key.0)
   if round.band_version != some(seat.band.version) {
     fail error.conflict("the band may have changed since this round cleared", code: "stale_band")
   }

@@ -5,7 +5,7 @@ import server/http { Created, Reply, Request, Response, SignedIn }
 import server/saved_state { Tx }
 import server/verbs { Verbs }
 import ./access { Seat }
-import ./band_forms { bad_field }
+import ./bad_input { bad_field }
 import ./network { Channels }
 import ./paging { WantedPage }
 import ./round_views { RoundView }
@@ -18,20 +18,6 @@ pub fn add_routes(edit router: http.Router<Text>) {
   router.read("GET /bands/:band/rounds", list)
   router.read("GET /bands/:band/rounds/:round", show)
   router.write("POST /bands/:band/rounds/:round/cancel", cancel)
-}
-
-pub fn check_none_running(state: State, band_id: Str) {
-  if state.running_round(band_id) is not none {
-    fail error.conflict("a round is running in this band", code: "round_running")
-  }
-}
-
-// For revising a band or opening a round.
-pub fn check_band_is_idle(state: State, band_id: Str) {
-  check_none_running(state, band_id)
-  if state.has_running_cutover(band_id) {
-    fail error.conflict("a cutover is running in this band", code: "cutover_running")
-  }
 }
 
 pub data RoundForm is Json {
@@ -61,7 +47,7 @@ pub fn add_round(edit state: State, edit tx: Tx, band: Str, form: RoundForm) -> 
   seat = access.coordinator_seat(state, tx.user_id, band)
   access.check_approved(tx.user_id)
   if form.closes_at <= tx.now { fail bad_field("closes_at", "has already passed") }
-  check_band_is_idle(state, band)
+  access.check_band_is_idle(state, band)
   opened = insert_round(edit state.rounds, edit tx, seat, band, form)
   access.check_allowance(state.bands, state.rounds, state.cutovers, tx.user_id)
   opened

@@ -119,28 +119,28 @@ pub const database = saved_state.Database<State>.new()
 
 // The routes and the rules both call this, so only its own claims would notice a slip in the index.
 pub fn State.running_round(self, band_id: Str) -> RoundKey? {
-  claim every key: RoundKey {
-    (result == some(key))
-      == (key.0 == band_id and @rounds.row(key)?.stage is some(:open | :closing))
+  claim every round_key: RoundKey {
+    (result == some(round_key))
+      == (round_key.0 == band_id and @rounds.row(round_key)?.stage is some(:open | :closing))
   }
 
-  (key, _) = try @rounds.find(it => it.running_in_band, band_id)
-  key
+  (round_key, _) = try @rounds.find(it => it.running_in_band, band_id)
+  round_key
 }
 
 // The same goes for this one.
 pub fn State.has_running_cutover(self, band_id: Str) -> Bool {
-  claim result == any key: RoundKey {
-    key.0 == band_id and @cutovers.row(key) is some(cutover) and cutover.is_running()
+  claim result == any round_key: RoundKey {
+    round_key.0 == band_id and @cutovers.row(round_key) is some(cutover) and cutover.is_running()
   }
 
   @cutovers.find(it => it.running_in_band, band_id) is not none
 }
 
 // For a key that the server itself stored.
-pub fn State.round_in_band(self, key: RoundKey) -> (Band, Round) {
-  band = @bands.get(key.0) else panic("a band is never removed")
-  round = @rounds.get(key) else panic("a round is never removed")
+pub fn State.round_in_band(self, round_key: RoundKey) -> (Band, Round) {
+  band = @bands.get(round_key.0) else panic("a band is never removed")
+  round = @rounds.get(round_key) else panic("a round is never removed")
   (band, round)
 }
 
