@@ -5,6 +5,11 @@ import ./samples { channels_up_to, clique, network_of }
 
 const plenty = Effort { for_holdouts: 10_000_000, per_search: 10_000_000, for_tidying: 10_000_000 }
 
+// The links that aren't for sale share their effort, so they get more.
+fn scaled_effort(per_search: Int) -> Effort {
+  Effort { for_holdouts: 4 * per_search, per_search, for_tidying: per_search }
+}
+
 const most_cents = 1_000_000_000_000
 
 // The offers are 100, 90 and so on.
@@ -15,6 +20,13 @@ fn in_tens(channels: Channel, budget: Cents = 1_000) -> Terms {
 fn paid(outcome: Outcome) -> List<Int?> {
   :cleared(fates) = outcome else panic("the round failed")
   fates.map(fate => if fate is :bought(purchase) { some(Int(purchase.payment)) } else { none })
+}
+
+// A plan as the model takes it, with just the links that have a channel.
+fn on_air(channels: [Channel?]) -> Map<Size, Channel> {
+  var plan = Map<Size, Channel>()
+  for link, channel in channels { plan[link] = channel else continue }
+  plan
 }
 
 test "a link is bought at the offer that crowded it out, and not at its own price" {
@@ -139,7 +151,7 @@ test "no link is retuned if its old channel is free in the new plan" (seed: u32)
     (some(former), some(current)) = (network.links[link].channel, fate.channel()) else continue
     if former == current or not terms.kept.has(former) { continue }
 
-    var moved_back = plan_in(fates)
+    var moved_back = on_air(fates.map(it => it.channel()))
     moved_back[link] = former
     expect not model.is_quiet(network, moved_back)
   }
@@ -296,7 +308,7 @@ test "giving up never lowers a payment, and one that isn't marked is exact" (see
   drawn.terms.budget = most_cents
   Sample { network, terms, prices } = drawn
   for allowed in [0, 10, 20, 40, 80, 160, 320] {
-    effort = Effort { for_holdouts: 4 * allowed, per_search: allowed, for_tidying: allowed }
+    effort = scaled_effort(allowed)
     match clear(network, terms, prices, effort) {
       :failed(:no_room) => expect model.payments(network, terms, prices) is none
       :failed(:search_gave_up) =>
@@ -426,12 +438,6 @@ test "the budget has to cover the links that are still bought" {
   expect crowded_corner(2, budget: 64_289).outcome() == :failed(:over_budget)
 }
 
-fn plan_in(fates: [Fate]) -> Map<Size, Channel> {
-  var plan = Map<Size, Channel>()
-  for link, fate in fates { plan[link] = fate.channel() else continue }
-  plan
-}
-
 test "with any effort, no link is bought that the new plan has a free channel for" (seed: u32) {
   Sample { network, terms, prices } = sample(seed)
   for allowed in [0, 10, 20, 40] {
@@ -439,15 +445,10 @@ test "with any effort, no link is bought that the new plan has a free channel fo
     :cleared(fates) = clear(network, terms, prices, effort) else continue
     for link, fate in fates {
       if fate is not :bought(_) { continue }
-      expect model.free_channels(network, terms.kept, plan_in(fates), link).is_empty()
+      expect model.free_channels(network, terms.kept, on_air(fates.map(it => it.channel())), link)
+        .is_empty()
     }
   }
-}
-
-fn on_air(plan: Plan) -> Map<Size, Channel> {
-  var channels = Map<Size, Channel>()
-  for link, channel in plan.channels { channels[link] = channel else continue }
-  channels
 }
 
 test "bought links are spared in the model's order, and on its channels" (seed: u32) {
@@ -467,9 +468,9 @@ test "bought links are spared in the model's order, and on its channels" (seed: 
   })
 
   payments = purchases.map(purchase => purchase.map(made => Int(made.payment)))
-  expected = model.with_spared(network, kept, on_air(plan), payments)
+  expected = model.with_spared(network, kept, on_air(plan.channels), payments)
   spare(edit plan, purchases)
-  expect on_air(plan) == expected
+  expect on_air(plan.channels) == expected
 }
 
 test "a link that's spared counts against the next, and not against the budget" {
@@ -516,7 +517,7 @@ test "with any effort, listing usable or kept channels again changes nothing" (s
 
   repeated_terms = Terms { ..terms, kept: with_repeats(terms.kept, edit rng) }
   for allowed in [0, 20, 80, 320, 100_000] {
-    effort = Effort { for_holdouts: 4 * allowed, per_search: allowed, for_tidying: allowed }
+    effort = scaled_effort(allowed)
     expect clear(repeated, repeated_terms, prices, effort) == clear(network, terms, prices, effort)
   }
 }
@@ -533,7 +534,7 @@ test "seven links whose pairs are each listed 2,000 times have no room in six ch
 
 test "a crowded band with repeated pairs costs what its distinct pairs do" {
   set_time_limit(5m)
-  corner = crowded_corner(1, budget: 60_937)
+  corner = crowded_corner(1, budget: most_cents)
   expect corner.network.conflicts.size == 2_984
   expect corner.network.distinct_conflicts().size == 2_879
 
@@ -568,7 +569,7 @@ test "with any effort, listing pairs again changes nothing" (seed: u32) {
   var rng = random.new(seed)
   repeated = Network { ..network, conflicts: with_repeated_pairs(network.conflicts, edit rng) }
   for allowed in [0, 20, 80, 320, 100_000] {
-    effort = Effort { for_holdouts: 4 * allowed, per_search: allowed, for_tidying: allowed }
+    effort = scaled_effort(allowed)
     expect clear(repeated, terms, prices, effort) == clear(network, terms, prices, effort)
   }
 }
