@@ -46,7 +46,7 @@ There are no open questions about the spec.
 ## Other rules
 
 ### Accounts and storage
-- Anyone may sign up. Accounts, bands, rounds and cutovers can't be deleted.
+- Accounts, bands, rounds and cutovers can't be deleted.
 - `not_approved` comes after a malformed body's 400, a 404 and `not_coordinator`, and before any 409.
   An id in `COORDINATORS` that isn't an account's approves nobody, and isn't an error.
 - A round uses up 500 bytes of its coordinator's 200 MB for each of the band's links, however it ends. A
@@ -60,10 +60,11 @@ There are no open questions about the spec.
   A pair is the same in either order, and counts as `neighboring` if any of its entries says so.
 - A link that was bought stays in the band with a null channel, and has no part in later rounds. A
   revision may drop it, revive it with a channel, or leave it null. It's known by its name, so it can't
-  be renamed while it's null.
-- Only a revision may have `id`, `coordinator` and `version`. One with no `version` gets its 400 before any
-  404, 403 or 409, as any malformed body does. A revision, or a round that clears, raises the `version` even if
-  it changes nothing else.
+  be renamed while it's null. Any other null channel gets 400.
+- Only a revision may have `id` and `coordinator`, which are ignored, and `version`. One with no `version` gets its
+  400 before any 404, 403 or 409, as any malformed body does. A revision, or a round that clears, raises the
+  `version` even if it changes nothing else.
+- A revision or a new round gets 409 `round_running` during a round, and `cutover_running` during a cutover.
 - An operator who's dropped from a band can still read the cleared rounds that it was in, and their
   cutovers, and can repeat its reports. Starting or canceling a cutover gives it 404, as canceling a round does.
 
@@ -97,11 +98,18 @@ There are no open questions about the spec.
 - Canceling a round that's `closing` stops its auction within a few seconds, and it then holds up no other.
 
 ### Cutovers
+- A start's 409s are, in order, `not_cleared`, `cutover_exists`, `round_running`, `stale_band` and
+  `too_much_stored`. Starting an earlier round's cutover while a later one's is running gets `stale_band`.
 - A round that cleared before there were cutovers can't have one. One that was still running then can.
-- Starting an earlier round's cutover while a later one's is running gets `stale_band`.
+- Taking the retuned links as listed, one must pause if it would complete a ring with earlier links that needn't.
+- A link has a `channel` only if it's retuned. It has a `next`, and for the coordinator a `waits_for`, only while
+  it's unfinished and the cutover is running.
 - A cutover's links keep the names and operators that they had in its round, whatever is revised later.
 - A `pause` that was accepted, and not taken back, can be repeated even after the link has retuned, and by the
   coordinator or the operator, whoever sent it first.
 - A report or an undo whose `did` isn't one of the three words gets its 400 before any 404.
-- The report that finishes a cutover can't be taken back. When an undo is refused because another link relies
-  on the report, the refusal doesn't say which link.
+- An undo or a cancel gets 409 `cutover_over` unless the cutover is running, so the report that finishes one can't
+  be taken back. Otherwise an undo gets `cannot_undo` if that isn't the link's latest accepted report, or if another
+  link relies on it, and isn't told which link.
+- A link that paused and then retuned goes back to `paused` by an undo. A report that's taken back is judged afresh
+  if it's sent again, unless that's under a key that's remembered.
