@@ -7,8 +7,8 @@ import ../network { Channel, Network }
 import ../samples
 import ../terms { Cents, Terms }
 import ./set_up {
-  BandJson, Cast, LinkJson, PairJson, RoundTerms, expect_refusal, register_valley, until_closed,
-  with_server,
+  BandJson, Cast, LinkJson, PairJson, Person, RoundTerms, expect_refusal, register_band,
+  register_valley, until_closed, with_server,
 }
 
 with scenarios
@@ -146,21 +146,25 @@ test "through revisions and restarts, each round ends as the model says, and sta
   })
 }
 
+fn run_by(operator: Person, network: Network) -> BandJson {
+  var band = as_json(network)
+  for edit link in band.links { link.operator = operator.id }
+  band
+}
+
 test "a crowded band that already fits in the kept channels loses no link, and costs nothing" {
   set_time_limit(2m)
   with_server(() => {
-    cast = register_valley()
-    Cast { cora, ann, band, .. } = cast
     var rng = random.new(1)
-    var crowded = samples.quiet_network(edit rng, 150, 1_200, 6)
-    for edit link in crowded.links { link.operator = ann.id }
-    expect cast.revise(json.encode(as_json(crowded))).status() == 200
+    crowded = samples.quiet_network(edit rng, 150, 1_200, 6)
+    cast = register_band((ann, _) => json.encode(run_by(ann, crowded)))
+    Cast { cora, ann, band, .. } = cast
 
     round = cast.open_round(RoundTerms { kept: samples.channels_up_to(6) })
     for link in crowded.links { expect ann.offer(round, link.name, 500).status() == 200 }
     wait(until_closed)
 
     expect cora.client.get(round).int_at("total_cents") == 0
-    expect json.decode<BandJson>(cora.client.get(band).body) == as_json(crowded)
+    expect json.decode<BandJson>(cora.client.get(band).body) == run_by(ann, crowded)
   })
 }
