@@ -1,7 +1,6 @@
 // How far each link has got on its way from the old plan to the new one, and what it may do next.
 part cutover_proofs
 
-import hint
 import ./moves { Move, Moves }
 import ./network { Channel, are_far_enough }
 import ./rings { completes_ring, has_no_ring, is_ring_for, is_stuck, is_within }
@@ -29,9 +28,6 @@ pub fn Cutover.new(moves: Moves) -> Cutover {
   claim every link, move in moves.links {
     result.links[link].state == if move.takes_part() { :old_channel } else { :done }
   }
-
-  // The search for rings measured 7% slower when this was inlined into its one caller.
-  hint.no_inline()
 
   must_pause = rings.choose_pauses(moves.waiters)
   links = List.filled_by(moves.links.size, link => Progress {

@@ -55,7 +55,8 @@ fn held_up_by(first: Size, waiters: [List<Size>], among: [Bool]) -> List<Bool> {
         if among.get(done) == some(true) { is_held.get(done) == some(true) }
       }
 
-      if among[waiter] and not is_held[waiter] {
+      // A large cutover's start spends most of its time here, and `&` saves a branch.
+      if among[waiter] & (not is_held[waiter]) {
         is_held[waiter] = true
         unvisited.push(waiter)
       }
