@@ -307,7 +307,7 @@ If one of these checks fails, nothing is saved. The proofs rely on all but the l
 ## Working on it
 
 `stet test` runs the tests in a few minutes, and `stet prove` checks the proofs. The full check is .ci/run, which
-takes about half an hour.
+can take half an hour.
 
 - src/ has the program, and each module's own tests are beside it.
 - src/scenes/ tests the whole server on a simulated machine, with a file for each subject. Its set_up.tests has the

@@ -8,7 +8,8 @@ import ../test/harness { ensure, join, start, stop }
 fn main() {
   server = start(memory: "2G")
   (cora, dora) = (join("cora"), join("dora"))
-  (coras, doras) = crowded.open_two_rounds(cora, dora)
+  bands = (crowded.register(cora), crowded.register(dora))
+  (coras, doras) = crowded.open_two_rounds(cora, dora, bands)
   crowded.cancel_during_auction(cora, coras)
 
   result = dora.wait_for_result(doras)

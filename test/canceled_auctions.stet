@@ -2,6 +2,7 @@
 // other round. This needs the built server, since an auction takes no time in a scene.
 import exec
 import io
+import tasks
 import ./crowded
 import ./harness { Account, ensure, join, kill, start, stop }
 import ./shapes { Band, Round, Terms }
@@ -27,36 +28,26 @@ fn cpu_time(server: exec.Child) -> Duration? {
   10ms * (user + system)
 }
 
-// Each canceled round is followed by one that's prompt, and then by a server with nothing to do.
-fn check_nothing_is_left(server: exec.Child, coordinator: Account) {
-  check_small_round_is_prompt(coordinator)
+fn check_server_is_idle(server: exec.Child) {
   before = cpu_time(server) else return
   _ = Timer.sleep(1s)
   ensure(cpu_time(server) is some(after) and after - before < 200ms, "the server is idle")
 }
 
+// The server runs two auctions at a time, and one for each coordinator. So Cora's would hold up her
+// next round, and with Dora's it would hold up Eve's.
 fn cancel_among_offers() {
   server = start("offers", memory: "2G")
-  cora = join("cora")
-  band = crowded.register(cora)
-  round = crowded.open_round(cora, band, Clock.now() + 15s)
-  crowded.make_offers(cora, round)
-  crowded.cancel_during_auction(cora, round)
-
-  check_nothing_is_left(server, cora)
-  ensure(cora.api.get_json<Round>(round).status == "canceled", "the first round stays canceled")
-  ensure(cora.api.get_json<Band>(band).version == 1, "its band is as it was")
-  stop(server)
-}
-
-// The server runs two auctions at a time, so these two would hold up a third coordinator's.
-fn cancel_for_two_coordinators() {
-  server = start("two", memory: "2G")
-  (cora, dora) = (join("cora"), join("dora"))
-  (coras, doras) = crowded.open_two_rounds(cora, dora)
+  (cora, dora, eve) = (join("cora"), join("dora"), join("eve"))
+  bands = (crowded.register(cora), crowded.register(dora))
+  (coras, doras) = crowded.open_two_rounds(cora, dora, bands)
   crowded.cancel_during_auction(cora, coras)
   crowded.cancel_during_auction(dora, doras, after: 0s)
-  check_nothing_is_left(server, join("eve"))
+
+  _ = tasks.all(() => check_small_round_is_prompt(cora), () => check_small_round_is_prompt(eve))
+  check_server_is_idle(server)
+  ensure(cora.api.get_json<Round>(coras).status == "canceled", "the first round stays canceled")
+  ensure(cora.api.get_json<Band>(bands.0).version == 1, "its band is as it was")
   stop(server)
 }
 
@@ -67,7 +58,8 @@ fn cancel_during_one_search() {
   band = crowded.register(cora)
   for after in [0s, 1ms * Random.below(1_000)] {
     crowded.cancel_during_auction(cora, crowded.open_round(cora, band, Clock.now() + 1s), after)
-    check_nothing_is_left(server, cora)
+    check_small_round_is_prompt(cora)
+    check_server_is_idle(server)
   }
 
   stop(server)
@@ -88,13 +80,13 @@ fn cancel_after_a_crash() {
   server = start("crash", memory: "2G")
   crowded.cancel_during_auction(cora, waiting, 1ms * Random.below(2_000))
   crowded.cancel_during_auction(cora, running, 1ms * Random.below(2_000))
-  check_nothing_is_left(server, cora)
+  check_small_round_is_prompt(cora)
+  check_server_is_idle(server)
   stop(server)
 }
 
 fn main() {
   cancel_among_offers()
-  cancel_for_two_coordinators()
   cancel_during_one_search()
   cancel_after_a_crash()
 }

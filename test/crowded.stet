@@ -43,9 +43,8 @@ pub fn make_offers(operator: Account, round: Url) {
   operator.make_offers(round, List.filled_by(link_count, at => ("L{at}", 2_000 - at)))
 }
 
-// Opens a round for each of two coordinators, with offers, to close at the same time.
-pub fn open_two_rounds(first: Account, second: Account) -> (Url, Url) {
-  bands = (register(first), register(second))
+// Opens a round in each of two coordinators' bands, with offers, to close at the same time.
+pub fn open_two_rounds(first: Account, second: Account, bands: (Url, Url)) -> (Url, Url) {
   closes_at = Clock.now() + 20s
   rounds = (open_round(first, bands.0, closes_at), open_round(second, bands.1, closes_at))
   make_offers(first, rounds.0)
